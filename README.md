@@ -1,0 +1,3 @@
+# seam
+
+Reads a typed cross section of a seam. SPEC.md says what it is for.

@@ -1,0 +1,25 @@
+// seam [FILE]
+//
+// Reads a typed cross section of a seam from the file, or from standard input.
+import cli
+import io
+import ./grid { Grid }
+
+// Explains a typed cross section of a seam.
+data Options { file: cli.FileOrDash? }
+
+Options is cli.Cli { file as "FILE" }
+
+fn read_input(file: cli.FileOrDash?) -> List<u8> { io.reader_or_stdin(file?.path()).read_all() }
+
+fn main() -> u8 {
+  options = cli.read<Options>("seam") catch e { return cli.report(e) }
+  input = read_input(options.file) catch e { return io.report(2, "seam: {e}") }
+  text = input.utf8() else return io.report(2, "seam: the drawing isn't plain text in UTF-8")
+  _ = Grid.read(text) catch mistake {
+    io.print_error("seam: {mistake.explain(text)}")
+    return 1
+  }
+
+  0
+}

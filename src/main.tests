@@ -1,0 +1,33 @@
+// These tests run the real main on a simulated machine.
+import server/scenarios { CommandResult, run_command, write_file }
+
+fn with_tool(scene: fn()) { scenarios.run(main, autostart: false, scene) }
+
+test "a mistake is pointed out, and nothing else is printed" with scenarios {
+  with_tool(() => {
+    stderr = """
+      seam: row 2, column 3: '—' (U+2014) isn't part of a drawing. Use - ( ) | + ~ and digits, and put # before a note
+        --—-
+          ^
+
+      """
+    expect run_command("", input: "----\n--—-\n") == CommandResult { exit_code: 1, stderr }
+  })
+}
+
+test "control characters in a faulty row don't reach the terminal" with scenarios {
+  with_tool(() => {
+    stderr = run_command("", input: "-\u{1b}[2J").stderr
+    expect stderr.contains("U+001B isn't part") and not stderr.contains("\u{1b}")
+  })
+}
+
+test "a file that can't be read exits with 2" with scenarios {
+  with_tool(() => {
+    expect run_command("x")
+      == CommandResult { exit_code: 2, stderr: "seam: \"x\": no such file or folder\n" }
+    write_file("utf16", [0xff, 0xfe, '-', 0])
+    expect run_command("utf16")
+      == CommandResult { exit_code: 2, stderr: "seam: the drawing isn't plain text in UTF-8\n" }
+  })
+}
