@@ -64,3 +64,14 @@ pub fn Grid.spots_where(self, is_wanted: fn(Glyph) -> Bool) -> List<Spot> {
 
   spots
 }
+
+// Lists the spots from `top` down, for as long as their glyphs belong. Blank paper never does.
+pub fn Grid.column_from(self, top: Spot, belongs: fn(Glyph) -> Bool) -> List<Spot> {
+  var spots = List<Spot>(), spot = top
+  while @at(spot) != :blank and belongs(@at(spot)) {
+    spots.push(spot)
+    spot = spot.moved(1, 0)
+  }
+
+  spots
+}

@@ -4,12 +4,21 @@ import ./grid { Spot }
 
 pub data Mistake { spot: Spot, problem: Problem }
 
-pub type Problem = | unknown(Char)
+pub type Problem =
+  | unknown(Char)
+  | unjoined_fold
+  | too_many_lines_at_fold
+  | line_behind_fold
+  | crowded_fold
 
 fn Problem.advice(self) -> Text {
   match self {
     :unknown('\t') => "a tab has no fixed width. Line the drawing up with spaces"
     :unknown(character) => "{name_of(character)} isn't part of a drawing. Use - ( ) | + ~ and digits, and put # before a note"
+    :unjoined_fold => "a fold joins two lines on its open side, which end level with its top and bottom, or just above and below it"
+    :too_many_lines_at_fold => "more than two lines run into this fold. Leave a space after a cut edge that's tucked in, and draw two folds apart"
+    :line_behind_fold => "a line touches the back of this fold. Leave a space between them"
+    :crowded_fold => "two folds turn in this one spot. Draw them farther apart"
   }
 }
 
