@@ -1,5 +1,5 @@
 // Folds: columns of brackets, each of which joins the ends of two lines of cloth.
-import ./grid { Glyph, Grid, Spot }
+import ./grid { Grid, Run, Spot }
 import ./mistake { Mistake }
 
 // `step` is the change of column that goes toward that side.
@@ -11,40 +11,28 @@ pub table Side | step: Int {
 // The tips are where the fold meets its two lines. They're in the same column, `top` first.
 pub data Fold { top: Spot, bottom: Spot, open_side: Side }
 
-table open_side_of(glyph: Glyph) -> Side? {
-  :left_bracket  => :right
-  :right_bracket => :left
-  else           => none
-}
-
 // Finds the folds. No two of them have a tip in the same spot.
 pub fn find_all(grid: Grid) -> List<Fold> {
-  var folds = List<Fold>(), tips = Set<Spot>()
-  for top in grid.spots_where(glyph => open_side_of(glyph) is not none) {
-    if grid.at(top.moved(-1, 0)) == grid.at(top) { continue }
-    fold = read_fold(grid, top)
+  folds = grid.runs(:down, [:right_bracket]).map(brackets => read_fold(grid, brackets, :left))
+    + grid.runs(:down, [:left_bracket]).map(brackets => read_fold(grid, brackets, :right))
+  var tips = Set<Spot>()
+  for fold in folds {
     for tip in [fold.top, fold.bottom] {
       if not tips.add(tip) { fail Mistake { spot: tip, problem: :crowded_fold } }
     }
-
-    folds.push(fold)
   }
 
   folds
 }
 
-// Reads the column of brackets that starts at `top`.
-fn read_fold(grid: Grid, top: Spot) -> Fold {
-  bracket = grid.at(top)
-  open_side = open_side_of(bracket) else panic("a fold starts with a bracket")
-  brackets = grid.column_from(top, glyph => glyph == bracket)
+fn read_fold(grid: Grid, brackets: Run, open_side: Side) -> Fold {
   for spot in brackets {
     if grid.at(spot.moved(0, -open_side.step)) is :dash | :plus {
       fail Mistake { spot, problem: :line_behind_fold }
     }
   }
 
-  bottom = brackets[brackets.size - 1]
+  (top, bottom) = (brackets[0], brackets[brackets.size - 1])
   joined = brackets.filter(spot => has_line(grid, spot, open_side))
   if joined == [top, bottom] { return Fold { top, bottom, open_side } }
   if joined.size > 2 {

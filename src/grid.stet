@@ -65,13 +65,29 @@ pub fn Grid.spots_where(self, is_wanted: fn(Glyph) -> Bool) -> List<Spot> {
   spots
 }
 
-// Lists the spots from `top` down, for as long as their glyphs belong. Blank paper never does.
-pub fn Grid.column_from(self, top: Spot, belongs: fn(Glyph) -> Bool) -> List<Spot> {
-  var spots = List<Spot>(), spot = top
-  while @at(spot) != :blank and belongs(@at(spot)) {
-    spots.push(spot)
-    spot = spot.moved(1, 0)
+// A run is an unbroken line of spots, along a row or down a column.
+pub type Run = List<Spot> where it.size > 0
+
+pub table Direction | rows: Int | columns: Int {
+  across            | 0         | 1
+  down              | 1         | 0
+}
+
+// Lists the longest runs of the wanted glyphs, in the reading order of their first spots.
+pub fn Grid.runs(self, direction: Direction, wanted: [Glyph]) -> List<Run> {
+  require not wanted.has(:blank)
+
+  var runs = List<Run>()
+  for start in @spots_where(glyph => wanted.has(glyph)) {
+    if wanted.has(@at(start.moved(-direction.rows, -direction.columns))) { continue }
+    var run = List<Spot>(), spot = start
+    while wanted.has(@at(spot)) {
+      run.push(spot)
+      spot = spot.moved(direction.rows, direction.columns)
+    }
+
+    runs.push(run)
   }
 
-  spots
+  runs
 }

@@ -21,3 +21,9 @@ expect Grid.read("--\n -=") fails Mistake {
 }
 
 expect Grid.read("\t--") fails Mistake { spot: Spot { row: 1, column: 1 }, problem: :unknown('\t') }
+
+test "a run goes as far as its glyphs do" {
+  grid = Grid.read("-| -\n |")
+  expect grid.runs(:across, [:dash, :bar]).map(run => run.size) == [2, 1, 1]
+  expect grid.runs(:down, [:bar]) == [[Spot { row: 1, column: 2 }, Spot { row: 2, column: 2 }]]
+}

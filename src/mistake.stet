@@ -10,6 +10,8 @@ pub type Problem =
   | too_many_lines_at_fold
   | line_behind_fold
   | crowded_fold
+  | stray_tilde
+  | plus_at_edge
 
 fn Problem.advice(self) -> Text {
   match self {
@@ -19,6 +21,8 @@ fn Problem.advice(self) -> Text {
     :too_many_lines_at_fold => "more than two lines run into this fold. Leave a space after a cut edge that's tucked in, and draw two folds apart"
     :line_behind_fold => "a line touches the back of this fold. Leave a space between them"
     :crowded_fold => "two folds turn in this one spot. Draw them farther apart"
+    :stray_tilde => "one ~ goes at the end of one line, to show that the cloth carries on"
+    :plus_at_edge => "a + needs cloth on both sides of it"
   }
 }
 
