@@ -3,7 +3,9 @@
 // Reads a typed cross section of a seam from the file, or from standard input.
 import cli
 import io
-import ./grid { Grid }
+import ./mistake { Mistake }
+import ./report
+import ./seam { NoCloth, Seam }
 
 // Explains a typed cross section of a seam.
 data Options { file: cli.FileOrDash? }
@@ -16,9 +18,18 @@ fn main() -> u8 {
   options = cli.read<Options>("seam") catch e { return cli.report(e) }
   input = read_input(options.file) catch e { return io.report(2, "seam: {e}") }
   text = input.utf8() else return io.report(2, "seam: the drawing isn't plain text in UTF-8")
-  _ = Grid.read(text) catch mistake {
-    io.print_error("seam: {mistake.explain(text)}")
+  seam = Seam.read(text) catch e {
+    message = match e {
+      Mistake(mistake) => mistake.explain(text)
+      NoCloth(_) => "the drawing has no cloth. Draw it with dashes, as in -----"
+    }
+
+    io.print_error("seam: {message}")
     return 1
+  }
+
+  io.with_stdout(print => print(report.describe(seam))) catch e {
+    return io.report(3, "seam: the output is incomplete: {e}")
   }
 
   0

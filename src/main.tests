@@ -31,3 +31,20 @@ test "a file that can't be read exits with 2" with scenarios {
       == CommandResult { exit_code: 2, stderr: "seam: the drawing isn't plain text in UTF-8\n" }
   })
 }
+
+test "a drawing with no cloth is refused" with scenarios {
+  with_tool(() => {
+    stderr = "seam: the drawing has no cloth. Draw it with dashes, as in -----\n"
+    expect run_command("", input: each("", "\n", "# only a note"))
+      == CommandResult { exit_code: 1, stderr }
+  })
+}
+
+test "a drawing reads the same from a file and from standard input" with scenarios {
+  with_tool(() => {
+    write_file("flat", "---\n")
+    from_file = run_command("flat")
+    expect from_file.exit_code == 0 and from_file.stdout.contains("A lies flat on row 1.")
+    expect run_command(each("", "-"), input: "---\n") == from_file
+  })
+}
