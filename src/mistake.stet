@@ -12,6 +12,13 @@ pub type Problem =
   | crowded_fold
   | stray_tilde
   | plus_at_edge
+  | unnumbered_stitch
+  | second_number
+  | repeated_number(Int)
+  | shared_number
+  | stray_number
+  | number_on_cloth
+  | number_too_large
 
 fn Problem.advice(self) -> Text {
   match self {
@@ -23,6 +30,15 @@ fn Problem.advice(self) -> Text {
     :crowded_fold => "two folds turn in this one spot. Draw them farther apart"
     :stray_tilde => "one ~ goes at the end of one line, to show that the cloth carries on"
     :plus_at_edge => "a + needs cloth on both sides of it"
+    :unnumbered_stitch => "this stitch has no number. Put one just above or below it, or if it's part of another stitch, draw the | through the cloth too"
+    :second_number => "this number's stitch already has a number above it"
+    :repeated_number(number) => "there's already a stitch {number}"
+    :shared_number =>
+      "this number touches more than one stitch. Number neighbors from opposite ends"
+    :stray_number => "this number has no | just above or below it"
+    :number_on_cloth =>
+      "this number touches a line of cloth. Move it off the line, or leave a space"
+    :number_too_large => "this number is too large for a stitch"
   }
 }
 
