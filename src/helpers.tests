@@ -1,7 +1,10 @@
 import ./grid { Grid, Spot }
 import ./mistake { Mistake, Problem }
+import ./seam { Seam }
 
 pub fn grid_of(rows: [Str]) -> Grid { Grid.read(rows.join("\n")) }
+
+pub fn seam_of(rows: [Str]) -> Seam { Seam.read(rows.join("\n")) }
 
 pub fn at(row: Int, column: Int) -> Spot { Spot { row, column } }
 

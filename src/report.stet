@@ -1,9 +1,19 @@
 // The description that a trainee reads.
+import ./cloth { Cloth }
 import ./piece
 import ./seam { Seam }
+import ./stitch { Stitch }
 import ./strip { Strip }
 
-pub fn describe(seam: Seam) -> Text { section("Pieces", describe_pieces(seam)) }
+pub fn describe(seam: Seam) -> Text {
+  var sections: List<Text> = [section("Pieces", describe_pieces(seam.cloth))]
+  for stitch in seam.stitches {
+    sections.push(section("Stitch {stitch.number}", describe_layers(seam.cloth, stitch)))
+  }
+
+  sections.push(section("Loose pieces", describe_loose_pieces(seam)))
+  sections.join("\n")
+}
 
 fn section(title: Str, lines: [Text]) -> Text {
   var text = "{title}\n"
@@ -11,10 +21,10 @@ fn section(title: Str, lines: [Text]) -> Text {
   text
 }
 
-fn describe_pieces(seam: Seam) -> List<Text> {
+fn describe_pieces(cloth: Cloth) -> List<Text> {
   var strips_of = Map<Size, List<Strip>>()
-  for index, strip in seam.strips {
-    strips_of.get_or_insert(seam.piece_of[index], []).push(strip)
+  for index, strip in cloth.strips {
+    strips_of.get_or_insert(cloth.piece_of[index], []).push(strip)
   }
 
   strips_of.map((number, strips) => "{piece.name(number)} {describe_shape(strips)}.")
@@ -29,6 +39,38 @@ fn describe_shape(strips: [Strip]) -> Text {
   folds = strips.sum(strip => [strip.left, strip.right].count(end => end.ending == :fold)) / 2
   shape = if folds == strips.size { "is a closed tube with" } else { "has" }
   "{shape} {folds.with_noun("fold", "folds")}, and lies on rows {listed(rows)}"
+}
+
+fn describe_layers(cloth: Cloth, stitch: Stitch) -> List<Text> {
+  layers = cloth.layers(stitch)
+  if layers.is_empty() { return ["Passes through no cloth."] }
+
+  var lines: List<Text> = ["Passes through {layers.size.with_noun("layer", "layers")}:"]
+  var passages = Map<Size, Int>()
+  for index in layers {
+    lines.push("  {piece.name(cloth.piece_of[index])} on row {cloth.strips[index].row}")
+    passages.increment(cloth.piece_of[index])
+  }
+
+  caught = listed(passages.map((number, count) => "{piece.name(number)} {times(count)}"))
+  lines.push(match passages.size {
+    1 => "Catches {caught}, and no other piece."
+    else => "Catches {caught}, and holds them together."
+  })
+
+  lines
+}
+
+table times(count: Int) -> Text {
+  1    => "once"
+  2    => "twice"
+  else => "{count} times"
+}
+
+fn describe_loose_pieces(seam: Seam) -> List<Text> {
+  loose = seam.cloth.loose_pieces(seam.stitches).keys().sorted()
+  if loose.is_empty() { return ["None. Every piece is caught by a stitch."] }
+  loose.map(number => "No stitch catches {piece.name(number)}.")
 }
 
 // Joins words as in "A, B and C".

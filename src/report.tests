@@ -1,7 +1,7 @@
-fn seam_of(rows: [Str]) -> Seam { Seam.read(rows.join("\n")) }
+import ./helpers { seam_of }
 
 test "each piece is described by its folds and rows" {
-  expect describe_pieces(seam_of(["--- --) (-)", "    --) (-)"])) == [
+  expect describe_pieces(seam_of(["--- --) (-)", "    --) (-)"]).cloth) == [
     "A lies flat on row 1.",
     "B has 1 fold, and lies on rows 1 and 2.",
     "C is a closed tube with 2 folds, and lies on rows 1 and 2.",
@@ -9,8 +9,32 @@ test "each piece is described by its folds and rows" {
 }
 
 test "a row that a piece comes back to is named once" {
-  expect describe_pieces(seam_of(["(-----)", "(-- --)"]))
+  expect describe_pieces(seam_of(["(-----)", "(-- --)"]).cloth)
     == ["A has 2 folds, and lies on rows 1 and 2."]
+}
+
+fn first_stitch_in(rows: [Str]) -> List<Text> {
+  seam = seam_of(rows)
+  describe_layers(seam.cloth, seam.stitches[0])
+}
+
+test "a stitch is described by its layers, from the top" {
+  expect first_stitch_in([" 1", "-|-)", "-| )", "-|-)"]) == [
+    "Passes through 2 layers:",
+    "  A on row 2",
+    "  A on row 4",
+    "Catches A twice, and no other piece.",
+  ]
+  expect first_stitch_in([" 1", "-|--)", "-|- )", "-|--)"]).last()
+    == "Catches A twice and B once, and holds them together."
+  expect first_stitch_in([" 1", " |", "---"]) == ["Passes through no cloth."]
+}
+
+test "each loose piece is named" {
+  expect describe_loose_pieces(seam_of(["- 1 -", " -|-"]))
+    == ["No stitch catches A.", "No stitch catches B."]
+  expect describe_loose_pieces(seam_of([" 1", "-|-"]))
+    == ["None. Every piece is caught by a stitch."]
 }
 
 expect listed(["A"]) == "A" and listed(["A", "B", "C"]) == "A, B and C"

@@ -1,13 +1,15 @@
 // All that a drawing shows about its seam.
+import ./cloth { Cloth }
 import ./fold
 import ./grid { Grid }
-import ./piece { Piece }
-import ./strip { Strip }
+import ./piece
+import ./stitch { Stitch }
+import ./strip
 
 pub data Seam {
   grid: Grid,
-  strips: List<Strip>,
-  piece_of: List<Piece>,  // for each strip
+  cloth: Cloth,
+  stitches: List<Stitch>,  // in the order that they're sewn
 }
 
 pub data NoCloth {}
@@ -17,6 +19,7 @@ pub fn Seam.read(text: Str) -> Seam {
   folds = fold.find_all(grid)
   strips = strip.find_all(grid, folds)
   if strips.is_empty() { fail NoCloth {} }
+  stitches = stitch.find_all(grid)
   piece_of = piece.trace(strips.size, piece.joins(strips, folds))
-  Seam { grid, strips, piece_of }
+  Seam { grid, cloth: Cloth(strips, piece_of), stitches }
 }

@@ -1,0 +1,140 @@
+// The cloth of a drawing, and where a needle passes through it.
+import ./grid { Spot }
+import ./piece { Piece }
+import ./stitch { Stitch }
+import ./strip { Strip }
+
+pub type Cloth {
+  pub readonly strips: List<Strip>,
+  pub readonly piece_of: List<Piece>,  // for each strip
+  strip_at: Map<Spot, Size>,
+}
+  claim @piece_of.size == @strips.size
+  claim every spot, index in @strip_at {
+    index < @strips.size and runs_through(@strips[index], spot)
+  }
+  claim every index in 0..@strips.size {
+    every spot: Spot {
+      if runs_through(@strips[index], spot) { @strip_at.get(spot) == index }
+    }
+  }
+
+spec fn runs_through(strip: Strip, spot: Spot) -> Bool {
+  spot.row == strip.row and strip.left.column < spot.column < strip.right.column
+}
+
+// A needle passes through cloth that's within its reach, and lies on both sides of it.
+pub spec fn passes_through(stitch: Stitch, strip: Strip) -> Bool {
+  stitch.top <= strip.row <= stitch.bottom
+    and strip.left.column < stitch.column < strip.right.column
+}
+
+pub fn Cloth.new(take strips: List<Strip>, take piece_of: List<Piece>) -> Cloth {
+  require piece_of.size == strips.size
+
+  claim result.strips == old strips and result.piece_of == old piece_of
+
+  var strip_at = Map<Spot, Size>()
+  for index, strip in strips {
+    invariant every spot, earlier in strip_at {
+      earlier < index and runs_through(strips[earlier], spot)
+    }
+
+    invariant every earlier in 0..index {
+      every spot: Spot {
+        if runs_through(strips[earlier], spot) { strip_at.get(spot) == earlier }
+      }
+    }
+
+    lay(edit strip_at, strip, index)
+  }
+
+  Cloth { strips, piece_of, strip_at }
+}
+
+fn lay(edit strip_at: Map<Spot, Size>, strip: Strip, index: Size) {
+  claim every spot: Spot {
+    if runs_through(strip, spot) {
+      strip_at.get(spot) == index and not (old strip_at).has(spot)
+    } else {
+      strip_at.get(spot) == (old strip_at).get(spot)
+    }
+  }
+
+  for column in strip.left.column + 1..strip.right.column {
+    invariant every spot: Spot {
+      if runs_through(strip, spot) and spot.column < column {
+        strip_at.get(spot) == index and not (old strip_at).has(spot)
+      } else {
+        strip_at.get(spot) == (old strip_at).get(spot)
+      }
+    }
+
+    inside = Spot { row: strip.row, column }
+    if strip_at.has(inside) { panic("strips don't overlap") }
+    strip_at[inside] = index
+  }
+}
+
+// Lists the strips that the stitch passes through, from the top. Each of them is one layer.
+pub fn Cloth.layers(self, stitch: Stitch) -> List<Size> {
+  claim every index in result { index < @strips.size }
+  claim every index in 0..@strips.size {
+    result.has(index) == passes_through(stitch, @strips[index])
+  }
+
+  // No layer is counted twice.
+  claim every i in 0..result.size {
+    every j in 0..i { @strips[result[j]].row < @strips[result[i]].row }
+  }
+
+  var layers = List<Size>()
+  for row in stitch.top..stitch.bottom + 1 {
+    invariant every index in layers { index < @strips.size and @strips[index].row < row }
+    invariant every index in 0..@strips.size {
+      layers.has(index) == (passes_through(stitch, @strips[index]) and @strips[index].row < row)
+    }
+
+    invariant every i in 0..layers.size {
+      every j in 0..i { @strips[layers[j]].row < @strips[layers[i]].row }
+    }
+
+    if @strip_at.get(Spot { row, column: stitch.column }) is some(index) { layers.push(index) }
+  }
+
+  layers
+}
+
+// Returns the pieces that none of the stitches catches.
+pub fn Cloth.loose_pieces(self, stitches: [Stitch]) -> Set<Piece> {
+  claim every piece: Piece {
+    result.has(piece)
+      == (@piece_of.has(piece) and not any stitch in stitches { @catches(stitch, piece) })
+  }
+
+  var loose = Set.of(@piece_of)
+  for done, stitch in stitches {
+    invariant every piece: Piece {
+      loose.has(piece)
+        == (@piece_of.has(piece)
+          and not any earlier in stitches[..done] { @catches(earlier, piece) })
+    }
+
+    loose.remove_all(Set.of(@pieces_caught_by(stitch)))
+  }
+
+  loose
+}
+
+// Lists the piece of each layer, from the top.
+pub fn Cloth.pieces_caught_by(self, stitch: Stitch) -> List<Piece> {
+  claim every piece: Piece { result.has(piece) == @catches(stitch, piece) }
+
+  @layers(stitch).map(index => @piece_of[index])
+}
+
+spec fn Cloth.catches(self, stitch: Stitch, piece: Piece) -> Bool {
+  any index in 0..@strips.size {
+    @piece_of[index] == piece and passes_through(stitch, @strips[index])
+  }
+}
