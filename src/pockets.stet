@@ -1,0 +1,68 @@
+// The space that cloth and stitches cut off from the outside.
+import ./walls { Gap, Walls }
+
+// Whether no step from the gap leads out of the region.
+spec fn is_tight(walls: Walls, region: Set<Gap>, gap: Gap) -> Bool {
+  every to: Gap {
+    if walls.allow_step(gap, to) { region.has(to) }
+  }
+}
+
+spec fn is_sealed(walls: Walls, region: Set<Gap>) -> Bool {
+  every gap in region { is_tight(walls, region, gap) }
+}
+
+// A pocket is a region that has no way out, and holds nothing of the outside.
+pub spec fn is_pocket(walls: Walls, region: Set<Gap>) -> Bool {
+  is_sealed(walls, region) and every gap in region { not walls.is_outside(gap) }
+}
+
+spec fn is_within(part: Set<Gap>, whole: Set<Gap>) -> Bool {
+  every gap in part { whole.has(gap) }
+}
+
+// Returns all the gaps that are in pockets.
+pub fn find(walls: Walls) -> Set<Gap> {
+  claim is_pocket(walls, result)
+  claim every region: Set<Gap> {
+    if is_pocket(walls, region) { is_within(region, result) }
+  }
+
+  var gaps = walls.inner_gaps()
+  drain(walls, edit gaps, gaps.keys())
+  gaps
+}
+
+// Removes the gaps from which there's a way out of the region. Any leak has to be among `suspects`.
+fn drain(walls: Walls, edit region: Set<Gap>, take suspects: List<Gap>) {
+  proved require every gap in region { suspects.has(gap) or is_tight(walls, region, gap) }
+
+  claim is_sealed(walls, region) and is_within(region, old region)
+  claim every part: Set<Gap> {
+    if is_sealed(walls, part) and is_within(part, old region) { is_within(part, region) }
+  }
+
+  while suspects.pop() is some(suspect) {
+    invariant every gap in region { suspects.has(gap) or is_tight(walls, region, gap) }
+    invariant is_within(region, old region)
+    invariant every part: Set<Gap> {
+      if is_sealed(walls, part) and is_within(part, old region) { is_within(part, region) }
+    }
+
+    if not region.has(suspect) { continue }
+    steps = walls.steps_from(suspect)
+    if steps.all(to => region.has(to)) { continue }
+    region.swap_remove(suspect)
+    suspects.extend(steps)
+  }
+}
+
+// However long a route is, if it starts in a pocket and crosses no wall, it never gets outside.
+pub proof fn no_route_escapes(walls: Walls, pocket: Set<Gap>, route: [Gap]) {
+  require is_pocket(walls, pocket), route.size > 0, pocket.has(route[0])
+  require every i in 1..route.size { walls.allow_step(route[i - 1], route[i]) }
+
+  claim pocket.has(route[route.size - 1]) and not walls.is_outside(route[route.size - 1])
+
+  if route.size > 1 { no_route_escapes(walls, pocket, route[..route.size - 1]) }
+}

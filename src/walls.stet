@@ -1,0 +1,151 @@
+// Cloth and thread as thin walls, and the open space between them.
+//
+// A wall joins the middles of two neighboring spots, and space is measured at the corners of spots.
+// So there's room to pass between two lines even when they're typed on neighboring rows.
+import ./fold { Fold }
+import ./grid { Spot }
+import ./stitch { Stitch }
+import ./strip { Strip }
+
+// The point at the lower right corner of the spot with this row and column.
+pub data Gap { row: Int, column: Int }
+
+pub data Walls {
+  across: Set<Spot>,  // These spots are joined to the ones on their right.
+  down: Set<Spot>,    // These spots are joined to the ones below them.
+}
+
+pub fn Walls.new(strips: [Strip], folds: [Fold], stitches: [Stitch]) -> Walls {
+  // There's a wall along all the cloth and thread, and nowhere else.
+  claim every spot: Spot {
+    result.across.has(spot) == any strip in strips { runs_across(strip, spot) }
+  }
+
+  claim every spot: Spot {
+    result.down.has(spot)
+      == ((any fold in folds {
+        runs_down(fold.top.column, fold.top.row, fold.bottom.row, spot)
+      }) or (any stitch in stitches { runs_down(stitch.column, stitch.top, stitch.bottom, spot) }))
+  }
+
+  var across = Set<Spot>(), down = Set<Spot>()
+  for strip in strips { add_across(edit across, strip) }
+  for fold in folds {
+    add_down(edit down, fold.top.column, fold.top.row, fold.bottom.row)
+  }
+
+  for stitch in stitches {
+    add_down(edit down, stitch.column, stitch.top, stitch.bottom)
+  }
+
+  Walls { across, down }
+}
+
+spec fn runs_across(strip: Strip, spot: Spot) -> Bool {
+  spot.row == strip.row and strip.left.column <= spot.column < strip.right.column
+}
+
+spec fn runs_down(column: Int, top: Int, bottom: Int, spot: Spot) -> Bool {
+  spot.column == column and top <= spot.row < bottom
+}
+
+fn add_across(edit across: Set<Spot>, strip: Strip) {
+  claim every spot: Spot {
+    across.has(spot) == ((old across).has(spot) or runs_across(strip, spot))
+  }
+
+  for column in strip.left.column..strip.right.column {
+    across.add(Spot { row: strip.row, column })
+  }
+}
+
+fn add_down(edit down: Set<Spot>, column: Int, top: Int, bottom: Int) {
+  claim every spot: Spot {
+    down.has(spot) == ((old down).has(spot) or runs_down(column, top, bottom, spot))
+  }
+
+  for row in top..bottom { down.add(Spot { row, column }) }
+}
+
+// Whether the gaps are neighbors, with no wall between them.
+pub spec fn Walls.allow_step(self, from: Gap, to: Gap) -> Bool {
+  if from.row == to.row {
+    (from.column - to.column).abs() == 1
+      and not @down.has(Spot { row: from.row, column: max(from.column, to.column) })
+  } else {
+    (from.row - to.row).abs() == 1
+      and from.column == to.column
+      and not @across.has(Spot { row: max(from.row, to.row), column: from.column })
+  }
+}
+
+pub fn Walls.steps_from(self, gap: Gap) -> List<Gap> {
+  claim every to: Gap { result.has(to) == @allow_step(gap, to) }
+
+  (row, column) = (gap.row, gap.column)
+  var steps = List<Gap>()
+  if not @down.has(Spot { row, column }) { steps.push(Gap { row, column: column - 1 }) }
+  if not @down.has(Spot { row, column: column + 1 }) { steps.push(Gap { row, column: column + 1 }) }
+  if not @across.has(Spot { row, column }) { steps.push(Gap { row: row - 1, column }) }
+  if not @across.has(Spot { row: row + 1, column }) { steps.push(Gap { row: row + 1, column }) }
+  steps
+}
+
+// A gap is plainly outside if nothing stands between it and the left or right side of the paper.
+pub spec fn Walls.is_outside(self, gap: Gap) -> Bool {
+  (every wall in @down { wall.row != gap.row or wall.column > gap.column })
+    or (every wall in @down { wall.row != gap.row or wall.column <= gap.column })
+}
+
+// The columns of the first and last walls that go down from a row.
+data Span { first: Int, last: Int }
+
+// Returns the gaps that aren't plainly outside.
+pub fn Walls.inner_gaps(self) -> Set<Gap> {
+  claim every gap: Gap { result.has(gap) == not @is_outside(gap) }
+
+  spans = @spans()
+  var gaps = Set<Gap>()
+  for row, span in spans {
+    invariant every gap: Gap {
+      gaps.has(gap) == (is_spanned(spans, gap) and not _rest.has(gap.row))
+    }
+
+    spec earlier = gaps
+    for column in span.first..span.last {
+      invariant every gap: Gap {
+        gaps.has(gap)
+          == (earlier.has(gap) or (gap.row == row and span.first <= gap.column < column))
+      }
+
+      gaps.add(Gap { row, column })
+    }
+  }
+
+  gaps
+}
+
+spec fn is_spanned(spans: Map<Int, Span>, gap: Gap) -> Bool {
+  spans.get(gap.row) is some(span) and span.first <= gap.column < span.last
+}
+
+fn Walls.spans(self) -> Map<Int, Span> {
+  claim every wall in @down {
+    result.get(wall.row) is some(span) and span.first <= wall.column <= span.last
+  }
+
+  claim every row, span in result {
+    @down.has(Spot { row, column: span.first }) and @down.has(Spot { row, column: span.last })
+  }
+
+  var spans = Map<Int, Span>()
+  for wall in @down {
+    span = spans.get(wall.row) else Span { first: wall.column, last: wall.column }
+    spans[wall.row] = Span {
+      first: min(span.first, wall.column),
+      last: max(span.last, wall.column),
+    }
+  }
+
+  spans
+}
