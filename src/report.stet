@@ -1,5 +1,6 @@
 // The description that a trainee reads.
 import ./cloth { Cloth }
+import ./edge { Edge }
 import ./piece
 import ./seam { Seam }
 import ./stitch { Stitch }
@@ -11,6 +12,7 @@ pub fn describe(seam: Seam) -> Text {
     sections.push(section("Stitch {stitch.number}", describe_layers(seam.cloth, stitch)))
   }
 
+  sections.push(section("Cut edges", describe_edges(seam)))
   sections.push(section("Loose pieces", describe_loose_pieces(seam)))
   sections.join("\n")
 }
@@ -65,6 +67,16 @@ table times(count: Int) -> Text {
   1    => "once"
   2    => "twice"
   else => "{count} times"
+}
+
+fn describe_edges(seam: Seam) -> List<Text> {
+  if seam.edges.is_empty() { return ["None."] }
+  seam.edges.map(edge => "The {edge_name(seam.cloth, edge)} is {edge.verdict.name}.")
+}
+
+fn edge_name(cloth: Cloth, edge: Edge) -> Text {
+  owner = piece.name(cloth.piece_of[edge.strip])
+  "{edge.side.name} edge of {owner} (row {edge.spot.row}, column {edge.spot.column})"
 }
 
 fn describe_loose_pieces(seam: Seam) -> List<Text> {

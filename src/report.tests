@@ -37,4 +37,12 @@ test "each loose piece is named" {
     == ["None. Every piece is caught by a stitch."]
 }
 
+test "each cut edge gets a verdict" {
+  expect describe_edges(seam_of(["  1", "~-|--)", " -|- )", "~-|--)"])) == [
+    "The left edge of B (row 3, column 2) is exposed.",
+    "The right edge of B (row 3, column 4) is enclosed.",
+  ]
+  expect describe_edges(seam_of(["~-~"])) == ["None."]
+}
+
 expect listed(["A"]) == "A" and listed(["A", "B", "C"]) == "A, B and C"

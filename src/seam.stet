@@ -1,15 +1,18 @@
 // All that a drawing shows about its seam.
 import ./cloth { Cloth }
+import ./edge { Edge }
 import ./fold
 import ./grid { Grid }
 import ./piece
 import ./stitch { Stitch }
 import ./strip
+import ./walls { Walls }
 
 pub data Seam {
   grid: Grid,
   cloth: Cloth,
   stitches: List<Stitch>,  // in the order that they're sewn
+  edges: List<Edge>,
 }
 
 pub data NoCloth {}
@@ -21,5 +24,6 @@ pub fn Seam.read(text: Str) -> Seam {
   if strips.is_empty() { fail NoCloth {} }
   stitches = stitch.find_all(grid)
   piece_of = piece.trace(strips.size, piece.joins(strips, folds))
-  Seam { grid, cloth: Cloth(strips, piece_of), stitches }
+  edges = edge.find_all(strips, Walls(strips, folds, stitches))
+  Seam { grid, cloth: Cloth(strips, piece_of), stitches, edges }
 }

@@ -10,6 +10,10 @@ pub data End { column: Int, ending: Ending }
 
 pub data Strip { row: Int, left: End, right: End }
 
+pub fn Strip.end(self, side: Side) -> End {
+  if side == :left { @left } else { @right }
+}
+
 // Finds the strips, in reading order.
 pub fn find_all(grid: Grid, folds: [Fold]) -> List<Strip> {
   var tips = Map<Spot, Side>()

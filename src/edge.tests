@@ -1,0 +1,33 @@
+import ./helpers { at, seam_of }
+
+fn verdicts_in(rows: [Str]) -> List<Verdict> { seam_of(rows).edges.map(edge => edge.verdict) }
+
+test "only the ends that are cut are edges" {
+  expect seam_of(["~--)", " --)"]).edges
+    == [Edge { strip: 1, side: :left, spot: at(2, 2), verdict: :exposed }]
+  expect verdicts_in(["-"]) == [:exposed, :exposed]
+  expect verdicts_in(["(-)", "(-)"]).is_empty()
+}
+
+test "a hem that's turned twice hides its edge only once it's sewn" {
+  expect verdicts_in(["   1", "~--|--)", " (-|- )", " (-|--)"]) == [:enclosed]
+  expect verdicts_in(["~-----)", " (--- )", " (----)"]) == [:exposed]
+}
+
+test "a hem that's turned once shows its edge" {
+  expect verdicts_in(["   1", "~--|--)", "  -|--)"]) == [:exposed]
+}
+
+test "a stitch that misses the lowest layer leaves a way in" {
+  expect verdicts_in(["   1", "~--|--)", "~--|- )", "~-----)"]) == [:exposed]
+}
+
+test "an edge that's covered on both sides is exposed while the layers are open" {
+  expect verdicts_in([" 1", "~|-----~", "~|--", "~|-----~"]) == [:exposed]
+  expect verdicts_in([" 1    2", "~|----|~", "~|--  |", "~|----|~"]) == [:enclosed]
+}
+
+test "an edge against a stitch is on the side that its cloth is" {
+  expect verdicts_in(["  1", "~-|--)", "~-|  )", "~-|--)"]) == [:exposed]
+  expect verdicts_in(["  1", "~-|--)", "  |- )", "~-|--)"]) == [:enclosed, :enclosed]
+}
