@@ -10,7 +10,7 @@ test "only the ends that are cut are edges" {
 }
 
 test "a hem that's turned twice hides its edge only once it's sewn" {
-  expect verdicts_in(["   1", "~--|--)", " (-|- )", " (-|--)"]) == [:enclosed]
+  expect verdicts_in(["   1", "~--|--)", " (-|- )", " (-|--)"]) == [:enclosed_by_stitch(1)]
   expect verdicts_in(["~-----)", " (--- )", " (----)"]) == [:exposed]
 }
 
@@ -24,10 +24,21 @@ test "a stitch that misses the lowest layer leaves a way in" {
 
 test "an edge that's covered on both sides is exposed while the layers are open" {
   expect verdicts_in([" 1", "~|-----~", "~|--", "~|-----~"]) == [:exposed]
-  expect verdicts_in([" 1    2", "~|----|~", "~|--  |", "~|----|~"]) == [:enclosed]
+  expect verdicts_in([" 1    2", "~|----|~", "~|--  |", "~|----|~"]) == [:enclosed_by_stitch(2)]
 }
 
 test "an edge against a stitch is on the side that its cloth is" {
   expect verdicts_in(["  1", "~-|--)", "~-|  )", "~-|--)"]) == [:exposed]
-  expect verdicts_in(["  1", "~-|--)", "  |- )", "~-|--)"]) == [:enclosed, :enclosed]
+  expect verdicts_in(["  1", "~-|--)", "  |- )", "~-|--)"])
+    == [:enclosed_by_stitch(1), :enclosed_by_stitch(1)]
+}
+
+test "an edge is enclosed by the first stitch that shuts it in" {
+  expect verdicts_in([" 1 2", "~|-|--)", "~|-|- )", "~|-|--)"]) == [:enclosed_by_stitch(1)]
+  expect verdicts_in([" 2 1", "~|-|--)", "~|-|- )", "~|-|--)"]) == [:enclosed_by_stitch(1)]
+  expect verdicts_in([" 7    3", "~|----|~", "~|--  |", "~|----|~"]) == [:enclosed_by_stitch(7)]
+}
+
+test "a tube encloses an edge with no stitch" {
+  expect verdicts_in(["(---)", "( - )", "(---)"]) == [:enclosed_by_cloth, :enclosed_by_cloth]
 }

@@ -1,4 +1,6 @@
 // The space that cloth and stitches cut off from the outside.
+import ./grid { Spot }
+import ./stitch { Stitch }
 import ./walls { Gap, Walls }
 
 // Whether no step from the gap leads out of the region.
@@ -29,12 +31,51 @@ pub fn find(walls: Walls) -> Set<Gap> {
   }
 
   var gaps = walls.inner_gaps()
-  drain(walls, edit gaps, gaps.keys())
+  _ = drain(walls, edit gaps, gaps.keys())
   gaps
 }
 
-// Removes the gaps from which there's a way out of the region. Any leak has to be among `suspects`.
-fn drain(walls: Walls, edit region: Set<Gap>, take suspects: List<Gap>) {
+// For each gap that's shut in, gives the number of the stitch whose sewing shuts it. A gap that
+// cloth alone shuts in is left out. This unpicks the stitches from the last, and sees what opens.
+pub fn closing_stitches(
+  take walls: Walls,
+  take shut_in: Set<Gap>,
+  stitches: [Stitch],
+) -> Map<Gap, Int> {
+  proved require is_pocket(walls, shut_in)
+
+  var closed_by = Map<Gap, Int>()
+  for stitch in reverse stitches {
+    invariant is_sealed(walls, shut_in)
+
+    for row in stitch.top..stitch.bottom {
+      invariant is_sealed(walls, shut_in)
+
+      opened = unpick(edit walls, edit shut_in, Spot { row, column: stitch.column })
+      for gap in opened { closed_by[gap] = stitch.number }
+    }
+  }
+
+  closed_by
+}
+
+// Takes out one wall that goes down, and returns the gaps that this opens.
+fn unpick(edit walls: Walls, edit shut_in: Set<Gap>, wall: Spot) -> List<Gap> {
+  proved require is_sealed(walls, shut_in)
+
+  claim is_sealed(walls, shut_in)
+
+  walls.down.swap_remove(wall)
+  beside: List<Gap> = [
+    Gap { row: wall.row, column: wall.column - 1 },
+    Gap { row: wall.row, column: wall.column },
+  ]
+  drain(walls, edit shut_in, beside)
+}
+
+// Removes and returns the gaps from which there's a way out of the region. Every gap that's one
+// step from leaving it has to be among `suspects`.
+fn drain(walls: Walls, edit region: Set<Gap>, take suspects: List<Gap>) -> List<Gap> {
   proved require every gap in region { suspects.has(gap) or is_tight(walls, region, gap) }
 
   claim is_sealed(walls, region) and is_within(region, old region)
@@ -42,6 +83,7 @@ fn drain(walls: Walls, edit region: Set<Gap>, take suspects: List<Gap>) {
     if is_sealed(walls, part) and is_within(part, old region) { is_within(part, region) }
   }
 
+  var drained = List<Gap>()
   while suspects.pop() is some(suspect) {
     invariant every gap in region { suspects.has(gap) or is_tight(walls, region, gap) }
     invariant is_within(region, old region)
@@ -53,8 +95,11 @@ fn drain(walls: Walls, edit region: Set<Gap>, take suspects: List<Gap>) {
     steps = walls.steps_from(suspect)
     if steps.all(to => region.has(to)) { continue }
     region.swap_remove(suspect)
+    drained.push(suspect)
     suspects.extend(steps)
   }
+
+  drained
 }
 
 // However long a route is, if it starts in a pocket and crosses no wall, it never gets outside.

@@ -1,6 +1,7 @@
 // The description that a trainee reads.
 import ./cloth { Cloth }
-import ./edge { Edge }
+import ./edge { Edge, Verdict }
+import ./grid { Spot }
 import ./piece
 import ./seam { Seam }
 import ./stitch { Stitch }
@@ -8,8 +9,10 @@ import ./strip { Strip }
 
 pub fn describe(seam: Seam) -> Text {
   var sections: List<Text> = [section("Pieces", describe_pieces(seam.cloth))]
+  remarks = edge_remarks(seam)
   for stitch in seam.stitches {
-    sections.push(section("Stitch {stitch.number}", describe_layers(seam.cloth, stitch)))
+    lines = describe_layers(seam.cloth, stitch) + (remarks.get(stitch.number) else [])
+    sections.push(section("Stitch {stitch.number}", lines))
   }
 
   sections.push(section("Cut edges", describe_edges(seam)))
@@ -69,9 +72,41 @@ table times(count: Int) -> Text {
   else => "{count} times"
 }
 
+// Says what the stitches do to the cut edges, by stitch number.
+fn edge_remarks(seam: Seam) -> Map<Int, List<Text>> {
+  var stitch_at = Map<Spot, Int>()
+  for stitch in seam.stitches {
+    for row in stitch.top..=stitch.bottom {
+      stitch_at[Spot { row, column: stitch.column }] = stitch.number
+    }
+  }
+
+  var remarks = Map<Int, List<Text>>()
+  for edge in seam.edges {
+    name = edge_name(seam.cloth, edge)
+    if stitch_at.get(edge.spot.moved(0, edge.side.step)) is some(number) {
+      remarks.get_or_insert(number, []).push("Just misses the {name}.")
+    }
+
+    if edge.verdict is :enclosed_by_stitch(number) {
+      remarks.get_or_insert(number, []).push("Encloses the {name}.")
+    }
+  }
+
+  remarks
+}
+
 fn describe_edges(seam: Seam) -> List<Text> {
   if seam.edges.is_empty() { return ["None."] }
-  seam.edges.map(edge => "The {edge_name(seam.cloth, edge)} is {edge.verdict.name}.")
+  seam.edges.map(edge => "The {edge_name(seam.cloth, edge)} is {verdict_words(edge.verdict)}.")
+}
+
+fn verdict_words(verdict: Verdict) -> Text {
+  match verdict {
+    :exposed => "exposed"
+    :enclosed_by_stitch(number) => "enclosed, once stitch {number} is sewn"
+    :enclosed_by_cloth => "enclosed, inside a tube"
+  }
 }
 
 fn edge_name(cloth: Cloth, edge: Edge) -> Text {

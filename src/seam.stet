@@ -24,6 +24,6 @@ pub fn Seam.read(text: Str) -> Seam {
   if strips.is_empty() { fail NoCloth {} }
   stitches = stitch.find_all(grid)
   piece_of = piece.trace(strips.size, piece.joins(strips, folds))
-  edges = edge.find_all(strips, Walls(strips, folds, stitches))
+  edges = edge.find_all(strips, Walls(strips, folds, stitches), stitches)
   Seam { grid, cloth: Cloth(strips, piece_of), stitches, edges }
 }
