@@ -39,7 +39,7 @@ pub fn Grid.read(text: Str) -> Grid {
       }
     }
 
-    rows.push(Row { drawn: drawn.trim_end(), note: line[drawn.size..] })
+    rows.push(Row { drawn, note: line[drawn.size..] })
   }
 
   Grid { rows }

@@ -8,7 +8,7 @@ test "glyphs are found by row and column, and the paper around them is blank" {
 }
 
 test "a note may be in any script, and is no part of the drawing" {
-  expect Grid.read("---  # ስፌት |1|").rows == [Row { drawn: "---", note: "# ስፌት |1|" }]
+  expect Grid.read("---  # ስፌት |1|").rows == [Row { drawn: "---  ", note: "# ስፌት |1|" }]
 }
 
 test "a file from Windows reads the same" {

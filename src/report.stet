@@ -2,13 +2,19 @@
 import ./cloth { Cloth }
 import ./edge { Edge, Verdict }
 import ./grid { Spot }
+import ./marked
 import ./piece
 import ./seam { Seam }
 import ./stitch { Stitch }
 import ./strip { Strip }
 
 pub fn describe(seam: Seam) -> Text {
-  var sections: List<Text> = [section("Pieces", describe_pieces(seam.cloth))]
+  var sections: List<Text> = [
+    section("Marked copy", marked.rows(seam)),
+    section("Key", marked.key),
+    section("Pieces", describe_pieces(seam.cloth)),
+  ]
+
   remarks = edge_remarks(seam)
   for stitch in seam.stitches {
     lines = describe_layers(seam.cloth, stitch) + (remarks.get(stitch.number) else [])

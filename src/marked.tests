@@ -1,0 +1,25 @@
+import ./helpers { seam_of }
+
+test "passages, edges and pieces are marked where they're drawn" {
+  expect rows(seam_of(["   1", "~--|----)", " --|- - )", "   |    )", "~--|----)"])) == [
+    "1     1",
+    "2  ~--+----)   A",
+    "3   x-+o o )   B, C (loose)",
+    "4     |    )",
+    "5  ~--+----)   A",
+  ]
+}
+
+test "a stitch that misses the cloth isn't marked as passing through it" {
+  expect rows(seam_of(["  1", "--|"])) == ["1    1", "2  xx|   A (loose)"]
+}
+
+test "notes are kept, without their control characters" {
+  expect rows(seam_of(["  # ስፌት", "~-~ #\ttop\u{1b}"]))
+    == ["1    # ስፌት", "2  ~-~   A (loose)  # top\u{fffd}"]
+}
+
+test "row numbers of any length leave the drawing lined up" {
+  expect rows(seam_of(List.filled(10, "~-~")))[8..]
+    == [" 9  ~-~   I (loose)", "10  ~-~   J (loose)"]
+}
