@@ -115,9 +115,13 @@ fn verdict_words(verdict: Verdict) -> Text {
   }
 }
 
+// A side is named only for a single dash, whose edges share a spot. To someone who sews, "right"
+// suggests the right side of the fabric.
 fn edge_name(cloth: Cloth, edge: Edge) -> Text {
+  strip = cloth.strips[edge.strip]
+  end = if strip.left.column == strip.right.column { " ({edge.side.name} end)" } else { "" }
   owner = piece.name(cloth.piece_of[edge.strip])
-  "{edge.side.name} edge of {owner} (row {edge.spot.row}, column {edge.spot.column})"
+  "edge of {owner} at row {edge.spot.row}, column {edge.spot.column}{end}"
 }
 
 fn describe_loose_pieces(seam: Seam) -> List<Text> {

@@ -39,19 +39,19 @@ test "each loose piece is named" {
 
 test "each cut edge gets a verdict" {
   expect describe_edges(seam_of(["  1", "~-|--)", " -|- )", "~-|--)"])) == [
-    "The left edge of B (row 3, column 2) is exposed.",
-    "The right edge of B (row 3, column 4) is enclosed, once stitch 1 is sewn.",
+    "The edge of B at row 3, column 2 is exposed.",
+    "The edge of B at row 3, column 4 is enclosed, once stitch 1 is sewn.",
   ]
   expect describe_edges(seam_of(["(---)", "( - )", "(---)"]))[0]
-    == "The left edge of B (row 2, column 3) is enclosed, inside a tube."
+    == "The edge of B at row 2, column 3 (left end) is enclosed, inside a tube."
   expect describe_edges(seam_of(["~-~"])) == ["None."]
 }
 
 test "a stitch is told which edges it encloses, and which it just misses" {
   expect edge_remarks(seam_of(["  4", "~-|--)", "~-|  )", "~-|--)"]))[4]
-    == ["Just misses the right edge of B (row 3, column 2)."]
+    == ["Just misses the edge of B at row 3, column 2."]
   expect edge_remarks(seam_of(["  4", "~-|--)", "~-|- )", "~-|--)"]))[4]
-    == ["Encloses the right edge of B (row 3, column 4)."]
+    == ["Encloses the edge of B at row 3, column 4."]
 }
 
 expect listed(["A"]) == "A" and listed(["A", "B", "C"]) == "A, B and C"
