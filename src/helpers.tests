@@ -16,3 +16,11 @@ pub fn refusal(read_drawing: fn() fails Mistake) -> (Int, Int, Problem)? {
 
   none
 }
+
+const examples = embed "../examples/"
+
+// Returns one of the drawings that come with the program.
+pub fn example(name: Str) -> Text {
+  found = examples.first_where(file => file.0 == "{name}.txt") else panic("no such example")
+  found.1.utf8_lossy()
+}

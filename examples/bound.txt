@@ -1,0 +1,7 @@
+# Bound edge
+          1
+       (--|------)
+       (--|---   )
+~---------|----- )
+       (--|---   )
+       (--|------)

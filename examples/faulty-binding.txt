@@ -1,0 +1,5 @@
+# A binding whose stitch misses the cloth
+          1
+        --|------)
+~-------  |      )
+        --|------)

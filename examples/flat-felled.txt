@@ -1,0 +1,6 @@
+# Flat-felled seam
+         1       2
+~--------|-------|---)
+     (---|-------|-- )
+     ( --|-------|---)
+     (---|-------|--------~

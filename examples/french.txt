@@ -1,0 +1,9 @@
+# French seam
+       2
+~------|------------)
+       |       1    )
+       |   ----|----)
+       |       |
+       |   ----|----)
+       |            )
+~------|------------)

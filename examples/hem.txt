@@ -1,0 +1,5 @@
+# Hem, turned twice
+          1
+~---------|-------)
+       (--|----   )
+       (--|-------)

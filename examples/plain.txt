@@ -1,0 +1,4 @@
+# Plain seam
+           1
+~----------|-----
+~----------|-----

@@ -1,0 +1,21 @@
+import ./helpers { example }
+
+// Sums a seam up as the layers of each stitch, the numbers of enclosed and exposed edges, and the
+// loose pieces.
+fn findings(name: Str) -> (List<Text>, Int, Int, List<Text>) {
+  seam = Seam.read(example(name))
+  layers = seam.stitches.map(stitch => seam.cloth.pieces_caught_by(stitch).map(piece.name).join(""))
+  exposed = seam.edges.count(edge => edge.verdict == :exposed)
+  loose = seam.cloth.loose_pieces(seam.stitches).map(piece.name)
+  (layers, seam.edges.size - exposed, exposed, loose)
+}
+
+test "the common seams come out as a sewing manual has them" {
+  expect findings("plain") == (["AB"], 0, 2, [])
+  expect findings("french") == (["AB", "AB"], 2, 0, [])
+  expect findings("flat-felled") == (["ABAB", "ABAB"], 2, 0, [])
+  expect findings("hem") == (["AAA"], 1, 0, [])
+  expect findings("bound") == (["AABAA"], 3, 0, [])
+  expect findings("piping") == (["ABBD"], 2, 4, ["C"])
+  expect findings("faulty-binding") == (["AA"], 0, 3, ["B"])
+}
