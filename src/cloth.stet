@@ -112,18 +112,16 @@ pub fn Cloth.loose_pieces(self, stitches: [Stitch]) -> Set<Piece> {
       == (@piece_of.has(piece) and not any stitch in stitches { @catches(stitch, piece) })
   }
 
-  var loose = Set.of(@piece_of)
+  var caught = Set<Piece>()
   for done, stitch in stitches {
     invariant every piece: Piece {
-      loose.has(piece)
-        == (@piece_of.has(piece)
-          and not any earlier in stitches[..done] { @catches(earlier, piece) })
+      caught.has(piece) == any earlier in stitches[..done] { @catches(earlier, piece) }
     }
 
-    loose.remove_all(Set.of(@pieces_caught_by(stitch)))
+    caught.extend(@pieces_caught_by(stitch))
   }
 
-  loose
+  Set.of(@piece_of).difference(caught)
 }
 
 // Lists the piece of each layer, from the top.

@@ -75,7 +75,7 @@ fn describe_layers(cloth: Cloth, stitch: Stitch) -> List<Text> {
 table times(count: Int) -> Text {
   1    => "once"
   2    => "twice"
-  else => "{count} times"
+  else => "{count.with_commas()} times"
 }
 
 // Says what the stitches do to the cut edges, by stitch number.

@@ -18,6 +18,18 @@ expect_text() {
   grep -qF -- "$2" "$1" || { echo "expected '$2' in $1, but got: $(cat "$1")"; exit 1; }
 }
 
+cat > hem <<'END'
+     1
+~----|----)
+  (--|--  )
+  (--|----)
+END
+expect_exit 0 "$PROGRAM" hem
+expect_text out '(--+-o  )   A'
+expect_text out 'Passes through 3 layers'
+expect_text out 'The edge of A at row 3, column 8 is enclosed, once stitch 1 is sewn.'
+"$PROGRAM" < hem | cmp - out
+
 printf ' --=--\n' > faulty
 expect_exit 1 "$PROGRAM" faulty
 expect_text err 'row 1, column 4'

@@ -1,0 +1,42 @@
+#!/bin/sh
+# Runs drawings far larger than anyone would type through the built program, $PROGRAM.
+set -eu
+
+expect_count() {
+  found=$(grep -c -- "$2" out || true)
+  [ "$found" = "$1" ] || { echo "expected $1 of '$2', but got $found"; exit 1; }
+}
+
+# One piece of 1,000 columns that's folded 999 times, with a stitch through it all.
+awk 'BEGIN {
+  for (i = 0; i < 990; i++) dashes = dashes "-"
+  print "    1"
+  for (row = 0; row < 1000; row++) {
+    left = (row == 0 || row == 999) ? " -" : int((row - 1) / 2) % 2 ? " (" : "(-"
+    print left "--|" dashes (int(row / 2) % 2 ? "-)" : ")")
+  }
+}' > folded
+"$PROGRAM" folded > out
+expect_count 1 'A has 999 folds'
+expect_count 1 'Passes through 1,000 layers'
+expect_count 1 'Catches A 1,000 times'
+
+# 100,000 stitches in a row, with a scrap of cloth shut in between each two.
+awk 'function repeat(text) { for (i = 0; i < 100000; i++) printf "%s", text; print "" }
+BEGIN {
+  for (i = 1; i <= 100000; i++) printf " %-7d", i
+  print ""
+  repeat("-|------"); repeat(" |  --  "); repeat("-|------")
+}' > quilted
+timeout 30 "$PROGRAM" quilted > out
+expect_count 199998 'is enclosed'
+expect_count 6 'is exposed'
+expect_count 100000 'No stitch catches'
+
+# One very long row above many short ones, which mustn't cost their product.
+awk 'BEGIN {
+  for (i = 0; i < 50000; i++) printf "-"
+  for (i = 0; i < 50000; i++) printf "\n--"
+}' > ragged
+timeout 30 "$PROGRAM" ragged > out
+expect_count 50001 'No stitch catches'
