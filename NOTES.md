@@ -13,3 +13,17 @@
 5. Every piece that no stitch catches is reported, and no other.
 6. The marked copy is my own drawing, with nothing moved, and it agrees with the description.
 7. If my drawing breaks the notation, I'm shown where, and given no report that's built on a guess.
+
+## Other rules
+- Pieces are lettered A to Z, then AA and so on, in the order that a reader meets them. Rows and columns count from 1, and include rows that are blank or hold notes.
+- A line that has a stitch in it, `--|--`, is one line. Two edges that meet at a stitch need a space.
+- Two folds that face the same way in one column need a blank between their brackets. Otherwise they'd look like one fold with two edges tucked in, so they're refused.
+- A line that touches the back of a bracket, or a number, is refused.
+- Each stitch has one number, and no two have the same. Numbers may skip, and must be below 2^63. A number between two stitches belongs to the lower one.
+- Numbers, notes and `~` shut nothing in.
+- The stitch that encloses an edge is the first after whose sewing the edge is shut in, with all the folds as they're drawn.
+- Cloth that's folded into a ring is a tube with no cut edges. It encloses what's inside it without any stitch.
+- A piece is loose if no stitch passes through it, even when it's shut in, as a piping cord is. A piece that's stitched only to itself isn't loose, and that stitch is said to catch no other piece.
+- A stitch that passes through no cloth is reported, and isn't a mistake. A drawing with no cloth is one.
+- Only the first mistake that's found is shown.
+- In the marked copy, a note that follows cloth moves right to make room for the letters. A note's tabs become spaces, and its other control characters are replaced.
