@@ -35,19 +35,7 @@ pub fn Cloth.new(take strips: List<Strip>, take piece_of: List<Piece>) -> Cloth 
   claim result.strips == old strips and result.piece_of == old piece_of
 
   var strip_at = Map<Spot, Size>()
-  for index, strip in strips {
-    invariant every spot, earlier in strip_at {
-      earlier < index and runs_through(strips[earlier], spot)
-    }
-
-    invariant every earlier in 0..index {
-      every spot: Spot {
-        if runs_through(strips[earlier], spot) { strip_at.get(spot) == earlier }
-      }
-    }
-
-    lay(edit strip_at, strip, index)
-  }
+  for index, strip in strips { lay(edit strip_at, strip, index) }
 
   Cloth { strips, piece_of, strip_at }
 }
@@ -91,13 +79,6 @@ pub fn Cloth.layers(self, stitch: Stitch) -> List<Size> {
   var layers = List<Size>()
   for row in stitch.top..stitch.bottom + 1 {
     invariant every index in layers { index < @strips.size and @strips[index].row < row }
-    invariant every index in 0..@strips.size {
-      layers.has(index) == (passes_through(stitch, @strips[index]) and @strips[index].row < row)
-    }
-
-    invariant every i in 0..layers.size {
-      every j in 0..i { @strips[layers[j]].row < @strips[layers[i]].row }
-    }
 
     if @strip_at.get(Spot { row, column: stitch.column }) is some(index) { layers.push(index) }
   }

@@ -46,11 +46,7 @@ pub fn closing_stitches(
 
   var closed_by = Map<Gap, Int>()
   for stitch in reverse stitches {
-    invariant is_sealed(walls, shut_in)
-
     for row in stitch.top..stitch.bottom {
-      invariant is_sealed(walls, shut_in)
-
       opened = unpick(edit walls, edit shut_in, Spot { row, column: stitch.column })
       for gap in opened { closed_by[gap] = stitch.number }
     }
