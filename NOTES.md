@@ -17,6 +17,7 @@
 ## Other rules
 - Pieces are lettered A to Z, then AA and so on, in the order that a reader meets them. Rows and columns count from 1, and include rows that are blank or hold notes.
 - A line that has a stitch in it, `--|--`, is one line. Two edges that meet at a stitch need a space.
+- A line needs at least one `-` or `+`, so `(|~` is a fold with no line, and is refused.
 - Two folds that face the same way in one column need a blank between their brackets. Otherwise they'd look like one fold with two edges tucked in, so they're refused.
 - A line that touches the back of a bracket, or a number, is refused.
 - Each stitch has one number, and no two have the same. Numbers may skip, and must be below 2^63. A number between two stitches belongs to the lower one.

@@ -23,6 +23,11 @@ test "a line reaches its fold through a stitch" {
     == [Fold { top: at(1, 3), bottom: at(3, 3), open_side: :left }]
 }
 
+test "a stitch alone is no line" {
+  expect refused(["(|~", "(|-"]) == (1, 1, :unjoined_fold)
+  expect refused(["(+~", "(|-"]) is none
+}
+
 test "folds nest" {
   expect folds_in(["---)", "--))", "--))", "---)"]).map(fold => (fold.top, fold.bottom))
     == [(at(1, 4), at(4, 4)), (at(2, 3), at(3, 3))]

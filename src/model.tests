@@ -5,7 +5,7 @@ import ./marked
 import ./mistake { Mistake }
 import ./report
 import ./seam { NoCloth, Seam }
-import ./sketch { Cell, Sketch, height, width }
+import ./sketch { Cell, Sketch }
 
 // Paints the cloth and the stitches up to this number, and returns where the water gets to.
 fn wet_points(sketch: Sketch, last_stitch: Int) -> Set<Cell> {
@@ -20,7 +20,10 @@ fn wet_points(sketch: Sketch, last_stitch: Int) -> Set<Cell> {
 
   var wet = Set<Cell>(), flowing: List<Cell> = [(-1, -1)]
   while flowing.pop() is some((y, x)) {
-    if not (-1 <= y <= 2 * height and -1 <= x <= 2 * width) or painted.has((y, x)) { continue }
+    if not (-1 <= y <= 2 * sketch.height and -1 <= x <= 2 * sketch.width) or painted.has((y, x)) {
+      continue
+    }
+
     if wet.add((y, x)) {
       flowing.extend([(y - 1, x), (y + 1, x), (y, x - 1), (y, x + 1)])
     }
@@ -35,12 +38,17 @@ fn expected_edges(sketch: Sketch) -> Map<Cell, Verdict> {
     for end in piece.cut_ends { verdicts[end] = :exposed }
   }
 
-  for number in sketch.stitches.map(stitch => stitch.number).sorted() {
+  // No stitch has the number -1, so the first pouring is over the cloth alone.
+  for number in [-1] + sketch.stitches.map(stitch => stitch.number).sorted() {
     wet = wet_points(sketch, number)
     for (row, column) in verdicts.keys() {
       touching = [(2 * row, 2 * column - 1), (2 * row, 2 * column + 1)]
       if verdicts[(row, column)] == :exposed and not touching.any(point => wet.has(point)) {
-        verdicts[(row, column)] = :enclosed_by_stitch(number)
+        verdicts[(row, column)] = if number < 0 {
+          :enclosed_by_cloth
+        } else {
+          :enclosed_by_stitch(number)
+        }
       }
     }
   }
@@ -94,7 +102,7 @@ fn compare_with_model(sketch: Sketch) -> List<Verdict> {
   }
 
   verdicts = expected_edges(sketch)
-  expect seam.edges.size == verdicts.size
+  expect seam.edges.size == sketch.pieces.sum(piece => piece.cut_ends.size)
   expect Map.of(seam.edges, edge => ((edge.spot.row - 1, edge.spot.column - 1), edge.verdict))
     == verdicts
 
@@ -114,12 +122,24 @@ fn drawing_in(row: Str) -> Str {
 
 test "any sketch is read as it was drawn" (seed: Int) { _ = compare_with_model(Sketch.of(seed)) }
 
-test "the sketches have plenty of edges of both kinds" {
+fn has_plenty_of_each(verdicts: [Verdict], plenty: Int) -> Bool {
+  verdicts.count(verdict => verdict == :exposed) > plenty
+    and verdicts.count(verdict => verdict is :enclosed_by_stitch(_)) > plenty
+    and verdicts.count(verdict => verdict == :enclosed_by_cloth) > plenty
+}
+
+test "the sketches have plenty of edges of each kind" {
   set_time_limit(120s)
   var verdicts = List<Verdict>()
   for seed in 0..1500 { verdicts.append(compare_with_model(Sketch.of(seed))) }
-  exposed = verdicts.count(verdict => verdict == :exposed)
-  expect exposed > 200 and verdicts.size - exposed > 200
+  expect has_plenty_of_each(verdicts, 200)
+}
+
+test "so do large sketches, with deep folds and long stitches" {
+  set_time_limit(120s)
+  var verdicts = List<Verdict>()
+  for seed in 0..100 { verdicts.append(compare_with_model(Sketch.of(seed, 40, 60))) }
+  expect has_plenty_of_each(verdicts, 20)
 }
 
 table Slip      | typed: Char {

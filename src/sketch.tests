@@ -1,25 +1,29 @@
 // Draws random seams, and remembers what it drew. It uses none of the program's code.
 import random
 
-pub const height = 12
-pub const width = 20
-
 // Here rows and columns count from 0.
 pub type Cell = (Int, Int)
 
-// The path lists every cell of the piece, in order from one end to the other.
+type Stroke = (Cell, Char)
+
+// The path lists every cell of the piece, in order from one end to the other. A tube's path ends
+// with the cell that it began with.
 pub data Drawn { path: List<Cell>, cut_ends: List<Cell> }
 
 pub data Sewn { number: Int, path: List<Cell> }
 
 pub data Sketch {
+  height: Int,
+  width: Int,
   ink: Map<Cell, Char> = Map(),  // A fold's undrawn tip is held by a space.
   pieces: List<Drawn> = [],
   stitches: List<Sewn> = [],
 }
 
-pub fn Sketch.of(seed: Int) -> Sketch {
-  var rng = random.new(seed), sketch = Sketch {}
+// Lines, folds and stitches all grow with the paper.
+pub fn Sketch.of(seed: Int, height: Int = 12, width: Int = 20) -> Sketch {
+  var rng = random.new(seed), sketch = Sketch { height, width }
+  for _ in 0..rng.below(3) { sketch.try_tube(edit rng) }
   for _ in 0..rng.between(1, 60) { sketch.try_piece(edit rng) }
   var numbers: List<Int> = [1, 2, 3, 4, 5, 6, 7, 8, 9]
   rng.shuffle(edit numbers)
@@ -34,8 +38,8 @@ pub fn Sketch.of(seed: Int) -> Sketch {
 
 pub fn Sketch.text(self) -> Text {
   var text = ""
-  for row in 0..height {
-    for column in 0..width { text.push_char(@ink.get((row, column)) else ' ') }
+  for row in 0..@height {
+    for column in 0..@width { text.push_char(@ink.get((row, column)) else ' ') }
     text.add("\n")
   }
 
@@ -44,66 +48,112 @@ pub fn Sketch.text(self) -> Text {
 
 // Wanders to and fro, and keeps the piece if there's room for it.
 fn Sketch.try_piece(edit self, edit rng: random.Rng) {
-  var row = 1 + rng.below(height - 1), column = rng.below(width)
+  var row = 1 + rng.below(@height - 1), column = rng.below(@width)
   var heading = if rng.chance(0.5) { 1 } else { -1 }
-  var strokes: List<(Cell, Char)> = [((row, column), if rng.chance(0.2) { '~' } else { '-' })]
+  var strokes: List<Stroke> = [((row, column), '-')]
+  if rng.chance(0.2) { strokes.insert(0, ((row, column - heading), '~')) }
   for leg in 0..=rng.below(4) {
     if leg > 0 {
-      rise = if rng.chance(0.5) { 1 } else { -1 }
-      depth = 1 + rng.below(5)
-      hides_tips = depth > 1 and rng.chance(0.3)
-      bracket: Char = if heading == 1 { ')' } else { '(' }
+      drop = (1 + rng.below(@height / 2 - 1)) * if rng.chance(0.5) { 1 } else { -1 }
       column += heading
-      for step in 0..=depth {
-        is_hidden = hides_tips and (step == 0 or step == depth)
-        strokes.push(((row + rise * step, column), if is_hidden { ' ' } else { bracket }))
-      }
-
-      row += rise * depth
+      strokes.append(fold_strokes(edit rng, (row, column), row + drop, heading))
+      row += drop
       heading = -heading
     }
 
-    for _ in 0..2 + rng.below(14) {
+    for _ in 0..min(leg, 1) + rng.below(@width - 4) {
       column += heading
       strokes.push(((row, column), '-'))
     }
   }
 
   if rng.chance(0.2) { strokes.push(((row, column + heading), '~')) }
-  if not @has_room_for(strokes) { return }
-  for (cell, glyph) in strokes { @ink[cell] = glyph }
   ends = [strokes[0], strokes[strokes.size - 1]].filter(stroke => stroke.1 == '-')
-  @pieces.push(Drawn { path: strokes.map(stroke => stroke.0), cut_ends: ends.map(end => end.0) })
+  @draw_if_it_fits(strokes, ends.map(end => end.0))
+}
+
+// Goes round two or four folds, and back to where it began.
+fn Sketch.try_tube(edit self, edit rng: random.Rng) {
+  var turns = List<Cell>()
+  for turn in 0..2 + 2 * rng.below(2) {
+    from_side = rng.below(@width / 2 - 1)
+    column = if turn % 2 == 0 { from_side } else { @width - 1 - from_side }
+    turns.push((1 + rng.below(@height - 1), column))
+  }
+
+  var strokes = List<Stroke>()
+  for turn, (row, start) in turns {
+    (next_row, end) = turns[(turn + 1) % turns.size]
+    if next_row == row { return }
+    heading = (end - start).sign()
+    for step in 1..(end - start).abs() { strokes.push(((row, start + heading * step), '-')) }
+    strokes.append(fold_strokes(edit rng, (row, end), next_row, heading))
+  }
+
+  @draw_if_it_fits(strokes + [strokes[0]], [])
+}
+
+fn fold_strokes(edit rng: random.Rng, tip: Cell, last_row: Int, heading: Int) -> List<Stroke> {
+  (row, column) = tip
+  depth = (last_row - row).abs()
+  hides_tips = depth > 1 and rng.chance(0.3)
+  bracket: Char = if heading == 1 { ')' } else { '(' }
+  List.filled_by(depth + 1, step => {
+    is_hidden = hides_tips and (step == 0 or step == depth)
+    ((row + (last_row - row).sign() * step, column), if is_hidden { ' ' } else { bracket })
+  })
 }
 
 // Within a row, cloth may touch only what comes next along it, and so may a bracket in its column.
-fn Sketch.has_room_for(self, strokes: [(Cell, Char)]) -> Bool {
-  for i, ((row, column), glyph) in strokes {
-    if not (1 <= row < height and 0 <= column < width) { return false }
-    others = strokes[..max(i - 1, 0)] + @ink.map((cell, inked) => (cell, inked))
-    for ((other_row, other_column), other) in others {
-      if other_row == row and (other_column - column).abs() <= 1 { return false }
-      is_stacked = other_column == column and (other_row - row).abs() == 1
-      if is_stacked and glyph is '(' | ')' and other == glyph { return false }
-    }
+fn Sketch.draw_if_it_fits(edit self, strokes: [Stroke], cut_ends: [Cell]) {
+  path = strokes.map(stroke => stroke.0)
+  is_tube = path.size > 1 and path[0] == path[path.size - 1] and cut_ends.is_empty()
+  var ink = copy @ink
+  for (cell, glyph) in strokes[if is_tube { 1 } else { 0 }..] {
+    if not (1 <= cell.0 < @height and 0 <= cell.1 < @width) or ink.has(cell) { return }
+    ink[cell] = glyph
   }
 
-  true
+  piece = Drawn { path, cut_ends }
+  steps = piece.steps()
+  for ((row, column), glyph) in strokes {
+    beside = [(row, column - 1), (row, column + 1)].filter(cell => ink.has(cell))
+    stacked = [(row - 1, column), (row + 1, column)].filter(
+      cell => glyph is '(' | ')' and ink.get(cell) == glyph
+    )
+    if not (beside + stacked).all(cell => steps.has(((row, column), cell))) { return }
+  }
+
+  @ink = ink
+  @pieces.push(piece)
+}
+
+// Pairs each cell with those that come just before and after it along the cloth.
+pub fn Drawn.steps(self) -> Set<(Cell, Cell)> {
+  var steps = Set<(Cell, Cell)>()
+  for i in 1..@path.size {
+    steps.extend([(@path[i - 1], @path[i]), (@path[i], @path[i - 1])])
+  }
+
+  steps
 }
 
 fn Sketch.try_stitch(edit self, edit rng: random.Rng, number: Int) -> Bool {
-  (top, column) = (1 + rng.below(1 + rng.below(height - 1)), rng.below(width))
+  (top, column) = (1 + rng.below(1 + rng.below(@height - 1)), rng.below(@width))
   if [-1, 0, 1].any(side => @ink.has((top - 1, column + side))) { return false }
   var path = List<Cell>()
-  for row in top..min(top + 1 + rng.below(2 * height), height) {
+  for row in top..min(top + 1 + rng.below(2 * @height), @height) {
     if not @has_room_for_needle(row, column) { break }
     path.push((row, column))
   }
 
   if path.is_empty() { return false }
   @ink[(top - 1, column)] = Char(u8('0' + number))
-  for cell in path {
-    @ink[cell] = if @ink.has(cell) and rng.chance(0.3) { '+' } else { '|' }
+  for (row, _) in path {
+    // A bar over a line's only dash would leave no line to see.
+    is_only_dash = [column - 1, column + 1].all(side => @ink.get((row, side)) != '-')
+    is_plus = @ink.has((row, column)) and (is_only_dash or rng.chance(0.3))
+    @ink[(row, column)] = if is_plus { '+' } else { '|' }
   }
 
   @stitches.push(Sewn { number, path })
