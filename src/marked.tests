@@ -14,6 +14,16 @@ test "a stitch that misses the cloth isn't marked as passing through it" {
   expect rows(seam_of(["  1", "--|"])) == ["1    1", "2  xx|   A (loose)"]
 }
 
+test "an edge inside a tube is marked as enclosed" {
+  expect rows(seam_of(["(----)", "( -- )", "(----)"]))[1] == "2  ( oo )   B (loose)"
+}
+
+test "one very long row doesn't push the other rows' letters past column 120" {
+  long = "~{"-".repeat(150)}~"
+  expect rows(seam_of([long, "~-~"]))
+    == ["1  {long}   A (loose)", "2  {"~-~".pad_end(120)}   B (loose)"]
+}
+
 test "notes are kept, without their control characters" {
   expect rows(seam_of(["  # ስፌት", "~-~ #\ttop\u{1b}"]))
     == ["1    # ስፌት", "2  ~-~   A (loose)  # top\u{fffd}"]

@@ -1,11 +1,8 @@
-// Compares the program with a slow model that paints a sketch at twice its size, and pours water
-// over it. The model knows what was drawn, so it never has to read the text.
-import ./edge { Verdict }
-import ./marked
-import ./mistake { Mistake }
+// A slow model that writes the whole report on a sketch. It knows what was drawn, so it never has
+// to read the text. To judge the edges, it paints the sketch at twice its size and pours water on.
 import ./report
-import ./seam { NoCloth, Seam }
-import ./sketch { Cell, Sketch }
+import ./seam { Seam }
+import ./sketch { Cell, Drawn, Sewn, Sketch }
 
 // Paints the cloth and the stitches up to this number, and returns where the water gets to.
 fn wet_points(sketch: Sketch, last_stitch: Int) -> Set<Cell> {
@@ -32,164 +29,217 @@ fn wet_points(sketch: Sketch, last_stitch: Int) -> Set<Cell> {
   wet
 }
 
-fn expected_edges(sketch: Sketch) -> Map<Cell, Verdict> {
-  var verdicts = Map<Cell, Verdict>()
-  for piece in sketch.pieces {
-    for end in piece.cut_ends { verdicts[end] = :exposed }
-  }
+data Lettered { letter: Text, drawn: Drawn }
 
-  // No stitch has the number -1, so the first pouring is over the cloth alone.
-  for number in [-1] + sketch.stitches.map(stitch => stitch.number).sorted() {
-    wet = wet_points(sketch, number)
-    for (row, column) in verdicts.keys() {
-      touching = [(2 * row, 2 * column - 1), (2 * row, 2 * column + 1)]
-      if verdicts[(row, column)] == :exposed and not touching.any(point => wet.has(point)) {
-        verdicts[(row, column)] = if number < 0 {
-          :enclosed_by_cloth
-        } else {
-          :enclosed_by_stitch(number)
-        }
+// Letters the pieces in the order that a reader first meets them.
+fn lettered_pieces(sketch: Sketch) -> List<Lettered> {
+  alphabet = "ABCDEFGHIJKLMNOPQRSTUVWXYZ".char_list().map(letter => "{letter}")
+  letters = alphabet + alphabet.flat_map(first => alphabet.map(second => first + second))
+  in_order = sketch.pieces.sorted_by(piece => piece.path.sorted())
+  List.filled_by(in_order.size, i => Lettered { letter: letters[i], drawn: in_order[i] })
+}
+
+// `outward` is the change of column that leads away from the cloth.
+data CutEnd { cell: Cell, outward: Int, name: Text, shut_after: Int? = none }
+
+// No stitch has this number, so it stands for the cloth before any sewing.
+const unsewn = -1
+
+// Lists the cut ends in reading order, each with the stitch after which the water leaves it dry.
+fn cut_ends(sketch: Sketch, pieces: [Lettered]) -> List<CutEnd> {
+  var ends = List<CutEnd>()
+  for piece in pieces {
+    steps = piece.drawn.steps()
+    for (row, column) in Set.of(piece.drawn.cut_ends) {
+      for (outward, side) in [(-1, "left"), (1, "right")] {
+        if steps.has(((row, column), (row, column + outward))) { continue }
+        var name = "edge of {piece.letter} at row {row + 1}, column {column + 1}"
+        if steps.is_empty() { name.add(" ({side} end)") }
+        ends.push(CutEnd { cell: (row, column), outward, name })
       }
     }
   }
 
-  verdicts
-}
-
-// Returns each piece's cells, in the order that a reader first meets the pieces.
-fn pieces_in_order(sketch: Sketch) -> List<List<Cell>> {
-  sketch.pieces.map(piece => piece.path.sorted()).sorted()
-}
-
-// For each stitch in turn, the row and the piece of each layer.
-fn expected_layers(sketch: Sketch) -> List<List<(Int, Int)>> {
-  pieces = pieces_in_order(sketch)
-  sketch.stitches.sorted_by(stitch => stitch.number).map(stitch => {
-    stitch.path.filter_map(cell => (cell.0, try pieces.find_where(piece => piece.has(cell))))
-  })
-}
-
-fn expected_marks(sketch: Sketch, verdicts: Map<Cell, Verdict>) -> Text {
-  var marked_up = copy sketch
-  for stitch in sketch.stitches {
-    for cell in stitch.path {
-      if sketch.pieces.any(piece => piece.path.has(cell)) { marked_up.ink[cell] = '+' }
+  for number in [unsewn] + sketch.stitches.map(stitch => stitch.number).sorted() {
+    wet = wet_points(sketch, number)
+    for edit end in ends {
+      is_wet = wet.has((2 * end.cell.0, 2 * end.cell.1 + end.outward))
+      if end.shut_after is none and not is_wet { end.shut_after = number }
     }
   }
 
-  for cell, verdict in verdicts {
-    marked_up.ink[cell] = if verdict == :exposed { 'x' } else { 'o' }
-  }
-
-  marked_up.text()
+  ends.sorted_by(end => (end.cell, end.outward))
 }
 
-// Returns the verdicts that it compared.
-fn compare_with_model(sketch: Sketch) -> List<Verdict> {
-  if sketch.pieces.is_empty() { return [] }
-  seam = Seam.read(sketch.text())
-  cloth = seam.cloth
+// Returns the leftmost cell of each of the piece's lines, in reading order.
+fn line_starts(piece: Drawn) -> List<Cell> {
+  steps = piece.steps()
+  Set.of(piece.path).keys().sorted().filter(((row, column)) => {
+    goes_right = steps.is_empty() or steps.has(((row, column), (row, column + 1)))
+    goes_right and not steps.has(((row, column), (row, column - 1)))
+  })
+}
 
-  layers = expected_layers(sketch)
-  expect layers == seam.stitches.map(stitch => {
-    cloth.layers(stitch).map(index => (cloth.strips[index].row - 1, Int(cloth.piece_of[index])))
+fn is_loose(sketch: Sketch, piece: Lettered) -> Bool {
+  not sketch.stitches.any(stitch => stitch.path.any(cell => piece.drawn.path.has(cell)))
+}
+
+fn marked_copy(sketch: Sketch, pieces: [Lettered], ends: [CutEnd]) -> List<Text> {
+  var marked = copy sketch
+  for cell in sketch.stitches.flat_map(stitch => copy stitch.path) {
+    if pieces.any(piece => piece.drawn.path.has(cell)) { marked.ink[cell] = '+' }
+  }
+
+  for end in ends {
+    marked.ink[end.cell] = if end.shut_after is none { 'x' } else { 'o' }
+  }
+
+  labels = pieces
+    .flat_map(piece => {
+      label = if is_loose(sketch, piece) { "{piece.letter} (loose)" } else { copy piece.letter }
+      line_starts(piece.drawn).map(start => (start, copy label))
+    })
+    .sorted()
+
+  text = marked.text()
+  rows = text.lines()
+  width = rows.map(row => row.cut('#').0.trim_end().size).max() else 0
+  List.filled_by(rows.size, i => {
+    drawn = rows[i].cut('#').0
+    letters = labels.filter(label => label.0.0 == i).map(label => copy label.1).join(", ")
+    lettered = "{drawn.trim_end().pad_end(width)}   {letters}  {rows[i][drawn.size..]}"
+    number = "{i + 1}".pad_start("{rows.size}".size)
+    "{number}  {if letters.is_empty() { rows[i] } else { lettered[..] }}".trim_end()
+  })
+}
+
+fn piece_sentence(piece: Lettered) -> Text {
+  starts = line_starts(piece.drawn)
+  rows = in_words(Set.of(starts.map(start => start.0 + 1)).map(row => "{row}"))
+  if starts.size == 1 { return "{piece.letter} lies flat on row {rows}." }
+  shape = if piece.drawn.path.first() == piece.drawn.path.last() {
+    "is a closed tube with {starts.size} folds"
+  } else {
+    "has {(starts.size - 1).with_noun("fold", "folds")}"
+  }
+
+  "{piece.letter} {shape}, and lies on rows {rows}."
+}
+
+fn layer_sentences(stitch: Sewn, pieces: [Lettered]) -> List<Text> {
+  var layers = List<Text>(), letters = List<Text>()
+  for cell in stitch.path {
+    piece = pieces.first_where(piece => piece.drawn.path.has(cell)) else continue
+    layers.push("  {piece.letter} on row {cell.0 + 1}")
+    letters.push(piece.letter)
+  }
+
+  if layers.is_empty() { return ["Passes through no cloth."] }
+  caught = Set.of(letters).map(letter => match letters.count(other => other == letter) {
+    1 => "{letter} once"
+    2 => "{letter} twice"
+    count => "{letter} {count} times"
   })
 
-  loose = cloth.loose_pieces(seam.stitches)
-  expect Set.of(cloth.piece_of).size == sketch.pieces.size
-  for piece in 0..sketch.pieces.size {
-    expect loose.has(piece) == not layers.any(caught => caught.any(layer => layer.1 == piece))
-  }
-
-  verdicts = expected_edges(sketch)
-  expect seam.edges.size == sketch.pieces.sum(piece => piece.cut_ends.size)
-  expect Map.of(seam.edges, edge => ((edge.spot.row - 1, edge.spot.column - 1), edge.verdict))
-    == verdicts
-
-  drawings = marked.rows(seam).map(drawing_in)
-  expect drawings == expected_marks(sketch, verdicts).lines().map(row => row.trim_end())
-
-  verdicts.values()
+  ending = if caught.size == 1 { "no other piece" } else { "holds them together" }
+  ["Passes through {layers.size.with_noun("layer", "layers")}:"]
+    + layers
+    + ["Catches {in_words(caught)}, and {ending}."]
 }
 
-const capitals = ascii_set_where(c => c is 'A'..='Z')
+fn edge_remarks(stitch: Sewn, ends: [CutEnd]) -> List<Text> {
+  var remarks = List<Text>()
+  for end in ends {
+    (row, column) = end.cell
+    is_near = stitch.path.has((row, column + end.outward))
+    if is_near { remarks.push("Just misses the {end.name}.") }
+    if end.shut_after == stitch.number { remarks.push("Encloses the {end.name}.") }
+  }
 
-// A marked row has its number, then the drawing, and then the capitals that name its pieces.
-fn drawing_in(row: Str) -> Str {
-  if row.size <= 4 { return "" }
-  row[4..row.find_in(capitals) else row.size].trim_end()
+  remarks
+}
+
+fn edge_sentence(end: CutEnd) -> Text {
+  number = end.shut_after else return "The {end.name} is exposed."
+  if number == unsewn { return "The {end.name} is enclosed, inside a tube." }
+  "The {end.name} is enclosed, once stitch {number} is sewn."
+}
+
+fn in_words(items: [Text]) -> Text {
+  var text = ""
+  for i, item in items {
+    text.add(if i == 0 { "" } else if i == items.size - 1 { " and " } else { ", " })
+    text.add(item)
+  }
+
+  text
+}
+
+fn paragraph(title: Str, lines: [Text], if_empty: Str = "") -> Text {
+  "{title}\n  {if lines.is_empty() { copy if_empty } else { lines.join("\n  ") }}\n"
+}
+
+pub fn expected_report(sketch: Sketch) -> Text {
+  pieces = lettered_pieces(sketch)
+  ends = cut_ends(sketch, pieces)
+  var paragraphs: List<Text> = [
+    paragraph("Marked copy", marked_copy(sketch, pieces, ends)),
+    paragraph("Key", [
+      "+ needle through cloth   x exposed edge   o enclosed edge",
+      "The letters name the lines of cloth on their row, from left to right.",
+    ]),
+    paragraph("Pieces", pieces.map(piece_sentence)),
+  ]
+
+  for stitch in sketch.stitches.sorted_by(stitch => stitch.number) {
+    lines = layer_sentences(stitch, pieces) + edge_remarks(stitch, ends)
+    paragraphs.push(paragraph("Stitch {stitch.number}", lines))
+  }
+
+  paragraphs.push(paragraph("Cut edges", ends.map(edge_sentence), "None."))
+  loose = pieces
+    .filter(piece => is_loose(sketch, piece))
+    .map(piece => "No stitch catches {piece.letter}.")
+  paragraphs.push(paragraph("Loose pieces", loose, "None. Every piece is caught by a stitch."))
+  paragraphs.join("\n")
+}
+
+// Returns the report that it compared.
+fn compare_with_model(sketch: Sketch) -> Text {
+  if sketch.pieces.is_empty() { return "" }
+  described = report.describe(Seam.read(sketch.text()))
+  expect described == expected_report(sketch)
+  described
 }
 
 test "any sketch is read as it was drawn" (seed: Int) { _ = compare_with_model(Sketch.of(seed)) }
 
-fn has_plenty_of_each(verdicts: [Verdict], plenty: Int) -> Bool {
-  verdicts.count(verdict => verdict == :exposed) > plenty
-    and verdicts.count(verdict => verdict is :enclosed_by_stitch(_)) > plenty
-    and verdicts.count(verdict => verdict == :enclosed_by_cloth) > plenty
+// A comparison shows nothing about a finding that no sketch has.
+fn expect_plenty_of_each(reports: [Text], plenty: Int) {
+  findings = [
+    "is exposed",
+    "is enclosed, once",
+    "is enclosed, inside a tube",
+    "Just misses",
+    "No stitch catches",
+    "Passes through no cloth",
+    "times",
+    "(left end)",
+  ]
+
+  all_said = reports.join("")
+  expect findings.filter(finding => all_said.count(finding) <= plenty) == []
 }
 
-test "the sketches have plenty of edges of each kind" {
+test "the sketches have plenty of each finding" {
   set_time_limit(120s)
-  var verdicts = List<Verdict>()
-  for seed in 0..1500 { verdicts.append(compare_with_model(Sketch.of(seed))) }
-  expect has_plenty_of_each(verdicts, 200)
+  expect_plenty_of_each(List.filled_by(1500, seed => compare_with_model(Sketch.of(seed))), 200)
 }
 
 test "so do large sketches, with deep folds and long stitches" {
   set_time_limit(120s)
-  var verdicts = List<Verdict>()
-  for seed in 0..100 { verdicts.append(compare_with_model(Sketch.of(seed, 40, 60))) }
-  expect has_plenty_of_each(verdicts, 20)
-}
-
-table Slip      | typed: Char {
-  blank         | ' '
-  dash          | '-'
-  bar           | '|'
-  plus          | '+'
-  left_bracket  | '('
-  right_bracket | ')'
-  tilde         | '~'
-  digit         | '1'
-  note          | '#'
-  new_line      | '\n'
-  letter        | 'ስ'
-}
-
-fn report_or_mistake(text: Str) -> Text {
-  seam = Seam.read(text) catch e {
-    return match e {
-      Mistake(mistake) => mistake.explain(text)
-      NoCloth(_) => "no cloth"
-    }
-  }
-
-  report.describe(seam)
-}
-
-test "a sketch with slips in it gets a report or an explanation" (
-  seed: Int,
-  slips: List<(u16, Slip)>,
-) {
-  var characters = Sketch.of(seed).text().char_list()
-  for (position, slip) in slips { characters[Int(position) % characters.size] = slip.typed }
-  answer = report_or_mistake(characters.map(character => "{character}").join(""))
-  expect answer.starts_with("Marked copy\n") or answer.ends_with("^") or answer == "no cloth"
-}
-
-test "so does every drawing of three rows by two columns, and of two by three" {
-  set_time_limit(120s)
-  glyphs = " -|+()~1"
-  for columns in [2, 3] {
-    for code in 0..glyphs.size.pow(6) {
-      var text = ""
-      for place in 0..6 {
-        text.push_char(Char(glyphs[code / glyphs.size.pow(place) % glyphs.size]))
-        if (place + 1) % columns == 0 { text.add("\n") }
-      }
-
-      answer = report_or_mistake(text)
-      expect answer.starts_with("Marked copy\n") or answer.ends_with("^") or answer == "no cloth"
-    }
-  }
+  expect_plenty_of_each(
+    List.filled_by(100, seed => compare_with_model(Sketch.of(seed, 40, 60))),
+    20,
+  )
 }

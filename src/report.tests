@@ -54,4 +54,16 @@ test "a stitch is told which edges it encloses, and which it just misses" {
     == ["Encloses the edge of B at row 3, column 4."]
 }
 
+test "a stitch just misses an edge on either side, and on any of its rows" {
+  expect edge_remarks(seam_of(["  4", "  |-~", "~-|", "  |-~"]))[4] == [
+    "Just misses the edge of A at row 2, column 4.",
+    "Just misses the edge of B at row 3, column 2.",
+    "Just misses the edge of C at row 4, column 4.",
+  ]
+}
+
+test "a stitch doesn't just miss an edge that it's short of, a space from or sewn behind" {
+  expect edge_remarks(seam_of(["   4", "~- |", "  -|-", "~--"])).is_empty()
+}
+
 expect listed(["A"]) == "A" and listed(["A", "B", "C"]) == "A, B and C"

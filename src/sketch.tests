@@ -61,7 +61,8 @@ fn Sketch.try_piece(edit self, edit rng: random.Rng) {
       heading = -heading
     }
 
-    for _ in 0..min(leg, 1) + rng.below(@width - 4) {
+    length = if rng.chance(0.05) { 0 } else { rng.below(@width - 4) }
+    for _ in 0..min(leg, 1) + length {
       column += heading
       strokes.push(((row, column), '-'))
     }
@@ -147,7 +148,11 @@ fn Sketch.try_stitch(edit self, edit rng: random.Rng, number: Int) -> Bool {
     path.push((row, column))
   }
 
-  if path.is_empty() { return false }
+  // It takes two layers to enclose anything, so most stitches with fewer are tried again.
+  if path.is_empty() or (path.count(cell => @ink.has(cell)) < 2 and rng.chance(0.8)) {
+    return false
+  }
+
   @ink[(top - 1, column)] = Char(u8('0' + number))
   for (row, _) in path {
     // A bar over a line's only dash would leave no line to see.
