@@ -24,3 +24,5 @@ pub fn example(name: Str) -> Text {
   found = examples.first_where(file => file.0 == "{name}.txt") else panic("no such example")
   found.1.utf8_lossy()
 }
+
+pub fn example_texts() -> List<Text> { examples.map(file => file.1.utf8_lossy()) }
