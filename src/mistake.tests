@@ -1,0 +1,30 @@
+import ./seam { Seam }
+
+// Returns the explanation up to the end of its first clause.
+fn gist(text: Str) -> Text {
+  _ = Seam.read(text) catch Mistake(mistake) {
+    (place, advice) = mistake.explain(text).lines()[0].cut(':')
+    return "{place}:{(advice else "").cut('.').0.cut(',').0}"
+  }
+
+  "no mistake"
+}
+
+test gist {
+  "-\t-"                      => "row 1, column 2: a tab has no fixed width"
+  "\u{feff}--\r\n-=\r\n"      => "row 2, column 2: '=' isn't part of a drawing"
+  "# ስፌት\n\n--)"              => "row 3, column 3: a fold joins two lines on its open side"
+  "-)\n-)\n-)"                => "row 2, column 2: more than two lines run into this fold"
+  "-)\n-)-"                   => "row 2, column 2: a line touches the back of this fold"
+  "-\n )\n-\n )\n-"           => "row 3, column 2: two folds turn in this one spot"
+  "-- ~"                      => "row 1, column 4: one ~ goes at the end of one line"
+  "+--"                       => "row 1, column 1: a + needs cloth on both sides of it"
+  "-|-"                       => "row 1, column 2: this stitch has no number"
+  " 1\n-|-\n 2"               => "row 3, column 2: this number's stitch already has a number above it"
+  " 7 7\n-|-|-"               => "row 1, column 4: there's already a stitch 7"
+  " 12\n-||-"                 => "row 1, column 2: this number touches more than one stitch"
+  "1\n--"                     => "row 1, column 1: this number has no | just above or below it"
+  "-1\n-|-"                   => "row 1, column 2: this number touches a line of cloth"
+  " 9223372036854775808\n-|-" => "row 1, column 2: this number is too large for a stitch"
+  " 9223372036854775807\n-|-" => "no mistake"
+}
