@@ -22,30 +22,67 @@ spec fn is_cut_off(walls: Walls, spot: Spot) -> Bool {
   }
 }
 
+// Whether the edge is at the end of the strip that it names, and that end is cut.
+spec fn is_cut_end(edge: Edge, strips: [Strip]) -> Bool {
+  if edge.strip >= strips.size { return false }
+  strip = strips[edge.strip]
+  end = if edge.side == :left { strip.left } else { strip.right }
+  end.ending == :cut and edge.spot.row == strip.row and edge.spot.column == end.column
+}
+
+spec fn has_end(edges: [Edge], strip: Int, side: Side) -> Bool {
+  any edge in edges { edge.strip == strip and edge.side == side }
+}
+
+spec fn rank(edge: Edge) -> Int {
+  2 * edge.strip + if edge.side == :left { 0 } else { 1 }
+}
+
+// Whether the edges are all the cut ends of the strips and nothing else, each once and in order.
+pub spec fn are_cut_ends(edges: [Edge], strips: [Strip]) -> Bool {
+  (every edge in edges { is_cut_end(edge, strips) })
+    and (every index, strip in strips {
+      (strip.left.ending != :cut or has_end(edges, index, :left))
+        and (strip.right.ending != :cut or has_end(edges, index, :right))
+    })
+    and every i in 0..edges.size {
+      every j in 0..i { rank(edges[j]) < rank(edges[i]) }
+    }
+}
+
 // Finds the cut edges, in reading order.
 pub fn find_all(strips: [Strip], walls: Walls, stitches: [Stitch]) -> List<Edge> {
+  claim are_cut_ends(result, strips)
   claim every edge in result { (edge.verdict != :exposed) == is_cut_off(walls, edge.spot) }
 
   shut_in = pockets.find(walls)
   closed_by = pockets.closing_stitches(walls, copy shut_in, stitches)
+  list_cut_ends(strips, shut_in, closed_by)
+}
+
+fn list_cut_ends(strips: [Strip], shut_in: Set<Gap>, closed_by: Map<Gap, Int>) -> List<Edge> {
+  claim are_cut_ends(result, strips)
+  claim every edge in result { edge.verdict == verdict_at(edge.spot, shut_in, closed_by) }
+
   var edges = List<Edge>()
   for index, strip in strips {
+    invariant are_cut_ends(edges, strips[..index])
+    invariant every edge in edges { edge.verdict == verdict_at(edge.spot, shut_in, closed_by) }
+
     for side in Side.all {
       end = strip.end(side)
       if end.ending != :cut { continue }
       spot = Spot { row: strip.row, column: end.column }
-      gap = gap_beside(spot)
-      verdict: Verdict = if not shut_in.has(gap) {
-        :exposed
-      } else if closed_by.get(gap) is some(number) {
-        :enclosed_by_stitch(number)
-      } else {
-        :enclosed_by_cloth
-      }
-
-      edges.push(Edge { strip: index, side, spot, verdict })
+      edges.push(Edge { strip: index, side, spot, verdict: verdict_at(spot, shut_in, closed_by) })
     }
   }
 
   edges
+}
+
+fn verdict_at(spot: Spot, shut_in: Set<Gap>, closed_by: Map<Gap, Int>) -> Verdict {
+  gap = gap_beside(spot)
+  if not shut_in.has(gap) { return :exposed }
+  number = closed_by.get(gap) else return :enclosed_by_cloth
+  :enclosed_by_stitch(number)
 }
