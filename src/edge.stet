@@ -1,5 +1,5 @@
 // Cut edges, and whether each of them shows.
-import ./fold { Side }
+import ./fold { Fold, Side }
 import ./grid { Spot }
 import ./pockets
 import ./stitch { Stitch }
@@ -50,11 +50,20 @@ pub spec fn are_cut_ends(edges: [Edge], strips: [Strip]) -> Bool {
     }
 }
 
-// Finds the cut edges, in reading order.
-pub fn find_all(strips: [Strip], walls: Walls, stitches: [Stitch]) -> List<Edge> {
-  claim are_cut_ends(result, strips)
-  claim every edge in result { (edge.verdict != :exposed) == is_cut_off(walls, edge.spot) }
+// Whether just those edges are enclosed that the cloth and all the stitches cut off.
+pub spec fn are_judged(edges: [Edge], strips: [Strip], folds: [Fold], stitches: [Stitch]) -> Bool {
+  any walls: Walls {
+    walls.are_of(strips, folds, stitches)
+      and every edge in edges { (edge.verdict != :exposed) == is_cut_off(walls, edge.spot) }
+  }
+}
 
+// Finds the cut edges, in reading order.
+pub fn find_all(strips: [Strip], folds: [Fold], stitches: [Stitch]) -> List<Edge> {
+  claim are_cut_ends(result, strips)
+  claim are_judged(result, strips, folds, stitches)
+
+  walls = Walls(strips, folds, stitches)
   shut_in = pockets.find(walls)
   closed_by = pockets.closing_stitches(walls, copy shut_in, stitches)
   list_cut_ends(strips, shut_in, closed_by)

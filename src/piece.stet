@@ -7,12 +7,72 @@ import ./strip { Strip }
 // Pieces are numbered from 0, in the reading order of their first strips.
 pub type Piece = Size
 
-// The two strips that a fold joins, by their positions in the list of strips.
-pub data Join { upper: Size, lower: Size }
+spec fn ends_at(strip: Strip, tip: Spot) -> Bool {
+  strip.row == tip.row and (strip.left.column == tip.column or strip.right.column == tip.column)
+}
 
-pub fn joins(strips: [Strip], folds: [Fold]) -> List<Join> {
+spec fn is_joined_by(fold: Fold, upper: Strip, lower: Strip) -> Bool {
+  ends_at(upper, fold.top) and ends_at(lower, fold.bottom)
+}
+
+// Whether each fold joins two strips of one piece.
+pub spec fn keep_folds_whole(piece_of: [Piece], strips: [Strip], folds: [Fold]) -> Bool {
+  piece_of.size == strips.size and every fold in folds {
+    any a in 0..strips.size {
+      any b in 0..strips.size {
+        is_joined_by(fold, strips[a], strips[b]) and piece_of[a] == piece_of[b]
+      }
+    }
+  }
+}
+
+// Whether only folds make strips one piece: a dye that spreads through the folds, and in no other
+// way, still covers whole pieces.
+pub spec fn join_only_by_folds(piece_of: [Piece], strips: [Strip], folds: [Fold]) -> Bool {
+  piece_of.size == strips.size and every dyes: [Int] {
+    if dyes.size == strips.size and spreads_through(dyes, strips, folds) {
+      every a in 0..strips.size {
+        every b in 0..strips.size {
+          if piece_of[a] == piece_of[b] { dyes[a] == dyes[b] }
+        }
+      }
+    }
+  }
+}
+
+spec fn spreads_through(dyes: [Int], strips: [Strip], folds: [Fold]) -> Bool {
+  every fold in folds {
+    every a in 0..strips.size {
+      every b in 0..strips.size {
+        if is_joined_by(fold, strips[a], strips[b]) { dyes.get(a) == dyes.get(b) }
+      }
+    }
+  }
+}
+
+// Returns the piece that each strip belongs to.
+pub fn find_all(strips: [Strip], folds: [Fold]) -> List<Piece> {
+  claim keep_folds_whole(result, strips, folds)
+  claim join_only_by_folds(result, strips, folds)
+
+  trace(strips.size, joins(strips, folds))
+}
+
+// The two strips that a fold joins, by their positions in the list of strips.
+data Join { upper: Size, lower: Size }
+
+fn joins(strips: [Strip], folds: [Fold]) -> List<Join> {
+  claim result.size == folds.size
+  claim every i, join in result {
+    join.upper < strips.size
+      and join.lower < strips.size
+      and is_joined_by(folds[i], strips[join.upper], strips[join.lower])
+  }
+
   var strip_at = Map<Spot, Size>()
   for index, strip in strips {
+    invariant every tip, found in strip_at { found < strips.size and ends_at(strips[found], tip) }
+
     for end in [strip.left, strip.right] {
       strip_at[Spot { row: strip.row, column: end.column }] = index
     }
@@ -29,8 +89,7 @@ spec fn dyes_evenly(dyes: [Int], joins: [Join]) -> Bool {
   every join in joins { dyes.get(join.upper) == dyes.get(join.lower) }
 }
 
-// Returns the piece that each strip belongs to.
-pub fn trace(strip_count: Size, joins: [Join]) -> List<Piece> {
+fn trace(strip_count: Size, joins: [Join]) -> List<Piece> {
   require every join in joins { join.upper < strip_count and join.lower < strip_count }
 
   claim result.size == strip_count

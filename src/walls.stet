@@ -15,18 +15,28 @@ pub data Walls {
   down: Set<Spot>,    // These spots are joined to the ones below them.
 }
 
-pub fn Walls.new(strips: [Strip], folds: [Fold], stitches: [Stitch]) -> Walls {
-  // There's a wall along all the cloth and thread, and nowhere else.
-  claim every spot: Spot {
-    result.across.has(spot) == any strip in strips { runs_across(strip, spot) }
-  }
+// Whether there's a wall along all this cloth and thread, and nowhere else.
+pub spec fn Walls.are_of(self, strips: [Strip], folds: [Fold], stitches: [Stitch]) -> Bool {
+  (every spot: Spot {
+    @across.has(spot) == any strip in strips { runs_across(strip, spot) }
+  })
+    and every spot: Spot {
+      @down.has(spot) == (is_folded(folds, spot) or is_sewn(stitches, spot))
+    }
+}
 
-  claim every spot: Spot {
-    result.down.has(spot)
-      == ((any fold in folds {
-        runs_down(fold.top.column, fold.top.row, fold.bottom.row, spot)
-      }) or (any stitch in stitches { runs_down(stitch.column, stitch.top, stitch.bottom, spot) }))
+pub spec fn is_folded(folds: [Fold], spot: Spot) -> Bool {
+  any fold in folds {
+    runs_down(fold.top.column, fold.top.row, fold.bottom.row, spot)
   }
+}
+
+pub spec fn is_sewn(stitches: [Stitch], spot: Spot) -> Bool {
+  any stitch in stitches { runs_down(stitch.column, stitch.top, stitch.bottom, spot) }
+}
+
+pub fn Walls.new(strips: [Strip], folds: [Fold], stitches: [Stitch]) -> Walls {
+  claim result.are_of(strips, folds, stitches)
 
   var across = Set<Spot>(), down = Set<Spot>()
   for strip in strips { add_across(edit across, strip) }
