@@ -45,20 +45,67 @@ pub fn Grid.read(text: Str) -> Grid {
   Grid { rows }
 }
 
-// The paper is blank all around the drawing.
+// What's typed at a row and column, for claims. The paper is blank all around the drawing.
+pub spec fn Grid.glyph(self, row: Int, column: Int) -> Glyph {
+  opaque
+
+  claim result == :blank or @is_typed(row, column)
+
+  if not @is_typed(row, column) { return :blank }
+  glyph_of(Char(@rows[row - 1].drawn[column - 1])) else :blank
+}
+
+spec fn Grid.is_typed(self, row: Int, column: Int) -> Bool {
+  1 <= row <= @rows.size and 1 <= column <= @rows[row - 1].drawn.size
+}
+
 pub fn Grid.at(self, spot: Spot) -> Glyph {
+  claim result == @glyph(spot.row, spot.column)
+
   row = @rows.get(spot.row - 1) else return :blank
   byte = row.drawn.get(spot.column - 1) else return :blank
   glyph_of(Char(byte)) else panic("a grid holds only known characters")
 }
 
-// Lists the spots whose glyphs are wanted, in reading order.
-pub fn Grid.spots_where(self, is_wanted: fn(Glyph) -> Bool) -> List<Spot> {
+pub spec fn is_read_before(a: Spot, b: Spot) -> Bool {
+  a.row < b.row or (a.row == b.row and a.column < b.column)
+}
+
+// Lists the spots that have one of the wanted glyphs, in reading order.
+pub fn Grid.spots_with(self, wanted: [Glyph]) -> List<Spot> {
+  require not wanted.has(:blank)
+
+  claim every spot: Spot {
+    result.has(spot) == wanted.has(@glyph(spot.row, spot.column))
+  }
+
+  claim every i in 0..result.size {
+    every j in 0..i { is_read_before(result[j], result[i]) }
+  }
+
   var spots = List<Spot>()
   for index, row in @rows {
-    for column in 1..=row.drawn.size {
-      spot = Spot { row: index + 1, column }
-      if is_wanted(@at(spot)) { spots.push(spot) }
+    invariant every spot: Spot {
+      spots.has(spot) == (spot.row <= index and wanted.has(@glyph(spot.row, spot.column)))
+    }
+
+    invariant every i in 0..spots.size {
+      every j in 0..i { is_read_before(spots[j], spots[i]) }
+    }
+
+    for at in 0..row.drawn.size {
+      invariant every spot: Spot {
+        spots.has(spot)
+          == ((spot.row <= index or (spot.row == index + 1 and spot.column <= at))
+            and wanted.has(@glyph(spot.row, spot.column)))
+      }
+
+      invariant every i in 0..spots.size {
+        every j in 0..i { is_read_before(spots[j], spots[i]) }
+      }
+
+      spot = Spot { row: index + 1, column: at + 1 }
+      if wanted.has(@at(spot)) { spots.push(spot) }
     }
   }
 
@@ -73,21 +120,118 @@ pub table Direction | rows: Int | columns: Int {
   down              | 1         | 0
 }
 
+// Whether the glyph that many steps on from the spot is wanted.
+spec fn Grid.wants(self, direction: Direction, wanted: [Glyph], from: Spot, steps: Int) -> Bool {
+  wanted.has(
+    if direction == :across {
+      @glyph(from.row, from.column + steps)
+    } else {
+      @glyph(from.row + steps, from.column)
+    }
+  )
+}
+
+// How many steps it is from one spot to another that's in line with it.
+spec fn steps_to(direction: Direction, from: Spot, to: Spot) -> Int? {
+  if direction == :across {
+    if to.row == from.row { to.column - from.column } else { none }
+  } else {
+    if to.column == from.column { to.row - from.row } else { none }
+  }
+}
+
+// Whether the spots follow each other and have wanted glyphs, and those just beyond them don't.
+pub spec fn Grid.is_run(self, direction: Direction, wanted: [Glyph], run: [Spot]) -> Bool {
+  run.size > 0
+    and (every i, spot in run {
+      steps_to(direction, run[0], spot) == i and wanted.has(@glyph(spot.row, spot.column))
+    })
+    and not @wants(direction, wanted, run[0], -1)
+    and not @wants(direction, wanted, run[0], run.size)
+}
+
 // Lists the longest runs of the wanted glyphs, in the reading order of their first spots.
 pub fn Grid.runs(self, direction: Direction, wanted: [Glyph]) -> List<Run> {
   require not wanted.has(:blank)
 
+  claim every run in result { @is_run(direction, wanted, run) }
+  claim every i in 0..result.size {
+    every j in 0..i { is_read_before(result[j][0], result[i][0]) }
+  }
+
+  claim every spot: Spot {
+    if wanted.has(@glyph(spot.row, spot.column)) {
+      any run in result { run.has(spot) }
+    }
+  }
+
   var runs = List<Run>()
-  for start in @spots_where(glyph => wanted.has(glyph)) {
-    if wanted.has(@at(start.moved(-direction.rows, -direction.columns))) { continue }
-    var run = List<Spot>(), spot = start
-    while wanted.has(@at(spot)) {
-      run.push(spot)
-      spot = spot.moved(direction.rows, direction.columns)
+  starts = @spots_with(wanted)
+  for done, start in starts {
+    invariant every run in runs {
+      @is_run(direction, wanted, run) and starts[..done].has(run[0])
     }
 
-    runs.push(run)
+    invariant every i in 0..runs.size {
+      every j in 0..i { is_read_before(runs[j][0], runs[i][0]) }
+    }
+
+    invariant every spot in starts[..done] {
+      any run in runs { run.has(spot) }
+    }
+
+    before = start.moved(-direction.rows, -direction.columns)
+    if wanted.has(@at(before)) {
+      prove starts[..done].has(before)
+      prove every run in runs {
+        if run.has(before) { run.has(start) }
+      } by {
+        goes_on(self, direction, wanted, run, before, start)
+      }
+
+      continue
+    }
+
+    runs.push(@run_from(start, direction, wanted))
   }
 
   runs
+}
+
+fn Grid.run_from(self, start: Spot, direction: Direction, wanted: [Glyph]) -> Run {
+  proved require @wants(direction, wanted, start, 0) and not @wants(direction, wanted, start, -1)
+
+  claim @is_run(direction, wanted, result) and result[0] == start
+
+  var run = List<Spot>(), spot = start
+  while wanted.has(@at(spot)) {
+    invariant steps_to(direction, start, spot) == run.size
+    invariant every i, earlier in run {
+      steps_to(direction, start, earlier) == i and wanted.has(@glyph(earlier.row, earlier.column))
+    }
+
+    run.push(spot)
+    spot = spot.moved(direction.rows, direction.columns)
+  }
+
+  run
+}
+
+proof fn goes_on(
+  grid: Grid,
+  direction: Direction,
+  wanted: [Glyph],
+  run: [Spot],
+  spot: Spot,
+  next: Spot,
+) {
+  require grid.is_run(direction, wanted, run), run.has(spot)
+  require steps_to(direction, spot, next) == 1, wanted.has(grid.glyph(next.row, next.column))
+
+  claim run.has(next)
+
+  if run.find(spot) is some(i) {
+    prove i + 1 < run.size
+    prove run[i + 1] == next
+  }
 }

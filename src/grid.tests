@@ -4,7 +4,7 @@ test "glyphs are found by row and column, and the paper around them is blank" {
   expect grid.at(Spot { row: 2, column: 3 }) == :right_bracket
   expect grid.at(Spot { row: each(0, 3), column: 2 }) == :blank
   expect grid.at(Spot { row: 1, column: each(0, 1, 3) }) == :blank
-  expect grid.spots_where(glyph => glyph == :bar) == [Spot { row: 2, column: 2 }]
+  expect grid.spots_with([:bar]) == [Spot { row: 2, column: 2 }]
 }
 
 test "a note may be in any script, and is no part of the drawing" {

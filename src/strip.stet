@@ -57,7 +57,7 @@ fn check_tildes(grid: Grid, strips: [Strip]) {
     }
   }
 
-  for spot in grid.spots_where(glyph => glyph == :tilde) {
+  for spot in grid.spots_with([:tilde]) {
     if ends.get(spot) != 1 { fail Mistake { spot, problem: :stray_tilde } }
   }
 }
