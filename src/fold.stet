@@ -1,5 +1,5 @@
 // Folds: columns of brackets, each of which joins the ends of two lines of cloth.
-import ./grid { Grid, Run, Spot }
+import ./grid { Glyph, Grid, Run, Spot }
 import ./mistake { Mistake }
 
 // `step` is the change of column that goes toward that side.
@@ -11,10 +11,44 @@ pub table Side | step: Int {
 // The tips are where the fold meets its two lines. They're in the same column, `top` first.
 pub data Fold { top: Spot, bottom: Spot, open_side: Side }
 
+spec fn bracket_open_to(side: Side) -> Glyph {
+  if side == :left { :right_bracket } else { :left_bracket }
+}
+
+pub spec fn Fold.covers(self, spot: Spot) -> Bool {
+  spot.column == @top.column and @top.row <= spot.row <= @bottom.row
+}
+
+// Whether the fold is one whole column of brackets, either with its tips or between two blank ones.
+spec fn Fold.is_drawn(self, grid: Grid) -> Bool {
+  (top, bottom, column) = (@top.row, @bottom.row, @top.column)
+  bracket = bracket_open_to(@open_side)
+  has_tips = grid.glyph(top, column) == bracket
+    and grid.glyph(bottom, column) == bracket
+    and grid.glyph(top - 1, column) != bracket
+    and grid.glyph(bottom + 1, column) != bracket
+  hides_tips =
+    grid.glyph(top, column) == :blank and grid.glyph(bottom, column) == :blank and top + 1 < bottom
+  @bottom.column == column
+    and top < bottom
+    and (has_tips or hides_tips)
+    and every row in top + 1..bottom { grid.glyph(row, column) == bracket }
+}
+
+// Whether these are the folds in the drawing, with none left out.
+pub spec fn are_drawn(folds: [Fold], grid: Grid) -> Bool {
+  (every fold in folds { fold.is_drawn(grid) }) and every spot: Spot {
+    if grid.glyph(spot.row, spot.column) is :left_bracket | :right_bracket {
+      any fold in folds { fold.covers(spot) }
+    }
+  }
+}
+
 // Finds the folds. No two of them have a tip in the same spot.
 pub fn find_all(grid: Grid) -> List<Fold> {
-  folds = grid.runs(:down, [:right_bracket]).map(brackets => read_fold(grid, brackets, :left))
-    + grid.runs(:down, [:left_bracket]).map(brackets => read_fold(grid, brackets, :right))
+  claim if succeeds { are_drawn(result, grid) }
+
+  folds = read_folds(grid, :right_bracket, :left) + read_folds(grid, :left_bracket, :right)
   var tips = Set<Spot>()
   for fold in folds {
     for tip in [fold.top, fold.bottom] {
@@ -25,7 +59,31 @@ pub fn find_all(grid: Grid) -> List<Fold> {
   folds
 }
 
+fn read_folds(grid: Grid, bracket: Glyph, open_side: Side) -> List<Fold> {
+  proved require bracket == bracket_open_to(open_side)
+
+  claim if succeeds {
+    every fold in result { fold.is_drawn(grid) }
+  }
+
+  claim if succeeds {
+    every spot: Spot {
+      if grid.glyph(spot.row, spot.column) == bracket {
+        any fold in result { fold.covers(spot) }
+      }
+    }
+  }
+
+  grid.runs(:down, [bracket]).map(brackets => read_fold(grid, brackets, open_side))
+}
+
 fn read_fold(grid: Grid, brackets: Run, open_side: Side) -> Fold {
+  proved require grid.is_run(:down, [bracket_open_to(open_side)], brackets)
+
+  claim if succeeds {
+    result.is_drawn(grid) and every spot in brackets { result.covers(spot) }
+  }
+
   for spot in brackets {
     if grid.at(spot.moved(0, -open_side.step)) is :dash | :plus {
       fail Mistake { spot, problem: :line_behind_fold }
@@ -33,6 +91,10 @@ fn read_fold(grid: Grid, brackets: Run, open_side: Side) -> Fold {
   }
 
   (top, bottom) = (brackets[0], brackets[brackets.size - 1])
+  prove every row in top.row..=bottom.row {
+    brackets[row - top.row].row == row and grid.glyph(row, top.column) == bracket_open_to(open_side)
+  }
+
   joined = brackets.filter(spot => has_line(grid, spot, open_side))
   if joined == [top, bottom] { return Fold { top, bottom, open_side } }
   if joined.size > 2 {

@@ -15,6 +15,8 @@ pub type Seam {
   pub readonly stitches: List<Stitch>,  // in the order that they're sewn
   pub readonly edges: List<Edge>,
 }
+  claim fold.are_drawn(@folds, @grid)
+  claim stitch.are_drawn(@stitches, @grid) and stitch.are_in_order(@stitches)
   claim piece.keep_folds_whole(@cloth.piece_of, @cloth.strips, @folds)
   claim piece.join_only_by_folds(@cloth.piece_of, @cloth.strips, @folds)
   claim edge.are_cut_ends(@edges, @cloth.strips)

@@ -5,9 +5,91 @@ import ./mistake { Mistake }
 // The needle goes through every row from `top` to `bottom`.
 pub data Stitch { number: Int, column: Int, top: Int, bottom: Int }
 
+pub spec fn Stitch.covers(self, spot: Spot) -> Bool {
+  spot.column == @column and @top <= spot.row <= @bottom
+}
+
+spec fn is_needle(grid: Grid, row: Int, column: Int) -> Bool {
+  grid.glyph(row, column) is :bar | :plus
+}
+
+// Whether the stitch is one whole, unbroken column of | and +.
+spec fn Stitch.is_drawn(self, grid: Grid) -> Bool {
+  @top <= @bottom
+    and (every row in @top..=@bottom { is_needle(grid, row, @column) })
+    and not is_needle(grid, @top - 1, @column)
+    and not is_needle(grid, @bottom + 1, @column)
+}
+
+// Whether these are the stitches in the drawing, with none left out and none read twice.
+pub spec fn are_drawn(stitches: [Stitch], grid: Grid) -> Bool {
+  (every stitch in stitches { stitch.is_drawn(grid) })
+    and (every spot: Spot {
+      if is_needle(grid, spot.row, spot.column) {
+        any stitch in stitches { stitch.covers(spot) }
+      }
+    })
+    and every i, a in stitches {
+      every j, b in stitches { i == j or a.column != b.column or a.top != b.top }
+    }
+}
+
+pub spec fn are_in_order(stitches: [Stitch]) -> Bool {
+  every i in 0..stitches.size {
+    every j in 0..i { stitches[j].number < stitches[i].number }
+  }
+}
+
 // Finds the stitches, in the order that they're sewn.
 pub fn find_all(grid: Grid) -> List<Stitch> {
+  claim if succeeds { are_drawn(result, grid) and are_in_order(result) }
+
   lines = grid.runs(:down, [:bar, :plus])
+  number_of = read_numbers(grid, lines)
+  var stitches = List<Stitch>()
+  for index, line in lines {
+    invariant stitches.size == index
+    invariant every i, stitch in stitches {
+      number_of.get(i) == stitch.number and stitch.is_along(lines[i])
+    }
+
+    (top, bottom) = (line[0], line[line.size - 1])
+    number = number_of.get(index) else fail Mistake { spot: top, problem: :unnumbered_stitch }
+    stitches.push(Stitch { number, column: top.column, top: top.row, bottom: bottom.row })
+  }
+
+  prove every i, stitch in stitches {
+    stitch.is_drawn(grid) and every spot in lines[i] { stitch.covers(spot) }
+  } by {
+    is_drawn_along(grid, stitch, lines[i])
+  }
+
+  prove are_drawn(stitches, grid)
+
+  stitches.sorted_by(stitch => stitch.number)
+}
+
+spec fn Stitch.is_along(self, line: [Spot]) -> Bool {
+  line.size > 0
+    and @column == line[0].column
+    and @top == line[0].row
+    and @bottom == line[line.size - 1].row
+}
+
+proof fn is_drawn_along(grid: Grid, stitch: Stitch, line: [Spot]) {
+  require grid.is_run(:down, [:bar, :plus], line), stitch.is_along(line)
+
+  claim stitch.is_drawn(grid) and every spot in line { stitch.covers(spot) }
+
+  prove every row in stitch.top..=stitch.bottom {
+    line[row - stitch.top].row == row and is_needle(grid, row, stitch.column)
+  }
+}
+
+// Returns the number of each line that has one, by its position in the list.
+fn read_numbers(grid: Grid, lines: [Run]) -> Map<Size, Int> {
+  claim if succeeds { are_distinct(result) }
+
   var line_at = Map<Spot, Size>()
   for index, line in lines {
     for spot in line { line_at[spot] = index }
@@ -15,6 +97,8 @@ pub fn find_all(grid: Grid) -> List<Stitch> {
 
   var number_of = Map<Size, Int>(), used = Set<Int>()
   for digits in grid.runs(:across, [:digit]) {
+    invariant are_distinct(number_of) and every _, number in number_of { used.has(number) }
+
     number = read_number(grid, digits)
     line = numbered_line(line_at, digits)
     if number_of.has(line) { fail Mistake { spot: digits[0], problem: :second_number } }
@@ -25,14 +109,13 @@ pub fn find_all(grid: Grid) -> List<Stitch> {
     number_of[line] = number
   }
 
-  var stitches = List<Stitch>()
-  for index, line in lines {
-    (top, bottom) = (line[0], line[line.size - 1])
-    number = number_of.get(index) else fail Mistake { spot: top, problem: :unnumbered_stitch }
-    stitches.push(Stitch { number, column: top.column, top: top.row, bottom: bottom.row })
-  }
+  number_of
+}
 
-  stitches.sorted_by(stitch => stitch.number)
+spec fn are_distinct(number_of: Map<Size, Int>) -> Bool {
+  every a, first in number_of {
+    every b, second in number_of { a == b or first != second }
+  }
 }
 
 fn read_number(grid: Grid, digits: Run) -> Int {
