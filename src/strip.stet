@@ -14,23 +14,120 @@ pub fn Strip.end(self, side: Side) -> End {
   if side == :left { @left } else { @right }
 }
 
+pub spec fn Strip.covers(self, spot: Spot) -> Bool {
+  spot.row == @row and @left.column <= spot.column <= @right.column
+}
+
+spec fn is_cloth(grid: Grid, spot: Spot) -> Bool {
+  grid.glyph(spot.row, spot.column) is :dash | :plus
+}
+
+// Whether a fold has a tip here, and opens toward that side.
+spec fn has_tip(folds: [Fold], row: Int, column: Int, toward: Side) -> Bool {
+  any fold in folds {
+    fold.open_side == toward
+      and ((fold.top.row == row and fold.top.column == column)
+        or (fold.bottom.row == row and fold.bottom.column == column))
+  }
+}
+
+// Whether there's more cloth or a ~ to that side of the column, with at most bars before it.
+spec fn goes_on(grid: Grid, row: Int, from: Int, side: Side) -> Bool {
+  any to: Int {
+    (if side == :left { to < from } else { to > from })
+      and grid.glyph(row, to) is :dash | :plus | :tilde
+      and every column in min(from, to) + 1..max(from, to) { grid.glyph(row, column) == :bar }
+  }
+}
+
+spec fn End.is_drawn(self, grid: Grid, folds: [Fold], row: Int, side: Side) -> Bool {
+  match @ending {
+    :cut => grid.glyph(row, @column) == :dash and not goes_on(grid, row, @column, side)
+    :fold => has_tip(folds, row, @column, if side == :left { :right } else { :left })
+    :carries_on => grid.glyph(row, @column) == :tilde
+  }
+}
+
+// Whether the strip is an unbroken line that ends on each side in the way that it says.
+pub spec fn Strip.is_drawn(self, grid: Grid, folds: [Fold]) -> Bool {
+  @left.column <= @right.column
+    and (every column in @left.column + 1..@right.column {
+      grid.glyph(@row, column) is :dash | :bar | :plus
+    })
+    and @left.is_drawn(grid, folds, @row, :left)
+    and @right.is_drawn(grid, folds, @row, :right)
+}
+
+// Whether these are the lines of cloth in the drawing, with none left out.
+pub spec fn are_drawn(strips: [Strip], grid: Grid, folds: [Fold]) -> Bool {
+  (every strip in strips { strip.is_drawn(grid, folds) }) and every spot: Spot {
+    if is_cloth(grid, spot) {
+      any strip in strips { strip.covers(spot) }
+    }
+  }
+}
+
+spec fn are_tips(tips: Map<Spot, Side>, folds: [Fold]) -> Bool {
+  every spot, side in tips { has_tip(folds, spot.row, spot.column, side) }
+}
+
 // Finds the strips, in reading order.
 pub fn find_all(grid: Grid, folds: [Fold]) -> List<Strip> {
+  claim if succeeds { are_drawn(result, grid, folds) }
+
   var tips = Map<Spot, Side>()
   for fold in folds {
+    invariant are_tips(tips, folds)
+
     tips[fold.top] = fold.open_side
     tips[fold.bottom] = fold.open_side
   }
 
-  strips = grid.runs(:across, [:dash, :bar, :plus]).filter_map(run => read_strip(grid, tips, run))
+  runs = grid.runs(:across, [:dash, :bar, :plus])
+  var strips = List<Strip>()
+  for done, run in runs {
+    invariant every strip in strips { strip.is_drawn(grid, folds) }
+    invariant every earlier in runs[..done] {
+      every spot in earlier {
+        if is_cloth(grid, spot) {
+          any strip in strips { strip.covers(spot) }
+        }
+      }
+    }
+
+    if read_strip(grid, tips, run) is some(strip) { strips.push(strip) }
+  }
+
   check_tildes(grid, strips)
   strips
 }
 
 // Returns none for a run that's only bars, since those are stitches with no cloth around them.
 fn read_strip(grid: Grid, tips: Map<Spot, Side>, run: Run) -> Strip? {
-  first = try run.first_where(spot => grid.at(spot) != :bar)
-  last = try run.last_where(spot => grid.at(spot) != :bar)
+  proved require grid.is_run(:across, [:dash, :bar, :plus], run)
+
+  claim if succeeds {
+    every spot in run {
+      if is_cloth(grid, spot) { result is some(strip) and strip.covers(spot) }
+    }
+  }
+
+  claim if succeeds and result is some(strip) {
+    every folds: [Fold] {
+      if are_tips(tips, folds) { strip.is_drawn(grid, folds) }
+    }
+  }
+
+  first = run[try run.find_where(spot => grid.at(spot) != :bar)]
+  last = run[try run.find_last_where(spot => grid.at(spot) != :bar)]
+  spec start = run[0]
+  prove every column in start.column..start.column + run.size {
+    run[column - start.column].column == column
+      and run[column - start.column].row == start.row
+      and grid.glyph(start.row, column) is :dash | :bar | :plus
+      and (first.column <= column <= last.column or grid.glyph(start.row, column) == :bar)
+  }
+
   Strip {
     row: first.row,
     left: read_end(grid, tips, :left, first, run[0].moved(0, -1)),
@@ -40,6 +137,29 @@ fn read_strip(grid: Grid, tips: Map<Spot, Side>, run: Run) -> Strip? {
 
 // Any bars between `last_cloth` and `beyond` are on the strip only if it goes on past them.
 fn read_end(grid: Grid, tips: Map<Spot, Side>, side: Side, last_cloth: Spot, beyond: Spot) -> End {
+  proved require is_cloth(grid, last_cloth) and beyond.row == last_cloth.row
+  proved require if side == :left {
+    beyond.column < last_cloth.column
+  } else {
+    beyond.column > last_cloth.column
+  }
+
+  proved require grid.glyph(beyond.row, beyond.column) is not :dash | :bar | :plus
+  proved require every column in min(last_cloth.column, beyond.column) + 1
+      ..max(last_cloth.column, beyond.column) {
+    grid.glyph(beyond.row, column) == :bar
+  }
+
+  claim if succeeds {
+    result.column == if result.ending == :cut { last_cloth.column } else { beyond.column }
+  }
+
+  claim if succeeds {
+    every folds: [Fold] {
+      if are_tips(tips, folds) { result.is_drawn(grid, folds, beyond.row, side) }
+    }
+  }
+
   if tips.get(beyond) is some(open_side) and open_side != side {
     return End { column: beyond.column, ending: :fold }
   }
