@@ -2,9 +2,9 @@
 import ./fold { Fold, Side }
 import ./grid { Spot }
 import ./pockets
-import ./stitch { Stitch }
+import ./stitch { Stitch, are_in_order }
 import ./strip { Strip }
-import ./walls { Gap, Walls }
+import ./walls { Gap, Walls, are_apart }
 
 pub type Verdict =
   | exposed
@@ -17,9 +17,7 @@ pub data Edge { strip: Size, side: Side, spot: Spot, verdict: Verdict }
 fn gap_beside(spot: Spot) -> Gap { Gap { row: spot.row, column: spot.column } }
 
 spec fn is_cut_off(walls: Walls, spot: Spot) -> Bool {
-  any region: Set<Gap> {
-    pockets.is_pocket(walls, region) and region.has(gap_beside(spot))
-  }
+  pockets.is_cut_off(walls, Gap { row: spot.row, column: spot.column })
 }
 
 // Whether the edge is at the end of the strip that it names, and that end is cut.
@@ -58,12 +56,45 @@ pub spec fn are_judged(edges: [Edge], strips: [Strip], folds: [Fold], stitches: 
   }
 }
 
+// Whether each edge is cut off from the time that its verdict gives, and at no time before.
+pub spec fn are_timed(edges: [Edge], strips: [Strip], folds: [Fold], stitches: [Stitch]) -> Bool {
+  (every edge in edges {
+    if edge.verdict is :enclosed_by_stitch(number) {
+      any stitch in stitches { stitch.number == number }
+    }
+  })
+    and every last: Int {
+      every walls: Walls {
+        if walls.are_up_to(strips, folds, stitches, last) {
+          every edge in edges {
+            is_cut_off(walls, edge.spot) == match edge.verdict {
+              :exposed => false
+              :enclosed_by_stitch(number) => number <= last
+              :enclosed_by_cloth => true
+            }
+          }
+        }
+      }
+    }
+}
+
 // Finds the cut edges, in reading order.
 pub fn find_all(strips: [Strip], folds: [Fold], stitches: [Stitch]) -> List<Edge> {
+  proved require are_in_order(stitches) and are_apart(folds, stitches)
+
   claim are_cut_ends(result, strips)
   claim are_judged(result, strips, folds, stitches)
+  claim are_timed(result, strips, folds, stitches)
 
   walls = Walls(strips, folds, stitches)
+  prove every last: Int {
+    every earlier: Walls {
+      if earlier.are_up_to(strips, folds, stitches, last) {
+        pockets.is_unpicked(earlier, walls, stitches, last)
+      }
+    }
+  }
+
   shut_in = pockets.find(walls)
   closed_by = pockets.closing_stitches(walls, copy shut_in, stitches)
   list_cut_ends(strips, shut_in, closed_by)

@@ -1,7 +1,7 @@
 // The space that cloth and stitches cut off from the outside.
 import ./grid { Spot }
-import ./stitch { Stitch }
-import ./walls { Gap, Walls }
+import ./stitch { Stitch, are_in_order }
+import ./walls { Gap, Walls, is_sewn, is_sewn_after, runs_down }
 
 // Whether no step from the gap leads out of the region.
 spec fn is_tight(walls: Walls, region: Set<Gap>, gap: Gap) -> Bool {
@@ -23,16 +23,34 @@ spec fn is_within(part: Set<Gap>, whole: Set<Gap>) -> Bool {
   every gap in part { whole.has(gap) }
 }
 
+pub spec fn is_cut_off(walls: Walls, gap: Gap) -> Bool {
+  any region: Set<Gap> { is_pocket(walls, region) and region.has(gap) }
+}
+
+spec fn is_all_pockets(walls: Walls, gaps: Set<Gap>) -> Bool {
+  is_pocket(walls, gaps) and every region: Set<Gap> {
+    if is_pocket(walls, region) { is_within(region, gaps) }
+  }
+}
+
 // Returns all the gaps that are in pockets.
 pub fn find(walls: Walls) -> Set<Gap> {
-  claim is_pocket(walls, result)
-  claim every region: Set<Gap> {
-    if is_pocket(walls, region) { is_within(region, result) }
-  }
+  claim is_all_pockets(walls, result)
 
   var gaps = walls.inner_gaps()
   _ = drain(walls, edit gaps, gaps.keys())
   gaps
+}
+
+// Whether `earlier` is what's left of the walls once the stitches after `last` are unpicked.
+pub spec fn is_unpicked(earlier: Walls, walls: Walls, stitches: [Stitch], last: Int) -> Bool {
+  (every spot: Spot { earlier.across.has(spot) == walls.across.has(spot) }) and every spot: Spot {
+    earlier.down.has(spot) == (walls.down.has(spot) and not is_sewn_after(stitches, last, spot))
+  }
+}
+
+spec fn is_closed_by(closed_by: Map<Gap, Int>, gap: Gap, last: Int) -> Bool {
+  closed_by.get(gap) is some(number) and number <= last
 }
 
 // For each gap that's shut in, gives the number of the stitch whose sewing shuts it. A gap that
@@ -42,31 +60,187 @@ pub fn closing_stitches(
   take shut_in: Set<Gap>,
   stitches: [Stitch],
 ) -> Map<Gap, Int> {
-  proved require is_pocket(walls, shut_in)
+  proved require is_all_pockets(walls, shut_in) and are_in_order(stitches)
+
+  claim every _, number in result {
+    any stitch in stitches { stitch.number == number }
+  }
+
+  claim every last: Int {
+    every earlier: Walls {
+      if is_unpicked(earlier, old walls, stitches, last) {
+        every gap: Gap {
+          is_cut_off(earlier, gap)
+            == ((old shut_in).has(gap) and (not result.has(gap) or is_closed_by(result, gap, last)))
+        }
+      }
+    }
+  }
 
   var closed_by = Map<Gap, Int>()
-  for stitch in reverse stitches {
-    for row in stitch.top..stitch.bottom {
-      opened = unpick(edit walls, edit shut_in, Spot { row, column: stitch.column })
-      for gap in opened { closed_by[gap] = stitch.number }
+  for at, stitch in reverse stitches {
+    invariant is_all_pockets(walls, shut_in)
+    invariant every spot: Spot { walls.across.has(spot) == (old walls).across.has(spot) }
+    invariant every spot: Spot {
+      walls.down.has(spot) == ((old walls).down.has(spot) and not is_sewn(stitches[at..], spot))
+    }
+
+    invariant is_within(shut_in, old shut_in)
+    invariant every gap: Gap {
+      closed_by.has(gap) == ((old shut_in).has(gap) and not shut_in.has(gap))
+    }
+
+    invariant every _, number in closed_by {
+      any later in stitches[at..] { later.number == number }
+    }
+
+    invariant every last: Int {
+      every earlier: Walls {
+        if is_unpicked(earlier, old walls, stitches, last)
+            and (at == 0 or stitches[at - 1].number <= last) {
+          every gap: Gap {
+            is_cut_off(earlier, gap) == (shut_in.has(gap) or is_closed_by(closed_by, gap, last))
+          }
+        }
+      }
+    }
+
+    unpick_stitch(edit walls, edit shut_in, edit closed_by, stitch)
+    prove every spot: Spot {
+      walls.down.has(spot) == ((old walls).down.has(spot) and not is_sewn(stitches[at..], spot))
+    }
+
+    prove every last: Int {
+      every earlier: Walls {
+        if is_unpicked(earlier, old walls, stitches, last)
+            and last < stitch.number
+            and (at == 0 or stitches[at - 1].number <= last) {
+          every gap: Gap { is_cut_off(earlier, gap) == shut_in.has(gap) }
+        }
+      }
+    } by {
+      prove every spot: Spot {
+        is_sewn_after(stitches, last, spot) == is_sewn(stitches[at..], spot)
+      }
+
+      same_walls_cut_off_alike(walls, earlier, shut_in)
     }
   }
 
   closed_by
 }
 
+// Takes out the stitch's walls, and notes its number for each gap that this opens.
+fn unpick_stitch(
+  edit walls: Walls,
+  edit shut_in: Set<Gap>,
+  edit closed_by: Map<Gap, Int>,
+  stitch: Stitch,
+) {
+  proved require is_all_pockets(walls, shut_in)
+
+  claim is_all_pockets(walls, shut_in) and is_within(shut_in, old shut_in)
+  claim identical(walls.across, old walls.across)
+  claim every spot: Spot {
+    walls.down.has(spot)
+      == ((old walls).down.has(spot)
+        and not runs_down(stitch.column, stitch.top, stitch.bottom, spot))
+  }
+
+  claim every gap: Gap {
+    closed_by.get(gap)
+      == if (old shut_in).has(gap) and not shut_in.has(gap) {
+        stitch.number
+      } else {
+        (old closed_by).get(gap)
+      }
+  }
+
+  for row in stitch.top..stitch.bottom {
+    invariant is_all_pockets(walls, shut_in) and is_within(shut_in, old shut_in)
+    invariant identical(walls.across, old walls.across)
+    invariant every spot: Spot {
+      walls.down.has(spot)
+        == ((old walls).down.has(spot) and not runs_down(stitch.column, stitch.top, row, spot))
+    }
+
+    invariant every gap: Gap {
+      closed_by.get(gap)
+        == if (old shut_in).has(gap) and not shut_in.has(gap) {
+          stitch.number
+        } else {
+          (old closed_by).get(gap)
+        }
+    }
+
+    opened = unpick(edit walls, edit shut_in, Spot { row, column: stitch.column })
+    spec before = closed_by
+    for done, gap in opened {
+      invariant every other: Gap {
+        closed_by.get(other)
+          == if opened[..done].has(other) { stitch.number } else { before.get(other) }
+      }
+
+      closed_by[gap] = stitch.number
+    }
+  }
+}
+
 // Takes out one wall that goes down, and returns the gaps that this opens.
 fn unpick(edit walls: Walls, edit shut_in: Set<Gap>, wall: Spot) -> List<Gap> {
-  proved require is_sealed(walls, shut_in)
+  proved require is_all_pockets(walls, shut_in)
 
-  claim is_sealed(walls, shut_in)
+  claim is_all_pockets(walls, shut_in) and is_within(shut_in, old shut_in)
+  claim identical(walls.across, old walls.across)
+  claim every spot: Spot {
+    walls.down.has(spot) == ((old walls).down.has(spot) and spot != wall)
+  }
+
+  claim every gap: Gap {
+    result.has(gap) == ((old shut_in).has(gap) and not shut_in.has(gap))
+  }
 
   walls.down.swap_remove(wall)
-  beside: List<Gap> = [
-    Gap { row: wall.row, column: wall.column - 1 },
-    Gap { row: wall.row, column: wall.column },
-  ]
-  drain(walls, edit shut_in, beside)
+  left = Gap { row: wall.row, column: wall.column - 1 }
+  right = Gap { row: wall.row, column: wall.column }
+  opened = drain(walls, edit shut_in, [left, right])
+
+  // If the gap had come to be outside, then so would one beside the wall have been before.
+  prove every gap in shut_in { not walls.is_outside(gap) } by {
+    reaches_along_row(walls, shut_in, gap, left)
+    reaches_along_row(walls, shut_in, gap, right)
+  }
+
+  prove every region: Set<Gap> {
+    if is_pocket(walls, region) { is_pocket(old walls, region) }
+  }
+
+  opened
+}
+
+// A sealed region reaches along a row as far as the next wall.
+proof fn reaches_along_row(walls: Walls, region: Set<Gap>, from: Gap, to: Gap) {
+  require is_sealed(walls, region), region.has(from)
+  decreases (to.column - from.column).abs()
+
+  claim region.has(to) or to.row != from.row or any wall in walls.down {
+    wall.row == from.row
+      and min(from.column, to.column) < wall.column <= max(from.column, to.column)
+  }
+
+  if from.column == to.column { return }
+  next = Gap { row: from.row, column: from.column + (to.column - from.column).sign() }
+  if walls.allow_step(from, next) { reaches_along_row(walls, region, next, to) }
+}
+
+proof fn same_walls_cut_off_alike(walls: Walls, same: Walls, shut_in: Set<Gap>) {
+  require is_all_pockets(walls, shut_in)
+  require every spot: Spot { same.across.has(spot) == walls.across.has(spot) }
+  require every spot: Spot { same.down.has(spot) == walls.down.has(spot) }
+
+  claim every gap: Gap { is_cut_off(same, gap) == shut_in.has(gap) }
+
+  prove every region: Set<Gap> { is_pocket(same, region) == is_pocket(walls, region) }
 }
 
 // Removes and returns the gaps from which there's a way out of the region. Every gap that's one
@@ -79,10 +253,18 @@ fn drain(walls: Walls, edit region: Set<Gap>, take suspects: List<Gap>) -> List<
     if is_sealed(walls, part) and is_within(part, old region) { is_within(part, region) }
   }
 
+  claim every gap: Gap {
+    result.has(gap) == ((old region).has(gap) and not region.has(gap))
+  }
+
   var drained = List<Gap>()
   while suspects.pop() is some(suspect) {
     invariant every gap in region { suspects.has(gap) or is_tight(walls, region, gap) }
     invariant is_within(region, old region)
+    invariant every gap: Gap {
+      drained.has(gap) == ((old region).has(gap) and not region.has(gap))
+    }
+
     invariant every part: Set<Gap> {
       if is_sealed(walls, part) and is_within(part, old region) { is_within(part, region) }
     }

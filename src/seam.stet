@@ -6,6 +6,7 @@ import ./grid { Grid }
 import ./piece
 import ./stitch { Stitch }
 import ./strip
+import ./walls
 
 // The report is written from a Seam, so the rules are claimed here, of the whole of what was read.
 pub type Seam {
@@ -22,6 +23,7 @@ pub type Seam {
   claim piece.join_only_by_folds(@cloth.piece_of, @cloth.strips, @folds)
   claim edge.are_cut_ends(@edges, @cloth.strips)
   claim edge.are_judged(@edges, @cloth.strips, @folds, @stitches)
+  claim edge.are_timed(@edges, @cloth.strips, @folds, @stitches)
 
 pub data NoCloth {}
 
@@ -40,6 +42,7 @@ pub fn Seam.read(text: Str) -> Seam {
   if strips.is_empty() { fail NoCloth {} }
   stitches = stitch.find_all(grid)
   piece_of = piece.find_all(strips, folds)
+  proof walls.drawn_apart(grid, folds, stitches)
   edges = edge.find_all(strips, folds, stitches)
   Seam { grid, cloth: Cloth(strips, piece_of), folds, stitches, edges }
 }

@@ -3,7 +3,7 @@
 // A wall joins the middles of two neighboring spots, and space is measured at the corners of spots.
 // So there's room to pass between two lines even when they're typed on neighboring rows.
 import ./fold { Fold }
-import ./grid { Spot }
+import ./grid { Grid, Spot }
 import ./stitch { Stitch }
 import ./strip { Strip }
 
@@ -25,7 +25,45 @@ pub spec fn Walls.are_of(self, strips: [Strip], folds: [Fold], stitches: [Stitch
     }
 }
 
-pub spec fn is_folded(folds: [Fold], spot: Spot) -> Bool {
+// The same, part of the way through the sewing: the stitches after number `last` are still to come.
+pub spec fn Walls.are_up_to(
+  self,
+  strips: [Strip],
+  folds: [Fold],
+  stitches: [Stitch],
+  last: Int,
+) -> Bool {
+  (every spot: Spot {
+    @across.has(spot) == any strip in strips { runs_across(strip, spot) }
+  })
+    and every spot: Spot {
+      @down.has(spot)
+        == (is_folded(folds, spot) or any stitch in stitches {
+          stitch.number <= last and runs_down(stitch.column, stitch.top, stitch.bottom, spot)
+        })
+    }
+}
+
+// Whether no stitch shares a wall with a fold or with another stitch, so that each can be unpicked.
+pub spec fn are_apart(folds: [Fold], stitches: [Stitch]) -> Bool {
+  every spot: Spot {
+    every a in stitches {
+      if runs_down(a.column, a.top, a.bottom, spot) {
+        not is_folded(folds, spot) and every b in stitches {
+          if runs_down(b.column, b.top, b.bottom, spot) { a.number == b.number }
+        }
+      }
+    }
+  }
+}
+
+pub proof fn drawn_apart(grid: Grid, folds: [Fold], stitches: [Stitch]) {
+  require fold.are_drawn(folds, grid), stitch.are_drawn(stitches, grid)
+
+  claim are_apart(folds, stitches)
+}
+
+spec fn is_folded(folds: [Fold], spot: Spot) -> Bool {
   any fold in folds {
     runs_down(fold.top.column, fold.top.row, fold.bottom.row, spot)
   }
@@ -33,6 +71,12 @@ pub spec fn is_folded(folds: [Fold], spot: Spot) -> Bool {
 
 pub spec fn is_sewn(stitches: [Stitch], spot: Spot) -> Bool {
   any stitch in stitches { runs_down(stitch.column, stitch.top, stitch.bottom, spot) }
+}
+
+pub spec fn is_sewn_after(stitches: [Stitch], last: Int, spot: Spot) -> Bool {
+  any stitch in stitches {
+    stitch.number > last and runs_down(stitch.column, stitch.top, stitch.bottom, spot)
+  }
 }
 
 pub fn Walls.new(strips: [Strip], folds: [Fold], stitches: [Stitch]) -> Walls {
@@ -55,7 +99,7 @@ spec fn runs_across(strip: Strip, spot: Spot) -> Bool {
   spot.row == strip.row and strip.left.column <= spot.column < strip.right.column
 }
 
-spec fn runs_down(column: Int, top: Int, bottom: Int, spot: Spot) -> Bool {
+pub spec fn runs_down(column: Int, top: Int, bottom: Int, spot: Spot) -> Bool {
   spot.column == column and top <= spot.row < bottom
 }
 
