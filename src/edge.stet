@@ -126,3 +126,26 @@ fn verdict_at(spot: Spot, shut_in: Set<Gap>, closed_by: Map<Gap, Int>) -> Verdic
   number = closed_by.get(gap) else return :enclosed_by_cloth
   :enclosed_by_stitch(number)
 }
+
+// Whether the needle goes by in the very next column beyond the cut edge.
+spec fn just_misses(stitch: Stitch, edge: Edge) -> Bool {
+  stitch.top <= edge.spot.row <= stitch.bottom
+    and stitch.column
+      == if edge.side == :left { edge.spot.column - 1 } else { edge.spot.column + 1 }
+}
+
+// For each edge, gives the number of the stitch that just misses it.
+pub fn near_misses(edges: [Edge], stitches: [Stitch]) -> List<Int?> {
+  claim result.size == edges.size
+  claim every i, edge in edges {
+    match result[i] {
+      some(number) => any stitch in stitches {
+        stitch.number == number and just_misses(stitch, edge)
+      }
+      none => not any stitch in stitches { just_misses(stitch, edge) }
+    }
+  }
+
+  number_at = stitch.numbers_by_spot(stitches)
+  edges.map(edge => number_at.get(edge.spot.moved(0, edge.side.step)))
+}

@@ -1,7 +1,6 @@
 // The description that a trainee reads.
 import ./cloth { Cloth }
-import ./edge { Edge, Verdict }
-import ./grid { Spot }
+import ./edge { Edge, Verdict, near_misses }
 import ./marked
 import ./piece
 import ./seam { Seam }
@@ -80,17 +79,11 @@ table times(count: Int) -> Text {
 
 // Says what the stitches do to the cut edges, by stitch number.
 fn edge_remarks(seam: Seam) -> Map<Int, List<Text>> {
-  var stitch_at = Map<Spot, Int>()
-  for stitch in seam.stitches {
-    for row in stitch.top..=stitch.bottom {
-      stitch_at[Spot { row, column: stitch.column }] = stitch.number
-    }
-  }
-
+  missed_by = near_misses(seam.edges, seam.stitches)
   var remarks = Map<Int, List<Text>>()
-  for edge in seam.edges {
+  for index, edge in seam.edges {
     name = edge_name(seam.cloth, edge)
-    if stitch_at.get(edge.spot.moved(0, edge.side.step)) is some(number) {
+    if missed_by[index] is some(number) {
       remarks.get_or_insert(number, []).push("Just misses the {name}.")
     }
 

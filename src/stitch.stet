@@ -140,3 +140,34 @@ fn numbered_line(line_at: Map<Spot, Size>, digits: Run) -> Size {
 
   fail Mistake { spot: digits[0], problem: :stray_number }
 }
+
+// Gives the stitch's number for each spot that a needle goes through.
+pub fn numbers_by_spot(stitches: [Stitch]) -> Map<Spot, Int> {
+  claim every spot: Spot {
+    result.has(spot) == any stitch in stitches { stitch.covers(spot) }
+  }
+
+  claim every spot, number in result {
+    any stitch in stitches { stitch.number == number and stitch.covers(spot) }
+  }
+
+  var number_at = Map<Spot, Int>()
+  for stitch in stitches { add_spots(edit number_at, stitch) }
+  number_at
+}
+
+fn add_spots(edit number_at: Map<Spot, Int>, stitch: Stitch) {
+  claim every spot: Spot {
+    number_at.get(spot)
+      == if stitch.covers(spot) { stitch.number } else { (old number_at).get(spot) }
+  }
+
+  for row in stitch.top..stitch.bottom + 1 {
+    invariant every spot: Spot {
+      is_done = stitch.covers(spot) and spot.row < row
+      number_at.get(spot) == if is_done { stitch.number } else { (old number_at).get(spot) }
+    }
+
+    number_at[Spot { row, column: stitch.column }] = stitch.number
+  }
+}
