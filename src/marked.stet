@@ -1,14 +1,18 @@
 // The copy of the drawing that has the findings marked on it.
 import printf
+import ./cloth { Cloth, passes_through }
+import ./edge { Edge }
+import ./grid { Grid, Spot }
 import ./piece
 import ./seam { Seam }
+import ./stitch { Stitch }
 
-const passage_mark = '+'
-const exposed_mark = 'x'
-const enclosed_mark = 'o'
+const passage_mark: u8 = '+'
+const exposed_mark: u8 = 'x'
+const enclosed_mark: u8 = 'o'
 
 pub const key: List<Text> = [
-  "{passage_mark} needle through cloth   {exposed_mark} exposed edge   {enclosed_mark} enclosed edge",
+  "{Char(passage_mark)} needle through cloth   {Char(exposed_mark)} exposed edge   {Char(enclosed_mark)} enclosed edge",
   "The letters name the lines of cloth on their row, from left to right.",
 ]
 
@@ -18,7 +22,7 @@ const max_aligned_width = 120
 
 // Returns the drawing's rows, each with its number before it and its pieces after it.
 pub fn rows(seam: Seam) -> List<Text> {
-  drawn = with_marks(seam)
+  drawn = with_marks(seam).map(row => row.utf8_lossy())
   labels = piece_labels(seam)
   number_width = "{drawn.size}".size
   width = min(drawn.map(row => row.trim_end().size).max() else 0, max_aligned_width)
@@ -38,21 +42,103 @@ pub fn rows(seam: Seam) -> List<Text> {
   lines
 }
 
+spec fn is_passage(seam: Seam, spot: Spot) -> Bool {
+  any stitch in seam.stitches { is_layer(seam.cloth, stitch, spot) }
+}
+
+spec fn mark_at(drawn: [List<u8>], spot: Spot) -> u8? {
+  if 1 <= spot.row <= drawn.size { drawn[spot.row - 1].get(spot.column - 1) } else { none }
+}
+
+spec fn typed_at(grid: Grid, spot: Spot) -> u8? {
+  if 1 <= spot.row <= grid.rows.size {
+    grid.rows[spot.row - 1].drawn.get(spot.column - 1)
+  } else {
+    none
+  }
+}
+
 // Each mark takes the place of one glyph, so nothing moves.
-fn with_marks(seam: Seam) -> List<Text> {
-  var drawn = seam.grid.rows.map(row => row.drawn.char_list())
-  for stitch in seam.stitches {
-    for index in seam.cloth.layers(stitch) {
-      drawn[seam.cloth.strips[index].row - 1][stitch.column - 1] = passage_mark
+fn with_marks(seam: Seam) -> List<List<u8>> {
+  claim every edge in seam.edges {
+    mark_at(result, edge.spot) == if edge.verdict == :exposed { 'x' } else { 'o' }
+  }
+
+  claim every spot: Spot {
+    if is_passage(seam, spot) {
+      mark_at(result, spot) == '+'
+    } else {
+      mark_at(result, spot) == typed_at(seam.grid, spot)
+        or any edge in seam.edges { edge.spot == spot }
     }
   }
 
-  for edge in seam.edges {
-    mark = if edge.verdict == :exposed { exposed_mark } else { enclosed_mark }
-    drawn[edge.spot.row - 1][edge.spot.column - 1] = mark
+  var drawn = seam.grid.rows.map(row => copy row.drawn.bytes)
+  prove every spot: Spot { mark_at(drawn, spot) == typed_at(seam.grid, spot) }
+  for done, stitch in seam.stitches {
+    invariant every spot: Spot {
+      is_done = any earlier in seam.stitches[..done] { is_layer(seam.cloth, earlier, spot) }
+      mark_at(drawn, spot) == if is_done { '+' } else { typed_at(seam.grid, spot) }
+    }
+
+    mark_layers(edit drawn, seam.cloth, stitch)
   }
 
-  drawn.map(row => row.map(character => "{character}").join(""))
+  prove every edge in seam.edges { not is_passage(seam, edge.spot) }
+  mark_edges(edit drawn, seam.edges)
+  drawn
+}
+
+spec fn is_layer(cloth: Cloth, stitch: Stitch, spot: Spot) -> Bool {
+  any strip in cloth.strips {
+    passes_through(stitch, strip) and spot.row == strip.row and spot.column == stitch.column
+  }
+}
+
+fn mark_layers(edit drawn: List<List<u8>>, cloth: Cloth, stitch: Stitch) {
+  claim every spot: Spot {
+    mark_at(drawn, spot)
+      == if is_layer(cloth, stitch, spot) { '+' } else { mark_at(old drawn, spot) }
+  }
+
+  layers = cloth.layers(stitch)
+  for done, index in layers {
+    invariant every spot: Spot {
+      is_done = spot.column == stitch.column
+        and any earlier in layers[..done] { cloth.strips[earlier].row == spot.row }
+      mark_at(drawn, spot) == if is_done { '+' } else { mark_at(old drawn, spot) }
+    }
+
+    put(edit drawn, Spot { row: cloth.strips[index].row, column: stitch.column }, passage_mark)
+  }
+}
+
+fn mark_edges(edit drawn: List<List<u8>>, edges: [Edge]) {
+  proved require every a in edges {
+    every b in edges {
+      if a.spot == b.spot { (a.verdict == :exposed) == (b.verdict == :exposed) }
+    }
+  }
+
+  claim every edge in edges {
+    mark_at(drawn, edge.spot) == if edge.verdict == :exposed { 'x' } else { 'o' }
+  }
+
+  claim every spot: Spot {
+    mark_at(drawn, spot) == mark_at(old drawn, spot) or any edge in edges { edge.spot == spot }
+  }
+
+  for edge in edges {
+    put(edit drawn, edge.spot, if edge.verdict == :exposed { exposed_mark } else { enclosed_mark })
+  }
+}
+
+fn put(edit drawn: List<List<u8>>, spot: Spot, mark: u8) {
+  claim every other: Spot {
+    mark_at(drawn, other) == if other == spot { mark } else { mark_at(old drawn, other) }
+  }
+
+  drawn[spot.row - 1][spot.column - 1] = mark
 }
 
 // Names the piece of each strip, by row number.
