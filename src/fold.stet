@@ -44,13 +44,24 @@ pub spec fn are_drawn(folds: [Fold], grid: Grid) -> Bool {
   }
 }
 
-// Finds the folds. No two of them have a tip in the same spot.
+pub spec fn have_own_tips(folds: [Fold]) -> Bool {
+  every i in 0..folds.size {
+    every j in 0..i {
+      (a, b) = (folds[i], folds[j])
+      a.top != b.top and a.top != b.bottom and a.bottom != b.top and a.bottom != b.bottom
+    }
+  }
+}
+
 pub fn find_all(grid: Grid) -> List<Fold> {
-  claim if succeeds { are_drawn(result, grid) }
+  claim if succeeds { are_drawn(result, grid) and have_own_tips(result) }
 
   folds = read_folds(grid, :right_bracket, :left) + read_folds(grid, :left_bracket, :right)
   var tips = Set<Spot>()
-  for fold in folds {
+  for done, fold in folds {
+    invariant have_own_tips(folds[..done])
+    invariant every earlier in folds[..done] { tips.has(earlier.top) and tips.has(earlier.bottom) }
+
     for tip in [fold.top, fold.bottom] {
       if not tips.add(tip) { fail Mistake { spot: tip, problem: :crowded_fold } }
     }

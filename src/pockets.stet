@@ -289,3 +289,11 @@ pub proof fn no_route_escapes(walls: Walls, pocket: Set<Gap>, route: [Gap]) {
 
   if route.size > 1 { no_route_escapes(walls, pocket, route[..route.size - 1]) }
 }
+
+pub proof fn step_keeps_cut_off(walls: Walls, from: Gap, to: Gap) {
+  require walls.allow_step(from, to)
+
+  claim is_cut_off(walls, from) == is_cut_off(walls, to)
+
+  prove walls.allow_step(to, from)
+}

@@ -2,11 +2,12 @@
 import ./cloth { Cloth }
 import ./edge { Edge }
 import ./fold { Fold }
-import ./grid { Grid }
+import ./grid { Grid, Spot }
 import ./piece
+import ./pockets
 import ./stitch { Stitch }
 import ./strip
-import ./walls
+import ./walls { Gap, Walls }
 
 // The report is written from a Seam, so the rules are claimed here, of the whole of what was read.
 pub type Seam {
@@ -45,4 +46,59 @@ pub fn Seam.read(text: Str) -> Seam {
   proof walls.drawn_apart(grid, folds, stitches)
   edges = edge.find_all(strips, folds, stitches)
   Seam { grid, cloth: Cloth(strips, piece_of), folds, stitches, edges }
+}
+
+spec fn touches(gap: Gap, spot: Spot) -> Bool {
+  spot.row - 1 <= gap.row <= spot.row and spot.column - 1 <= gap.column <= spot.column
+}
+
+// An edge is judged by one of the four gaps around it. The verdict holds for each of them.
+pub proof fn is_judged_on_every_side(seam: Seam, walls: Walls, edge: Edge, gap: Gap) {
+  require walls.are_of(seam.cloth.strips, seam.folds, seam.stitches)
+  require seam.edges.has(edge), touches(gap, edge.spot)
+
+  claim pockets.is_cut_off(walls, gap) == (edge.verdict != :exposed)
+
+  (row, column) = (edge.spot.row, edge.spot.column)
+  own = seam.cloth.strips[edge.strip]
+  prove seam.grid.glyph(row, column) == :dash
+  prove not walls.down.has(edge.spot) and not walls.down.has(Spot { row: row - 1, column })
+  outward = if edge.side == :left { column - 1 } else { column }
+  prove every other in seam.cloth.strips {
+    if other.row == row { not (other.left.column <= outward < other.right.column) }
+  } by {
+    strip.stops_at_cut_end(seam.grid, seam.folds, own, edge.side, other)
+  }
+
+  prove not walls.across.has(Spot { row, column: outward })
+
+  prove walls.are_up_to(seam.cloth.strips, seam.folds, seam.stitches, Int.max_value())
+  pockets.step_keeps_cut_off(walls, Gap { row, column }, Gap { row, column: column - 1 })
+  pockets.step_keeps_cut_off(
+    walls,
+    Gap { row, column: outward },
+    Gap { row: row - 1, column: outward },
+  )
+  pockets.step_keeps_cut_off(
+    walls,
+    Gap { row: row - 1, column },
+    Gap { row: row - 1, column: column - 1 },
+  )
+}
+
+// The harm to avoid: a trainee trusts an enclosed edge, and a way in from the outside lets it fray.
+pub proof fn no_way_leads_to_an_enclosed_edge(seam: Seam, walls: Walls, edge: Edge, route: [Gap]) {
+  require walls.are_of(seam.cloth.strips, seam.folds, seam.stitches)
+  require seam.edges.has(edge), route.size > 0, touches(route[0], edge.spot)
+  require every i in 1..route.size { walls.allow_step(route[i - 1], route[i]) }
+  require walls.is_outside(route[route.size - 1])
+
+  claim edge.verdict == :exposed
+
+  is_judged_on_every_side(seam, walls, edge, route[0])
+  prove every pocket: Set<Gap> {
+    if pockets.is_pocket(walls, pocket) and pocket.has(route[0]) { edge.verdict == :exposed }
+  } by {
+    pockets.no_route_escapes(walls, pocket, route)
+  }
 }

@@ -1,5 +1,5 @@
 // Strips: the horizontal lines of cloth, and how each of them ends.
-import ./fold { Fold, Side }
+import ./fold { Fold, Side, have_own_tips }
 import ./grid { Grid, Run, Spot }
 import ./mistake { Mistake }
 
@@ -22,28 +22,29 @@ spec fn is_cloth(grid: Grid, spot: Spot) -> Bool {
   grid.glyph(spot.row, spot.column) is :dash | :plus
 }
 
-// Whether a fold has a tip here, and opens toward that side.
-spec fn has_tip(folds: [Fold], row: Int, column: Int, toward: Side) -> Bool {
+// Whether a fold has a tip here, and opens toward a line that would have it on that side.
+spec fn has_tip(folds: [Fold], row: Int, column: Int, side: Side) -> Bool {
   any fold in folds {
-    fold.open_side == toward
+    fold.open_side != side
       and ((fold.top.row == row and fold.top.column == column)
         or (fold.bottom.row == row and fold.bottom.column == column))
   }
 }
 
-// Whether there's more cloth or a ~ to that side of the column, with at most bars before it.
-spec fn goes_on(grid: Grid, row: Int, from: Int, side: Side) -> Bool {
+// Whether there's more cloth, a ~ or a fold to that side of the column, with only bars between.
+spec fn goes_on(grid: Grid, folds: [Fold], row: Int, from: Int, side: Side) -> Bool {
   any to: Int {
     (if side == :left { to < from } else { to > from })
-      and grid.glyph(row, to) is :dash | :plus | :tilde
+      and grid.glyph(row, to) != :bar
+      and (grid.glyph(row, to) is :dash | :plus | :tilde or has_tip(folds, row, to, side))
       and every column in min(from, to) + 1..max(from, to) { grid.glyph(row, column) == :bar }
   }
 }
 
 spec fn End.is_drawn(self, grid: Grid, folds: [Fold], row: Int, side: Side) -> Bool {
   match @ending {
-    :cut => grid.glyph(row, @column) == :dash and not goes_on(grid, row, @column, side)
-    :fold => has_tip(folds, row, @column, if side == :left { :right } else { :left })
+    :cut => grid.glyph(row, @column) == :dash and not goes_on(grid, folds, row, @column, side)
+    :fold => has_tip(folds, row, @column, side)
     :carries_on => grid.glyph(row, @column) == :tilde
   }
 }
@@ -68,16 +69,23 @@ pub spec fn are_drawn(strips: [Strip], grid: Grid, folds: [Fold]) -> Bool {
 }
 
 spec fn are_tips(tips: Map<Spot, Side>, folds: [Fold]) -> Bool {
-  every spot, side in tips { has_tip(folds, spot.row, spot.column, side) }
+  every spot: Spot {
+    every side: Side {
+      has_tip(folds, spot.row, spot.column, side)
+        == (tips.get(spot) is some(open_side) and open_side != side)
+    }
+  }
 }
 
 // Finds the strips, in reading order.
 pub fn find_all(grid: Grid, folds: [Fold]) -> List<Strip> {
+  proved require have_own_tips(folds)
+
   claim if succeeds { are_drawn(result, grid, folds) }
 
   var tips = Map<Spot, Side>()
-  for fold in folds {
-    invariant are_tips(tips, folds)
+  for done, fold in folds {
+    invariant are_tips(tips, folds[..done])
 
     tips[fold.top] = fold.open_side
     tips[fold.bottom] = fold.open_side
@@ -179,5 +187,46 @@ fn check_tildes(grid: Grid, strips: [Strip]) {
 
   for spot in grid.spots_with([:tilde]) {
     if ends.get(spot) != 1 { fail Mistake { spot, problem: :stray_tilde } }
+  }
+}
+
+// No line, not even another one, runs out from a cut end.
+pub proof fn stops_at_cut_end(grid: Grid, folds: [Fold], strip: Strip, side: Side, other: Strip) {
+  require fold.are_drawn(folds, grid), strip.is_drawn(grid, folds), other.is_drawn(grid, folds)
+  require strip.end(side).ending == :cut, other.row == strip.row
+
+  claim if side == :left {
+    not (other.left.column < strip.left.column <= other.right.column)
+  } else {
+    not (other.left.column <= strip.right.column < other.right.column)
+  }
+
+  (from, to) = (strip.end(side).column, other.end(side).column)
+  if side == :left and to < from <= other.right.column {
+    reaches(grid, folds, strip.row, from, to, side)
+  }
+
+  if side == :right and other.left.column <= from < to {
+    reaches(grid, folds, strip.row, from, to, side)
+  }
+}
+
+// Along an unbroken line, the first thing that isn't a bar is more cloth, or else the line's end.
+proof fn reaches(grid: Grid, folds: [Fold], row: Int, from: Int, to: Int, side: Side) {
+  require if side == :left { to < from } else { to > from }
+  require grid.glyph(row, to) != :bar
+  require grid.glyph(row, to) is :dash | :plus | :tilde or has_tip(folds, row, to, side)
+  require every column in min(from, to) + 1..max(from, to) {
+    grid.glyph(row, column) is :dash | :bar | :plus
+  }
+
+  decreases (to - from).abs()
+
+  claim goes_on(grid, folds, row, from, side)
+
+  prove every column in min(from, to) + 1..max(from, to) {
+    if grid.glyph(row, column) != :bar { goes_on(grid, folds, row, from, side) }
+  } by {
+    reaches(grid, folds, row, from, column, side)
   }
 }
