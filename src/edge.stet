@@ -106,9 +106,6 @@ fn list_cut_ends(strips: [Strip], shut_in: Set<Gap>, closed_by: Map<Gap, Int>) -
 
   var edges = List<Edge>()
   for index, strip in strips {
-    invariant are_cut_ends(edges, strips[..index])
-    invariant every edge in edges { edge.verdict == verdict_at(edge.spot, shut_in, closed_by) }
-
     for side in Side.all {
       end = strip.end(side)
       if end.ending != :cut { continue }

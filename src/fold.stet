@@ -59,7 +59,10 @@ pub fn find_all(grid: Grid) -> List<Fold> {
   folds = read_folds(grid, :right_bracket, :left) + read_folds(grid, :left_bracket, :right)
   var tips = Set<Spot>()
   for done, fold in folds {
+    // Without this, the proof needs a long search.
     invariant have_own_tips(folds[..done])
+
+    // Each tip so far is in the set, so a shared one would have been refused.
     invariant every earlier in folds[..done] { tips.has(earlier.top) and tips.has(earlier.bottom) }
 
     for tip in [fold.top, fold.bottom] {

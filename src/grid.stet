@@ -85,23 +85,11 @@ pub fn Grid.spots_with(self, wanted: [Glyph]) -> List<Spot> {
 
   var spots = List<Spot>()
   for index, row in @rows {
-    invariant every spot: Spot {
-      spots.has(spot) == (spot.row <= index and wanted.has(@glyph(spot.row, spot.column)))
-    }
-
-    invariant every i in 0..spots.size {
-      every j in 0..i { is_read_before(spots[j], spots[i]) }
-    }
-
     for at in 0..row.drawn.size {
       invariant every spot: Spot {
         spots.has(spot)
           == ((spot.row <= index or (spot.row == index + 1 and spot.column <= at))
             and wanted.has(@glyph(spot.row, spot.column)))
-      }
-
-      invariant every i in 0..spots.size {
-        every j in 0..i { is_read_before(spots[j], spots[i]) }
       }
 
       spot = Spot { row: index + 1, column: at + 1 }
@@ -172,17 +160,12 @@ pub fn Grid.runs(self, direction: Direction, wanted: [Glyph]) -> List<Run> {
       @is_run(direction, wanted, run) and starts[..done].has(run[0])
     }
 
-    invariant every i in 0..runs.size {
-      every j in 0..i { is_read_before(runs[j][0], runs[i][0]) }
-    }
-
     invariant every spot in starts[..done] {
       any run in runs { run.has(spot) }
     }
 
     before = start.moved(-direction.rows, -direction.columns)
     if wanted.has(@at(before)) {
-      prove starts[..done].has(before)
       prove every run in runs {
         if run.has(before) { run.has(start) }
       } by {
@@ -230,8 +213,5 @@ proof fn goes_on(
 
   claim run.has(next)
 
-  if run.find(spot) is some(i) {
-    prove i + 1 < run.size
-    prove run[i + 1] == next
-  }
+  if run.find(spot) is some(i) { prove run[i + 1] == next }
 }

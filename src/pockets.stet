@@ -294,6 +294,4 @@ pub proof fn step_keeps_cut_off(walls: Walls, from: Gap, to: Gap) {
   require walls.allow_step(from, to)
 
   claim is_cut_off(walls, from) == is_cut_off(walls, to)
-
-  prove walls.allow_step(to, from)
 }

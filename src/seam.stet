@@ -74,6 +74,8 @@ pub proof fn is_judged_on_every_side(seam: Seam, walls: Walls, edge: Edge, gap: 
 
   prove walls.are_up_to(seam.cloth.strips, seam.folds, seam.stitches, Int.max_value())
   pockets.step_keeps_cut_off(walls, Gap { row, column }, Gap { row, column: column - 1 })
+
+  // The gaps below the edge lead to those above it, round the end of the cloth.
   pockets.step_keeps_cut_off(
     walls,
     Gap { row, column: outward },

@@ -64,8 +64,6 @@ pub fn find_all(grid: Grid) -> List<Stitch> {
     is_drawn_along(grid, stitch, lines[i])
   }
 
-  prove are_drawn(stitches, grid)
-
   stitches.sorted_by(stitch => stitch.number)
 }
 

@@ -94,7 +94,6 @@ pub fn find_all(grid: Grid, folds: [Fold]) -> List<Strip> {
   runs = grid.runs(:across, [:dash, :bar, :plus])
   var strips = List<Strip>()
   for done, run in runs {
-    invariant every strip in strips { strip.is_drawn(grid, folds) }
     invariant every earlier in runs[..done] {
       every spot in earlier {
         if is_cloth(grid, spot) {
