@@ -23,8 +23,10 @@
 - Each stitch has one number, and no two have the same. Numbers may skip, and must be below 2^63. A number between two stitches belongs to the lower one.
 - Numbers, notes and `~` shut nothing in.
 - The stitch that encloses an edge is the first after whose sewing the edge is shut in, with all the folds as they're drawn.
+- A stitch just misses an edge if it goes through the very next column beyond it, on the edge's own row. That can be on either side.
 - Cloth that's folded into a ring is a tube with no cut edges. It encloses what's inside it without any stitch.
 - A piece is loose if no stitch passes through it, even when it's shut in, as a piping cord is. A piece that's stitched only to itself isn't loose, and that stitch is said to catch no other piece.
 - A stitch that passes through no cloth is reported, and isn't a mistake. A drawing with no cloth is one.
 - Only the first mistake that's found is shown.
 - In the marked copy, a note that follows cloth moves right to make room for the letters. A note's tabs become spaces, and its other control characters are replaced.
+- The letters beside the marked copy line up, but no row is padded past column 120 for that.

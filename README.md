@@ -74,12 +74,25 @@ A stitch catches a line only if there's cloth on both sides of it, as in `--|--`
 The exit code is 0 for a report, whatever it finds. It's 1 for a mistake in the drawing, which is pointed out by row and column, 2 for a wrong option or input that can't be read, and 3 if the report couldn't be written.
 
 ## What's proved and what's tested
-The proofs start from the lines, folds and stitches that were found in the text. For any of those, it's proved that:
-- Two lines are one piece exactly when a chain of folds joins them. Matching each fold to its two lines is only tested.
+The proofs start from the drawing's rows, once the notes are cut off, and stop at the findings and the marks, before they're put into words. For any drawing that's accepted, it's proved that:
+- Every `-` and `+` is on a line of cloth, and no line has a gap. An end is called cut only if no more cloth, fold or `~` follows it.
+- Each fold is a whole column of brackets, each stitch is a whole column of `|` and `+`, and none is left out. Stitches come in the order of their numbers, and no two have the same one.
+- Two lines are one piece exactly when a chain of folds joins them.
 - A stitch's layers are exactly the lines that it passes through, each counted once, from the top.
 - A piece is found to be loose exactly when no stitch passes through any of its lines.
-- An edge is found to be enclosed exactly when the space beside it is in a pocket that's walled by cloth and stitches, and no route out of such a pocket can avoid crossing one of them. That every cut edge is listed, and which space is beside it, are only tested.
+- Every cut end of a line is listed as an edge, once, and nothing else is.
+- An edge is found to be enclosed exactly when it's in a pocket that's walled by cloth and stitches. No route from the outside reaches any side of such an edge without crossing one of them.
+- The stitch that's said to enclose an edge is the first after whose sewing it's shut in. An edge is said to be inside a tube exactly when cloth alone shuts it in.
+- An edge is found to be just missed exactly when a stitch goes by in the next column beyond it, and that's the stitch that's named.
+- In the marked copy, each exposed edge gets `x`, each enclosed one `o` and each passage `+`, and every other character of the drawing is left as it was typed.
 
-That no two lines overlap, and that a line ends at each tip of a fold, are checked on every run.
+That no line runs through the middle of another, and that a line ends at each tip of a fold, are checked on every run.
 
-The rest is only tested: reading the text and refusing mistakes, passing what's found from each step to the next, which stitch encloses or just misses an edge, the marked copy and the wording. Thousands of random seams are compared with a separate, slow model. Time and memory grow in step with the drawing: one of a million characters takes about half a second and 135 MB.
+The rest is only tested:
+- Which drawings are accepted, and which mistake and place are shown for the others.
+- Splitting the text into rows and notes, what each character stands for, which stitch a number belongs to, whether a fold's brackets are level with its lines or between them, and that no line or fold is found twice.
+- The pieces' letters, the row numbers, letters and notes around the marked copy, all the wording, and the exit codes.
+
+For thousands of random seams, some with tubes and some 40 rows deep, the whole report has to match that of a separate, slow model. A second reader of the notation judges seams with slips in them, each single slip in the examples, random scribbles, and every drawing of two characters by three or three by two, with 1 as its only digit. A sound one has to get the model's report, and a broken one has to be refused for a mistake that it really has, in the right place.
+
+Time and memory grow in step with the drawing: one of a million characters takes under half a second, and about 100 MB.
