@@ -90,7 +90,7 @@ That no line runs through the middle of another, and that a line ends at each ti
 
 The rest is only tested:
 - Which drawings are accepted, and which mistake and place are shown for the others.
-- Splitting the text into rows and notes, what each character stands for, which stitch a number belongs to, whether a fold's brackets are level with its lines or between them, and that no line or fold is found twice.
+- Splitting the text into rows and notes, what each character stands for, which stitch a number belongs to, whether a fold's brackets are level with its lines or between them, and that no line is found twice.
 - The pieces' letters, the row numbers, letters and notes around the marked copy, all the wording, and the exit codes.
 
 For thousands of random seams, some with tubes and some 40 rows deep, the whole report has to match that of a separate, slow model. A second reader of the notation judges seams with slips in them, each single slip in the examples, random scribbles, and every drawing of two characters by three or three by two, with 1 as its only digit. A sound one has to get the model's report, and a broken one has to be refused for a mistake that it really has, in the right place.

@@ -57,20 +57,26 @@ pub fn find_all(grid: Grid) -> List<Fold> {
   claim if succeeds { are_drawn(result, grid) and have_own_tips(result) }
 
   folds = read_folds(grid, :right_bracket, :left) + read_folds(grid, :left_bracket, :right)
+  check_tips(folds)
+  folds
+}
+
+fn check_tips(folds: [Fold]) {
+  claim if succeeds { have_own_tips(folds) }
+
   var tips = Set<Spot>()
   for done, fold in folds {
-    // Without this, the proof needs a long search.
-    invariant have_own_tips(folds[..done])
-
     // Each tip so far is in the set, so a shared one would have been refused.
-    invariant every earlier in folds[..done] { tips.has(earlier.top) and tips.has(earlier.bottom) }
+    invariant have_own_tips(folds[..done])
+      and every earlier in folds[..done] { tips.has(earlier.top) and tips.has(earlier.bottom) }
 
-    for tip in [fold.top, fold.bottom] {
-      if not tips.add(tip) { fail Mistake { spot: tip, problem: :crowded_fold } }
-    }
+    add_tip(edit tips, fold.top)
+    add_tip(edit tips, fold.bottom)
   }
+}
 
-  folds
+fn add_tip(edit tips: Set<Spot>, tip: Spot) {
+  if not tips.add(tip) { fail Mistake { spot: tip, problem: :crowded_fold } }
 }
 
 fn read_folds(grid: Grid, bracket: Glyph, open_side: Side) -> List<Fold> {
