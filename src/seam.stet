@@ -70,6 +70,7 @@ pub proof fn is_judged_on_every_side(seam: Seam, walls: Walls, edge: Edge, gap: 
     strip.stops_at_cut_end(seam.grid, seam.folds, own, edge.side, other)
   }
 
+  // So the only wall that can meet the edge is its own cloth.
   prove not walls.across.has(Spot { row, column: outward })
 
   prove walls.are_up_to(seam.cloth.strips, seam.folds, seam.stitches, Int.max_value())
