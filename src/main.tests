@@ -23,6 +23,15 @@ test "control characters in a faulty row don't reach the terminal" with scenario
   })
 }
 
+test "a row isn't taken for part of the note before it" with scenarios {
+  with_tool(() => {
+    line_break = each("\r", "\u{2028}")
+    run = run_command("", input: "  1\n--|--  # shell{line_break}--|--  # lining\n")
+    expect run.exit_code == 1 and run.stdout == ""
+    expect run.stderr.starts_with("seam: row 2, column 15: ")
+  })
+}
+
 test "a file that can't be read exits with 2" with scenarios {
   with_tool(() => {
     expect run_command("x")
