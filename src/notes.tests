@@ -1,0 +1,41 @@
+// Tries notes on random seams, since what's in a note is never judged as part of the drawing.
+import ./grid { Spot }
+import ./mistake { Mistake }
+import ./report
+import ./seam { Seam }
+import ./sketch { Sketch }
+
+// All the ways to end a row that Unicode has.
+table RowEnd          | typed: Str | is_usual: Bool {
+  lf                  | "\n"       | true
+  cr_lf               | "\r\n"     | true
+  cr                  | "\r"       | false
+  vertical_tab        | "\u{b}"    | false
+  form_feed           | "\u{c}"    | false
+  next_line           | "\u{85}"   | false
+  line_separator      | "\u{2028}" | false
+  paragraph_separator | "\u{2029}" | false
+}
+
+test "however its rows end, a drawing is read whole, or refused where it can't be" (
+  seed: Int,
+  changes: List<(u8, Bool, RowEnd)>,
+) {
+  sketch = Sketch.of(seed)
+  if sketch.pieces.is_empty() { return }
+  var rows = sketch.text().lines().map(row => (copy row, RowEnd.lf))
+  for (position, has_note, end) in changes {
+    edit row = rows[Int(position) % rows.size]
+    if has_note { row.0.add("# ስፌት") }
+    row.1 = end
+  }
+
+  text = rows.map(((row, end)) => "{row}{end.typed}").join("")
+  if rows.find_where(row => not row.1.is_usual) is some(index) {
+    (row, column) = (index + 1, rows[index].0.char_count() + 1)
+    expect Seam.read(text) fails Mistake { spot: Spot { row, column }, .. }
+  } else {
+    usual = rows.map(row => "{row.0}\n").join("")
+    expect report.describe(Seam.read(text)) == report.describe(Seam.read(usual))
+  }
+}
