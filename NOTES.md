@@ -16,6 +16,7 @@
 
 ## Other rules
 - Pieces are lettered A to Z, then AA and so on, in the order that a reader meets them. Rows and columns count from 1, and include rows that are blank or hold notes.
+- A row ends with LF or CR LF. Any other line break (a lone CR, U+000B, U+000C, U+0085, U+2028 or U+2029) is refused, even in a note.
 - A line that has a stitch in it, `--|--`, is one line. Two edges that meet at a stitch need a space.
 - A line needs at least one `-` or `+`, so `(|~` is a fold with no line, and is refused.
 - Two folds that face the same way in one column need a blank between their brackets. Otherwise they'd look like one fold with two edges tucked in, so they're refused.

@@ -32,6 +32,7 @@ pub type Grid { pub readonly rows: List<Row> }
 pub fn Grid.read(text: Str) -> Grid {
   var rows = List<Row>()
   for index, line in text.lines() {
+    check_is_one_row(line, index + 1)
     drawn = line.cut('#').0
     for at, character in drawn.char_list() {
       if glyph_of(character) is none {
@@ -43,6 +44,15 @@ pub fn Grid.read(text: Str) -> Grid {
   }
 
   Grid { rows }
+}
+
+// Only some editors start a new row at these, so what follows one in a note might be cloth.
+fn check_is_one_row(line: Str, row: Int) {
+  for at, character in line.char_list() {
+    if character is '\r' | '\u{b}' | '\u{c}' | '\u{85}' | '\u{2028}' | '\u{2029}' {
+      fail Mistake { spot: Spot { row, column: at + 1 }, problem: :odd_row_end(character) }
+    }
+  }
 }
 
 // What's typed at a row and column, for claims. The paper is blank all around the drawing.

@@ -13,6 +13,8 @@ fn gist(text: Str) -> Text {
 test gist {
   "-\t-"                      => "row 1, column 2: a tab has no fixed width"
   "\u{feff}--\r\n-=\r\n"      => "row 2, column 2: '=' isn't part of a drawing"
+  "--\r--"                    => "row 1, column 3: U+000D ends a row in only some editors"
+  "# ስፌት\u{2028}--"           => "row 1, column 6: U+2028 ends a row in only some editors"
   "# ስፌት\n\n--)"              => "row 3, column 3: a fold joins two lines on its open side"
   "-)\n-)\n-)"                => "row 2, column 2: more than two lines run into this fold"
   "-)\n-)-"                   => "row 2, column 2: a line touches the back of this fold"
