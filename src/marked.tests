@@ -29,6 +29,11 @@ test "notes are kept, without their control characters" {
     == ["1    # ስፌት", "2  ~-~   A (loose)  # top\u{fffd}"]
 }
 
+test "notes that are lined up clear of the letters stay lined up" {
+  expect rows(seam_of([" 1          # needle", "~|-~        # shell"]))
+    == ["1   1          # needle", "2  ~+-~   A    # shell"]
+}
+
 test "row numbers of any length leave the drawing lined up" {
   expect rows(seam_of(List.filled(10, "~-~")))[8..]
     == [" 9  ~-~   I (loose)", "10  ~-~   J (loose)"]
