@@ -1,5 +1,6 @@
 // Tries notes on random seams, since what's in a note is never judged as part of the drawing.
 import ./grid { Spot }
+import ./marked
 import ./mistake { Mistake }
 import ./report
 import ./seam { Seam }
@@ -37,5 +38,29 @@ test "however its rows end, a drawing is read whole, or refused where it can't b
   } else {
     usual = rows.map(row => "{row.0}\n").join("")
     expect report.describe(Seam.read(text)) == report.describe(Seam.read(usual))
+  }
+}
+
+test "a note stays where it's typed, unless its row's letters need the room" (
+  seed: Int,
+  gaps: List<u8>,
+) {
+  sketch = Sketch.of(seed)
+  if sketch.pieces.is_empty() { return }
+  text = sketch.text()
+  bare = text.lines().map(row => copy row.trim_end())
+  var noted = copy bare
+  for index, gap in gaps.first_items(bare.size) { noted[index].add("{" ".repeat(Int(gap))}# ስፌት") }
+
+  without_notes = marked.rows(Seam.read(text))
+  with_notes = marked.rows(Seam.read(noted.map(row => "{row}\n").join("")))
+  margin = "{bare.size}  ".size
+  for index, row in noted {
+    typed_at = row.find('#') else continue
+    (before, note) = with_notes[index].cut('#')
+    expect before.trim_end() == without_notes[index] and note == " ስፌት"
+    has_letters = before.bytes.any(byte => byte is 'A'..='Z')
+    room_from = if has_letters { without_notes[index].size + 2 } else { 0 }
+    expect before.size == max(margin + typed_at, room_from)
   }
 }
