@@ -29,5 +29,5 @@
 - A piece is loose if no stitch passes through it, even when it's shut in, as a piping cord is. A piece that's stitched only to itself isn't loose, and that stitch is said to catch no other piece.
 - A stitch that passes through no cloth is reported, and isn't a mistake. A drawing with no cloth is one.
 - Only the first mistake that's found is shown.
-- In the marked copy, a note that follows cloth moves right to make room for the letters. A note's tabs become spaces, and its other control characters are replaced.
+- In the marked copy, a note stays in its column, unless it has to move right to make room for the letters. A note's tabs become spaces, and its other control characters are replaced.
 - The letters beside the marked copy line up, but no row is padded past column 120 for that.

@@ -30,13 +30,13 @@ pub fn rows(seam: Seam) -> List<Text> {
   var lines = List<Text>()
   for index, row in drawn {
     note = printf.replace_control_chars(seam.grid.rows[index].note.replace("\t", " "))
-    body = if labels.get(index + 1) is some(names) {
-      "{row.trim_end().pad_end(width)}   {names.join(", ")}  {note}"
+    before_note = if labels.get(index + 1) is some(names) {
+      "{row.trim_end().pad_end(width)}   {names.join(", ")}  ".pad_end(row.size)
     } else {
-      row + note
+      row
     }
 
-    lines.push("{"{index + 1}".pad_start(number_width)}  {body}".trim_end())
+    lines.push("{"{index + 1}".pad_start(number_width)}  {before_note}{note}".trim_end())
   }
 
   lines

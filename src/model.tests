@@ -107,7 +107,9 @@ fn marked_copy(sketch: Sketch, pieces: [Lettered], ends: [CutEnd]) -> List<Text>
   List.filled_by(rows.size, i => {
     drawn = rows[i].cut('#').0
     letters = labels.filter(label => label.0.0 == i).map(label => copy label.1).join(", ")
-    lettered = "{drawn.trim_end().pad_end(width)}   {letters}  {rows[i][drawn.size..]}"
+    var lettered = "{drawn.trim_end().pad_end(width)}   {letters}  "
+    while lettered.size < drawn.size { lettered.add(" ") }
+    lettered.add(rows[i][drawn.size..])
     number = "{i + 1}".pad_start("{rows.size}".size)
     "{number}  {if letters.is_empty() { rows[i] } else { lettered[..] }}".trim_end()
   })
