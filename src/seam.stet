@@ -18,7 +18,7 @@ pub type Seam {
   pub readonly edges: List<Edge>,
 }
   claim fold.are_drawn(@folds, @grid)
-  claim strip.are_drawn(@cloth.strips, @grid, @folds)
+  claim strip.are_drawn(@cloth.strips, @grid, @folds) and strip.are_real(@cloth.strips, @grid)
   claim stitch.are_drawn(@stitches, @grid) and stitch.are_in_order(@stitches)
   claim piece.keep_folds_whole(@cloth.piece_of, @cloth.strips, @folds)
   claim piece.join_only_by_folds(@cloth.piece_of, @cloth.strips, @folds)

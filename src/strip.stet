@@ -1,6 +1,6 @@
 // Strips: the horizontal lines of cloth, and how each of them ends.
 import ./fold { Fold, Side, have_own_tips }
-import ./grid { Grid, Run, Spot }
+import ./grid { Grid, Run, Spot, is_read_before }
 import ./mistake { Mistake }
 
 pub type Ending = cut | fold | carries_on
@@ -68,6 +68,21 @@ pub spec fn are_drawn(strips: [Strip], grid: Grid, folds: [Fold]) -> Bool {
   }
 }
 
+// Whether each strip has cloth of its own, so that none is made up and none is found twice.
+pub spec fn are_real(strips: [Strip], grid: Grid) -> Bool {
+  (every strip in strips { strip.has_cloth(grid) }) and every i in 0..strips.size {
+    every j in 0..i { comes_before(strips[j], strips[i]) }
+  }
+}
+
+spec fn Strip.has_cloth(self, grid: Grid) -> Bool {
+  any column in @left.column..=@right.column { grid.glyph(@row, column) is :dash | :plus }
+}
+
+spec fn comes_before(a: Strip, b: Strip) -> Bool {
+  a.row < b.row or (a.row == b.row and a.left.column < b.left.column)
+}
+
 spec fn are_tips(tips: Map<Spot, Side>, folds: [Fold]) -> Bool {
   every spot: Spot {
     every side: Side {
@@ -82,6 +97,7 @@ pub fn find_all(grid: Grid, folds: [Fold]) -> List<Strip> {
   proved require have_own_tips(folds)
 
   claim if succeeds { are_drawn(result, grid, folds) }
+  claim if succeeds { are_real(result, grid) }
 
   var tips = Map<Spot, Side>()
   for done, fold in folds {
@@ -102,11 +118,39 @@ pub fn find_all(grid: Grid, folds: [Fold]) -> List<Strip> {
       }
     }
 
+    invariant are_real(strips, grid)
+    invariant every strip in strips {
+      any earlier in runs[..done] { strip.starts_in(earlier) }
+    }
+
+    prove every earlier in runs[..done] {
+      earlier[0].row < run[0].row
+        or (earlier[0].row == run[0].row and earlier[0].column + earlier.size < run[0].column)
+    } by {
+      runs_are_apart(grid, earlier, run)
+    }
+
     if read_strip(grid, tips, run) is some(strip) { strips.push(strip) }
   }
 
   check_tildes(grid, strips)
   strips
+}
+
+proof fn runs_are_apart(grid: Grid, earlier: [Spot], later: [Spot]) {
+  require grid.is_run(:across, [:dash, :bar, :plus], earlier)
+  require grid.is_run(:across, [:dash, :bar, :plus], later), is_read_before(earlier[0], later[0])
+
+  claim earlier[0].row < later[0].row or earlier[0].column + earlier.size < later[0].column
+
+  // Otherwise the spot just before the later run would be in the earlier one.
+  steps = later[0].column - 1 - earlier[0].column
+  if 0 <= steps < earlier.size { prove earlier[steps].column == later[0].column - 1 }
+}
+
+// A fold's tip or a ~ is in the column before the run.
+spec fn Strip.starts_in(self, run: [Spot]) -> Bool {
+  run.size > 0 and @row == run[0].row and -1 <= @left.column - run[0].column < run.size
 }
 
 // Returns none for a run that's only bars, since those are stitches with no cloth around them.
@@ -124,6 +168,8 @@ fn read_strip(grid: Grid, tips: Map<Spot, Side>, run: Run) -> Strip? {
       if are_tips(tips, folds) { strip.is_drawn(grid, folds) }
     }
   }
+
+  claim if succeeds and result is some(strip) { strip.has_cloth(grid) and strip.starts_in(run) }
 
   first = run[try run.find_where(spot => grid.at(spot) != :bar)]
   last = run[try run.find_last_where(spot => grid.at(spot) != :bar)]
