@@ -74,7 +74,8 @@ A stitch catches a line only if there's cloth on both sides of it, as in `--|--`
 The exit code is 0 for a report, whatever it finds. It's 1 for a mistake in the drawing, which is pointed out by row and column, 2 for a wrong option or input that can't be read, and 3 if the report couldn't be written.
 
 ## What's proved and what's tested
-The proofs start from the drawing's rows, once the notes are cut off, and stop at the findings and the marks, before they're put into words. For any drawing that's accepted, it's proved that:
+The proofs start from the drawing's text, and stop at the findings and the marks, before they're put into words. For any drawing that's accepted, it's proved that:
+- No row is dropped or changed, and its note is just what comes from its first `#` on.
 - Every `-` and `+` is on a line of cloth, and no line has a gap. Each line has a `-` or `+` in it, and is found just once. An end is called cut only if no more cloth, fold or `~` follows it.
 - Each fold is a whole column of brackets, each stitch is a whole column of `|` and `+`, and none is left out. Stitches come in the order of their numbers, and no two have the same one.
 - Two lines are one piece exactly when a chain of folds joins them.
@@ -89,8 +90,8 @@ The proofs start from the drawing's rows, once the notes are cut off, and stop a
 That no line runs through the middle of another, and that a line ends at each tip of a fold, are checked on every run.
 
 The rest is only tested:
-- Which drawings are accepted, and which mistake and place are shown for the others.
-- Splitting the text into rows and notes, what each character stands for, which stitch a number belongs to, and whether a fold's brackets are level with its lines or between them.
+- Which drawings are accepted, and which mistake and place are shown for the others. That includes refusing a row that ends in an odd way.
+- What each character stands for, which stitch a number belongs to, and whether a fold's brackets are level with its lines or between them.
 - The pieces' letters, the row numbers, letters and notes around the marked copy, all the wording, and the exit codes.
 
 For thousands of random seams, some with tubes and some 40 rows deep, the whole report has to match that of a separate, slow model. A second reader of the notation judges seams with slips in them, each single slip in the examples, random scribbles, and every drawing of two characters by three or three by two, with 1 as its only digit. A sound one has to get the model's report, and a broken one has to be refused for a mistake that it really has, in the right place.

@@ -29,9 +29,23 @@ pub data Row {
 
 pub type Grid { pub readonly rows: List<Row> }
 
+// Whether the row is that whole line of text, parted at its first #.
+spec fn Row.is_typed_as(self, line: Str) -> Bool {
+  @drawn.bytes + @note.bytes == line.bytes
+    and not @drawn.has('#')
+    and (@note.size == 0 or @note[0] == '#')
+}
+
 pub fn Grid.read(text: Str) -> Grid {
+  claim if succeeds {
+    result.rows.size == text.lines().size
+      and every i, row in result.rows { row.is_typed_as(text.lines()[i]) }
+  }
+
   var rows = List<Row>()
   for index, line in text.lines() {
+    invariant rows.size == index and every i, row in rows { row.is_typed_as(text.lines()[i]) }
+
     check_is_one_row(line, index + 1)
     drawn = line.cut('#').0
     for at, character in drawn.char_list() {
