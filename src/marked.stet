@@ -22,10 +22,11 @@ const max_aligned_width = 120
 
 // Returns the drawing's rows, each with its number before it and its pieces after it.
 pub fn rows(seam: Seam) -> List<Text> {
-  drawn = with_marks(seam).map(row => row.utf8_lossy())
+  drawn = with_marks(seam).map(row => row.into_text() else panic("the marks are ASCII"))
   labels = piece_labels(seam)
   number_width = "{drawn.size}".size
-  width = min(drawn.map(row => row.trim_end().size).max() else 0, max_aligned_width)
+  widest = drawn.map(row => row.trim_end().size).max() else panic("a seam has a row of cloth")
+  width = min(widest, max_aligned_width)
 
   var lines = List<Text>()
   for index, row in drawn {
