@@ -71,12 +71,12 @@ A fold's brackets may be level with its lines, as on the left, or between them, 
 
 A stitch catches a line only if there's cloth on both sides of it, as in `--|--` or `--|)`. An edge is enclosed only if every way to it from the outside crosses cloth or a stitch. Layers that merely lie on each other don't enclose anything.
 
-The exit code is 0 for a report, whatever it finds. It's 1 for a mistake in the drawing, which is pointed out by row and column, 2 for a wrong option or input that can't be read, and 3 if the report couldn't be written.
+The exit code is 0 for a report, whatever it finds. It's 1 for a mistake in the drawing, which is pointed out by row and column, 2 for a wrong option or input that can't be read, and 3 if the report couldn't be written. If whatever reads the report stops early, as `| head` does, it's 141.
 
 ## What's proved and what's tested
 The proofs start from the drawing's text, and stop at the findings and the marks, before they're put into words. For any drawing that's accepted, it's proved that:
 - No row is dropped or changed, and its note is just what comes from its first `#` on.
-- Every `-` and `+` is on a line of cloth, and no line has a gap. Each line has a `-` or `+` in it, and is found just once. An end is called cut only if no more cloth, fold or `~` follows it.
+- Every `-` and `+` is on a line of cloth, and no line has a gap. Each line has a `-` or `+` in it, and is found just once. An end is called cut only if it doesn't run on into more cloth, a `~`, or the tip of a fold that opens toward it.
 - Each fold is a whole column of brackets, each stitch is a whole column of `|` and `+`, and none is left out. Stitches come in the order of their numbers, and no two have the same one.
 - Two lines are one piece exactly when a chain of folds joins them.
 - A stitch's layers are exactly the lines that it passes through, each counted once, from the top.
@@ -90,10 +90,10 @@ The proofs start from the drawing's text, and stop at the findings and the marks
 That no line runs through the middle of another, and that a line ends at each tip of a fold, are checked on every run.
 
 The rest is only tested:
-- Which drawings are accepted, and which mistake and place are shown for the others. That includes refusing a row that ends in an odd way.
-- What each character stands for, which stitch a number belongs to, and whether a fold's brackets are level with its lines or between them.
-- The pieces' letters, the row numbers, letters and notes around the marked copy, all the wording, and the exit codes.
+- Which drawings are accepted, and which mistake and place are shown for the others. That includes refusing a row that ends in an odd way, and a line that touches the back or the middle of a fold.
+- What each character stands for, the value of a number and which stitch it belongs to, and whether a fold's brackets are level with its lines or between them.
+- The pieces' letters, how many folds a piece is said to have and whether it's called a tube, how many times a stitch is said to catch each piece, the row numbers, letters and notes around the marked copy, all the wording, and the exit codes.
 
 For thousands of random seams, some with tubes and some 40 rows deep, the whole report has to match that of a separate, slow model. A second reader of the notation judges seams with slips in them, each single slip in the examples, random scribbles, and every drawing of two characters by three or three by two, with 1 as its only digit. A sound one has to get the model's report, and a broken one has to be refused for a mistake that it really has, in the right place.
 
-Time and memory grow in step with the drawing: one of a million characters takes under half a second, and about 100 MB.
+Time and memory grow in step with the drawing: one of a million characters takes under half a second and about 100 MB if its lines are long, and up to about 4 seconds and 500 MB if it's all single dashes.
