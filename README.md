@@ -57,7 +57,7 @@ Use plain text in a font of fixed width, with spaces and no tabs.
 | `-----` | Cloth. A space parts two lines. An end that has no fold and no `~` is a cut edge. |
 | `~----` | Cloth that carries on into the garment, so that this end is no cut edge. |
 | `(` or `)` | A fold. A column of brackets joins the two lines on its open side. |
-| `\|` | A stitch. Draw it unbroken, through every line that it catches. You may type `+` where it crosses one. |
+| `\|` | A stitch. Draw it unbroken, through every line that it catches. You may type `+` where it crosses one, and have to if the line would have no `-` left, as in `(+~`. |
 | `1`, `2` … | A stitch's number, just above or below it. Stitches are sewn in this order. |
 | `#` | A note, in any language, to the end of the row. |
 
