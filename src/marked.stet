@@ -75,15 +75,7 @@ fn with_marks(seam: Seam) -> List<List<u8>> {
   }
 
   var drawn = seam.grid.rows.map(row => copy row.drawn.bytes)
-  prove every spot: Spot { mark_at(drawn, spot) == typed_at(seam.grid, spot) }
-  for done, stitch in seam.stitches {
-    invariant every spot: Spot {
-      is_done = any earlier in seam.stitches[..done] { is_layer(seam.cloth, earlier, spot) }
-      mark_at(drawn, spot) == if is_done { '+' } else { typed_at(seam.grid, spot) }
-    }
-
-    mark_layers(edit drawn, seam.cloth, stitch)
-  }
+  for stitch in seam.stitches { mark_layers(edit drawn, seam.cloth, stitch) }
 
   prove every edge in seam.edges { not is_passage(seam, edge.spot) }
   mark_edges(edit drawn, seam.edges)

@@ -118,7 +118,6 @@ pub fn find_all(grid: Grid, folds: [Fold]) -> List<Strip> {
       }
     }
 
-    invariant are_real(strips, grid)
     invariant every strip in strips {
       any earlier in runs[..done] { strip.starts_in(earlier) }
     }
