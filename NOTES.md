@@ -1,11 +1,7 @@
 # Notes
 
 ## Open questions
-- **Is the space between two layers "outside" where it runs off the side of the drawing?** Taken as yes. An edge between a shell and its lining is called exposed unless the drawing shows the stitches that shut it in.
-- **Does a stitch catch cloth that ends right against it, as in `---|`?** Taken as no, since there's no cloth beyond the needle to hold. The report points out the near miss.
-- **Is every loose end of a line a cut edge?** Taken as yes, unless it's marked `~` for cloth that carries on into the garment. The spec has no such mark, but without one every seam would have exposed edges.
-- **May a stitch's `|` hide a line's only dash, as in `(|~`?** Taken as no: a line needs at least one `-` or `+`, so that's refused as a fold with no line, and `(+~` is accepted. If it were allowed, `(|)` and `~|~` could each be either a line or a bare stitch.
-- **Should a fold be refused if it may have been meant as one between the lines just above and below it?** Taken as no. Four rows `-----`, `-----)`, `-----)` and `-----` are read as a folded piece between two flat ones. But they're also what someone types who tucks two edges into a fold and forgets the spaces, and that person gets a report on a different seam. Refusing them would mean that the flat lines had to end elsewhere.
+None.
 
 ## Rules that must always hold
 1. A folded piece is still one piece, and cloth that no fold joins is never taken for one piece.
@@ -15,20 +11,36 @@
 5. Every piece that no stitch catches is reported, and no other.
 6. The marked copy is my own drawing, with nothing moved, and it agrees with the description.
 7. If my drawing breaks the notation, I'm shown where, and given no report that's built on a guess.
+8. I'm told that pieces hold together exactly when a chain of stitches joins them, and never before the stitch that completes it.
+9. Each fold that a sideways stitch passes through counts as one layer, and nothing else does.
+10. All that I'm told about enclosed edges, loose pieces and the marked copy is as true with sideways stitches as without.
 
 ## Other rules
 - Pieces are lettered A to Z, then AA and so on, in the order that a reader meets them. Rows and columns count from 1, and include rows that are blank or hold notes.
 - A row ends with LF or CR LF. Any other line break (a lone CR, U+000B, U+000C, U+0085, U+2028 or U+2029) is refused, even in a note.
+- Every loose end of a line is a cut edge, unless it's marked `~`.
+- A line needs at least one `-` or `+`. So `(|~` is refused as a fold with no line, and `(+~` is accepted.
+- A fold that's level with two lines joins those, even if others end just above and below it. The rows `-----`, `-----)`, `-----)` and `-----` are a folded piece between two flat ones.
+- A stitch doesn't catch cloth that ends right against it, as in `---|`. The report points out the near miss.
+- The space between two layers is outside where it runs off the side of the drawing. So an edge between a shell and its lining is exposed, unless the drawing shows the stitches that shut it in.
 - A line that has a stitch in it, `--|--`, is one line. Two edges that meet at a stitch need a space.
 - Two folds that face the same way in one column need a blank between their brackets. Otherwise they'd look like one fold with two edges tucked in, so they're refused.
 - A line that touches the back of a bracket, or a number, is refused.
-- Each stitch has one number, and no two have the same. Numbers may skip, and must be below 2^63. A number between two stitches belongs to the lower one.
+- A sideways stitch is an unbroken run of `=` and brackets along one row, with at least one `=`. It passes through every bracket in the run, on any row of a fold and from either side. A space ends the run, even where it stands for a fold's undrawn tip.
+- A `=` with `-`, `+`, `|` or `~` next to it on its row is refused, at the `=`. That's looked for before any mistake in the folds, lines or numbers.
+- A sideways stitch's number goes just above or below any `=` of it, and several digits may touch the one stitch. If it has no number, its first `=` is pointed out.
+- Both kinds of stitch share one sewing order. Each stitch has one number, and no two have the same. Numbers may skip, and must be below 2^63. A number between two stitches belongs to the lower one.
 - Numbers, notes and `~` shut nothing in.
+- A sideways stitch's thread shuts edges in from the first character of its run to the last. A `|` that ends just above or below a `=` leaves a gap, as it does at a line of cloth.
 - The stitch that encloses an edge is the first after whose sewing the edge is shut in, with all the folds as they're drawn.
-- A stitch just misses an edge if it goes through the very next column beyond it, on the edge's own row. That can be on either side.
+- A stitch just misses an edge if it goes through the very next column beyond it, on the edge's own row. That can be on either side. A sideways stitch never just misses an edge.
 - Cloth that's folded into a ring is a tube with no cut edges. It encloses what's inside it without any stitch.
 - A piece is loose if no stitch passes through it, even when it's shut in, as a piping cord is. A piece that's stitched only to itself isn't loose, and that stitch is said to catch no other piece.
 - A stitch that passes through no cloth is reported, and isn't a mistake. A drawing with no cloth is one.
+- A sideways stitch's layers are listed from left to right, each by the column of its fold.
+- A drawing with two or more pieces ends with the section `Holding together`. A stitch of either kind joins all the pieces that it catches, and being shut in joins nothing. A part is a set of pieces that are joined, directly or through others, or else one piece alone.
+- That section counts the parts if there's more than one, and then gives each a line, in the order of their first pieces. The line names the part's pieces in the order of their lettering, and the first stitch after whose sewing they're all joined.
 - Only the first mistake that's found is shown.
+- In the marked copy, a `)` that a sideways stitch passes through becomes `}`, a `(` becomes `{`, and the `=` stay. The Key explains those marks only when one is made.
 - In the marked copy, a note stays in its column, unless it has to move right to make room for the letters. A note's tabs become spaces, and its other control characters are replaced.
 - The letters beside the marked copy line up, but no row is padded past column 120 for that.
