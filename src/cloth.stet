@@ -64,6 +64,11 @@ fn lay(edit strip_at: Map<Spot, Size>, strip: Strip, index: Size) {
   }
 }
 
+pub fn Cloth.piece_count(self) -> Size {
+  last = @piece_of.max() else return 0
+  last + 1
+}
+
 // Lists the strips that the stitch passes through, from the top. Each of them is one layer.
 pub fn Cloth.layers(self, stitch: Stitch) -> List<Size> {
   claim every index in result { index < @strips.size }

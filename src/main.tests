@@ -101,6 +101,9 @@ test "the whole report on a French seam" with scenarios {
     Loose pieces
       None. Every piece is caught by a stitch.
 
+    Holding together
+      A and B hold together, once stitch 1 is sewn.
+
     """
   with_tool(() => {
     expect run_command("", input: example("french")) == CommandResult { stdout }

@@ -167,6 +167,48 @@ fn edge_sentence(end: CutEnd) -> Text {
   "The {end.name} is enclosed, once stitch {number} is sewn."
 }
 
+// Lists the pieces that come along when one is lifted, once the stitches up to that number are
+// sewn.
+fn lifted_with(
+  lifted: Lettered,
+  sketch: Sketch,
+  pieces: [Lettered],
+  last_stitch: Int,
+) -> List<Text> {
+  var cells = Set.of(lifted.drawn.path), size_before = 0
+  while cells.size > size_before {
+    size_before = cells.size
+    for stitch in sketch.stitches {
+      if stitch.number > last_stitch or not stitch.path.any(cell => cells.has(cell)) { continue }
+      for piece in pieces {
+        if stitch.path.any(cell => piece.drawn.path.has(cell)) { cells.extend(piece.drawn.path) }
+      }
+    }
+  }
+
+  pieces.filter(piece => cells.has(piece.drawn.path[0])).map(piece => copy piece.letter)
+}
+
+fn part_sentences(sketch: Sketch, pieces: [Lettered]) -> List<Text> {
+  numbers = sketch.stitches.map(stitch => stitch.number).sorted()
+  var sentences = List<Text>()
+  for piece in pieces {
+    part = lifted_with(piece, sketch, pieces, Int.max_value())
+    if part == [piece.letter] {
+      sentences.push("No stitch joins {piece.letter} to another piece.")
+    } else if part[0] == piece.letter {
+      enough = numbers.filter(number => lifted_with(piece, sketch, pieces, number) == part)
+      sentences.push("{in_words(part)} hold together, once stitch {enough[0]} is sewn.")
+    }
+  }
+
+  if sentences.size > 1 {
+    sentences.insert(0, "The stitches leave {sentences.size} separate parts.")
+  }
+
+  sentences
+}
+
 fn in_words(items: [Text]) -> Text {
   var text = ""
   for i, item in items {
@@ -203,6 +245,10 @@ pub fn expected_report(sketch: Sketch) -> Text {
     .filter(piece => is_loose(sketch, piece))
     .map(piece => "No stitch catches {piece.letter}.")
   paragraphs.push(paragraph("Loose pieces", loose, "None. Every piece is caught by a stitch."))
+  if pieces.size >= 2 {
+    paragraphs.push(paragraph("Holding together", part_sentences(sketch, pieces)))
+  }
+
   paragraphs.join("\n")
 }
 
@@ -227,6 +273,8 @@ fn expect_plenty_of_each(reports: [Text], plenty: Int) {
     "Passes through no cloth",
     "times",
     "(left end)",
+    "hold together",
+    "No stitch joins",
   ]
 
   all_said = reports.join("")

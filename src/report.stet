@@ -2,7 +2,8 @@
 import ./cloth { Cloth }
 import ./edge { Edge, Verdict, near_misses }
 import ./marked
-import ./piece
+import ./part { Parts }
+import ./piece { Piece }
 import ./seam { Seam }
 import ./stitch { Stitch }
 import ./strip { Strip }
@@ -22,6 +23,10 @@ pub fn describe(seam: Seam) -> Text {
 
   sections.push(section("Cut edges", describe_edges(seam)))
   sections.push(section("Loose pieces", describe_loose_pieces(seam)))
+  if seam.cloth.piece_count() > 1 {
+    sections.push(section("Holding together", describe_parts(seam.parts)))
+  }
+
   sections.join("\n")
 }
 
@@ -121,6 +126,25 @@ fn describe_loose_pieces(seam: Seam) -> List<Text> {
   loose = seam.cloth.loose_pieces(seam.stitches).keys().sorted()
   if loose.is_empty() { return ["None. Every piece is caught by a stitch."] }
   loose.map(number => "No stitch catches {piece.name(number)}.")
+}
+
+fn describe_parts(parts: Parts) -> List<Text> {
+  var names_in = Map<Piece, List<Text>>()
+  for number, part in parts.of_piece { names_in.get_or_insert(part, []).push(piece.name(number)) }
+
+  var lines = List<Text>()
+  if names_in.size > 1 {
+    lines.push("The stitches leave {names_in.size.with_commas()} separate parts.")
+  }
+
+  for part, names in names_in {
+    lines.push(match parts.joined_by.get(part) {
+      some(number) => "{listed(names)} hold together, once stitch {number} is sewn."
+      none => "No stitch joins {listed(names)} to another piece."
+    })
+  }
+
+  lines
 }
 
 // Joins words as in "A, B and C".

@@ -66,4 +66,44 @@ test "a stitch doesn't just miss an edge that it's short of, a space from or sew
   expect edge_remarks(seam_of(["   4", "~- |", "  -|-", "~--"])).is_empty()
 }
 
+fn parts_in(rows: [Str]) -> List<Text> { describe_parts(seam_of(rows).parts) }
+
+test "a part is complete at the stitch that brings in its last piece, and not at a later one" {
+  expect parts_in([" 0 7", "-|-|-", "-|-|-"]) == ["A and B hold together, once stitch 0 is sewn."]
+  expect parts_in([" 1   2", "-|- -|-", "-|---|-"])
+    == ["A, B and C hold together, once stitch 2 is sewn."]
+  expect parts_in([" 3 1", "-|-|-", "-|-|-", "-|---"])
+    == ["A, B and C hold together, once stitch 3 is sewn."]
+}
+
+test "two parts become one at the stitch that joins them" {
+  expect parts_in([" 2", "-|- 3", "-|--|-", " 1  |", "-|--|-", "-|-"])
+    == ["A, B, C and D hold together, once stitch 3 is sewn."]
+}
+
+test "separate parts are counted, and come in the order of their first pieces" {
+  expect parts_in([" 2    1", "-|- - |", "-|-  -|-", "-|-  -|-"]) == [
+    "The stitches leave 3 separate parts.",
+    "A, C and E hold together, once stitch 2 is sewn.",
+    "No stitch joins B to another piece.",
+    "D and F hold together, once stitch 1 is sewn.",
+  ]
+}
+
+test "being shut in joins nothing" {
+  expect parts_in([" 1", "-|---)", " | - )", "-|---)"]) == [
+    "The stitches leave 2 separate parts.",
+    "No stitch joins A to another piece.",
+    "No stitch joins B to another piece.",
+  ]
+}
+
+test "Z comes before AA in a part" {
+  expect parts_in([" 1"] + List.filled(27, "-|-"))[0].contains("Y, Z and AA hold together")
+}
+
+test "one piece alone gets no section on holding together" {
+  expect not describe(seam_of([" 1", "-|-)", "-|-)"])).contains("Holding together")
+}
+
 expect listed(["A"]) == "A" and listed(["A", "B", "C"]) == "A, B and C"

@@ -3,6 +3,7 @@ import ./cloth { Cloth }
 import ./edge { Edge }
 import ./fold { Fold }
 import ./grid { Grid, Spot }
+import ./part { Parts }
 import ./piece
 import ./pockets
 import ./stitch { Stitch }
@@ -16,6 +17,7 @@ pub type Seam {
   pub readonly folds: List<Fold>,
   pub readonly stitches: List<Stitch>,  // in the order that they're sewn
   pub readonly edges: List<Edge>,
+  pub readonly parts: Parts,
 }
   claim fold.are_drawn(@folds, @grid)
   claim strip.are_drawn(@cloth.strips, @grid, @folds) and strip.are_real(@cloth.strips, @grid)
@@ -45,7 +47,9 @@ pub fn Seam.read(text: Str) -> Seam {
   piece_of = piece.find_all(strips, folds)
   proof walls.drawn_apart(grid, folds, stitches)
   edges = edge.find_all(strips, folds, stitches)
-  Seam { grid, cloth: Cloth(strips, piece_of), folds, stitches, edges }
+  cloth = Cloth(strips, piece_of)
+  parts = part.find_all(cloth, stitches)
+  Seam { grid, cloth, folds, stitches, edges, parts }
 }
 
 spec fn touches(gap: Gap, spot: Spot) -> Bool {
