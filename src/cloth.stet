@@ -1,5 +1,5 @@
 // The cloth of a drawing, and where a needle passes through it.
-import ./grid { Spot }
+import ./grid { Spot, is_read_before }
 import ./piece { Piece }
 import ./stitch { Stitch }
 import ./strip { Strip }
@@ -21,12 +21,6 @@ pub type Cloth {
 
 spec fn runs_through(strip: Strip, spot: Spot) -> Bool {
   spot.row == strip.row and strip.left.column < spot.column < strip.right.column
-}
-
-// A needle passes through cloth that's within its reach, and lies on both sides of it.
-pub spec fn passes_through(stitch: Stitch, strip: Strip) -> Bool {
-  stitch.top <= strip.row <= stitch.bottom
-    and strip.left.column < stitch.column < strip.right.column
 }
 
 pub fn Cloth.new(take strips: List<Strip>, take piece_of: List<Piece>) -> Cloth {
@@ -69,23 +63,28 @@ pub fn Cloth.piece_count(self) -> Size {
   last + 1
 }
 
-// Lists the strips that the stitch passes through, from the top. Each of them is one layer.
-pub fn Cloth.layers(self, stitch: Stitch) -> List<Size> {
-  claim every index in result { index < @strips.size }
-  claim every index in 0..@strips.size {
-    result.has(index) == passes_through(stitch, @strips[index])
+// One passage of a needle through cloth.
+pub data Layer { spot: Spot, piece: Piece }
+
+// A needle passes through cloth that's within its reach, and lies on both sides of it.
+pub spec fn Cloth.is_layer(self, stitch: Stitch, layer: Layer) -> Bool {
+  stitch.covers(layer.spot) and any index in 0..@strips.size {
+    runs_through(@strips[index], layer.spot) and @piece_of[index] == layer.piece
   }
+}
+
+// Lists the stitch's layers, from the top.
+pub fn Cloth.layers(self, stitch: Stitch) -> List<Layer> {
+  claim every layer: Layer { result.has(layer) == @is_layer(stitch, layer) }
 
   // No layer is counted twice.
   claim every i in 0..result.size {
-    every j in 0..i { @strips[result[j]].row < @strips[result[i]].row }
+    every j in 0..i { is_read_before(result[j].spot, result[i].spot) }
   }
 
-  var layers = List<Size>()
-  for row in stitch.top..stitch.bottom + 1 {
-    invariant every index in layers { index < @strips.size and @strips[index].row < row }
-
-    if @strip_at.get(Spot { row, column: stitch.column }) is some(index) { layers.push(index) }
+  var layers = List<Layer>()
+  for spot in stitch.spots() {
+    if @strip_at.get(spot) is some(index) { layers.push(Layer { spot, piece: @piece_of[index] }) }
   }
 
   layers
@@ -114,11 +113,9 @@ pub fn Cloth.loose_pieces(self, stitches: [Stitch]) -> Set<Piece> {
 pub fn Cloth.pieces_caught_by(self, stitch: Stitch) -> List<Piece> {
   claim every piece: Piece { result.has(piece) == @catches(stitch, piece) }
 
-  @layers(stitch).map(index => @piece_of[index])
+  @layers(stitch).map(layer => layer.piece)
 }
 
-spec fn Cloth.catches(self, stitch: Stitch, piece: Piece) -> Bool {
-  any index in 0..@strips.size {
-    @piece_of[index] == piece and passes_through(stitch, @strips[index])
-  }
+pub spec fn Cloth.catches(self, stitch: Stitch, piece: Piece) -> Bool {
+  any layer: Layer { @is_layer(stitch, layer) and layer.piece == piece }
 }

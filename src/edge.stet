@@ -126,8 +126,8 @@ fn verdict_at(spot: Spot, shut_in: Set<Gap>, closed_by: Map<Gap, Int>) -> Verdic
 
 // Whether the needle goes by in the very next column beyond the cut edge.
 spec fn just_misses(stitch: Stitch, edge: Edge) -> Bool {
-  stitch.top <= edge.spot.row <= stitch.bottom
-    and stitch.column
+  stitch.first.row <= edge.spot.row <= stitch.last.row
+    and stitch.first.column
       == if edge.side == :left { edge.spot.column - 1 } else { edge.spot.column + 1 }
 }
 

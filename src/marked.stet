@@ -1,6 +1,6 @@
 // The copy of the drawing that has the findings marked on it.
 import printf
-import ./cloth { Cloth, passes_through }
+import ./cloth { Cloth, Layer }
 import ./edge { Edge }
 import ./grid { Grid, Spot }
 import ./piece
@@ -83,9 +83,7 @@ fn with_marks(seam: Seam) -> List<List<u8>> {
 }
 
 spec fn is_layer(cloth: Cloth, stitch: Stitch, spot: Spot) -> Bool {
-  any strip in cloth.strips {
-    passes_through(stitch, strip) and spot.row == strip.row and spot.column == stitch.column
-  }
+  any layer: Layer { cloth.is_layer(stitch, layer) and layer.spot == spot }
 }
 
 fn mark_layers(edit drawn: List<List<u8>>, cloth: Cloth, stitch: Stitch) {
@@ -94,16 +92,7 @@ fn mark_layers(edit drawn: List<List<u8>>, cloth: Cloth, stitch: Stitch) {
       == if is_layer(cloth, stitch, spot) { '+' } else { mark_at(old drawn, spot) }
   }
 
-  layers = cloth.layers(stitch)
-  for done, index in layers {
-    invariant every spot: Spot {
-      is_done = spot.column == stitch.column
-        and any earlier in layers[..done] { cloth.strips[earlier].row == spot.row }
-      mark_at(drawn, spot) == if is_done { '+' } else { mark_at(old drawn, spot) }
-    }
-
-    put(edit drawn, Spot { row: cloth.strips[index].row, column: stitch.column }, passage_mark)
-  }
+  for layer in cloth.layers(stitch) { put(edit drawn, layer.spot, passage_mark) }
 }
 
 fn mark_edges(edit drawn: List<List<u8>>, edges: [Edge]) {

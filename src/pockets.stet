@@ -143,8 +143,7 @@ fn unpick_stitch(
   claim identical(walls.across, old walls.across)
   claim every spot: Spot {
     walls.down.has(spot)
-      == ((old walls).down.has(spot)
-        and not runs_down(stitch.column, stitch.top, stitch.bottom, spot))
+      == ((old walls).down.has(spot) and not runs_down(stitch.first, stitch.last.row, spot))
   }
 
   claim every gap: Gap {
@@ -156,12 +155,12 @@ fn unpick_stitch(
       }
   }
 
-  for row in stitch.top..stitch.bottom {
+  for row in stitch.first.row..stitch.last.row {
     invariant is_all_pockets(walls, shut_in) and is_within(shut_in, old shut_in)
     invariant identical(walls.across, old walls.across)
     invariant every spot: Spot {
       walls.down.has(spot)
-        == ((old walls).down.has(spot) and not runs_down(stitch.column, stitch.top, row, spot))
+        == ((old walls).down.has(spot) and not runs_down(stitch.first, row, spot))
     }
 
     invariant every gap: Gap {
@@ -173,7 +172,7 @@ fn unpick_stitch(
         }
     }
 
-    opened = unpick(edit walls, edit shut_in, Spot { row, column: stitch.column })
+    opened = unpick(edit walls, edit shut_in, Spot { row, column: stitch.first.column })
     spec before = closed_by
     for done, gap in opened {
       invariant every other: Gap {

@@ -62,9 +62,9 @@ fn describe_layers(cloth: Cloth, stitch: Stitch) -> List<Text> {
 
   var lines: List<Text> = ["Passes through {layers.size.with_noun("layer", "layers")}:"]
   var passages = Map<Size, Int>()
-  for index in layers {
-    lines.push("  {piece.name(cloth.piece_of[index])} on row {cloth.strips[index].row}")
-    passages.increment(cloth.piece_of[index])
+  for layer in layers {
+    lines.push("  {piece.name(layer.piece)} on row {layer.spot.row}")
+    passages.increment(layer.piece)
   }
 
   caught = listed(passages.map((number, count) => "{piece.name(number)} {times(count)}"))

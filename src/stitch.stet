@@ -1,12 +1,27 @@
 // Stitches: numbered columns of bars. They're sewn in the order of their numbers.
-import ./grid { Grid, Run, Spot }
+import ./grid { Grid, Run, Spot, is_read_before }
 import ./mistake { Mistake }
 
-// The needle goes through every row from `top` to `bottom`.
-pub data Stitch { number: Int, column: Int, top: Int, bottom: Int }
+// The needle goes through every spot from `first` to `last`.
+pub data Stitch { number: Int, first: Spot, last: Spot }
 
 pub spec fn Stitch.covers(self, spot: Spot) -> Bool {
-  spot.column == @column and @top <= spot.row <= @bottom
+  @first.row <= spot.row <= @last.row and @first.column <= spot.column <= @last.column
+}
+
+// Lists the spots that the needle goes through, in reading order.
+pub fn Stitch.spots(self) -> List<Spot> {
+  claim every spot: Spot { result.has(spot) == @covers(spot) }
+  claim every i in 0..result.size {
+    every j in 0..i { is_read_before(result[j], result[i]) }
+  }
+
+  var spots = List<Spot>()
+  for row in @first.row..@last.row + 1 {
+    for column in @first.column..@last.column + 1 { spots.push(Spot { row, column }) }
+  }
+
+  spots
 }
 
 spec fn is_needle(grid: Grid, row: Int, column: Int) -> Bool {
@@ -15,10 +30,12 @@ spec fn is_needle(grid: Grid, row: Int, column: Int) -> Bool {
 
 // Whether the stitch is one whole, unbroken column of | and +.
 spec fn Stitch.is_drawn(self, grid: Grid) -> Bool {
-  @top <= @bottom
-    and (every row in @top..=@bottom { is_needle(grid, row, @column) })
-    and not is_needle(grid, @top - 1, @column)
-    and not is_needle(grid, @bottom + 1, @column)
+  (top, bottom, column) = (@first.row, @last.row, @first.column)
+  top <= bottom
+    and @last.column == column
+    and (every row in top..=bottom { is_needle(grid, row, column) })
+    and not is_needle(grid, top - 1, column)
+    and not is_needle(grid, bottom + 1, column)
 }
 
 // Whether these are the stitches in the drawing, with none left out and none read twice.
@@ -30,7 +47,7 @@ pub spec fn are_drawn(stitches: [Stitch], grid: Grid) -> Bool {
       }
     })
     and every i, a in stitches {
-      every j, b in stitches { i == j or a.column != b.column or a.top != b.top }
+      every j, b in stitches { i == j or a.first != b.first }
     }
 }
 
@@ -53,9 +70,9 @@ pub fn find_all(grid: Grid) -> List<Stitch> {
       number_of.get(i) == stitch.number and stitch.is_along(lines[i])
     }
 
-    (top, bottom) = (line[0], line[line.size - 1])
-    number = number_of.get(index) else fail Mistake { spot: top, problem: :unnumbered_stitch }
-    stitches.push(Stitch { number, column: top.column, top: top.row, bottom: bottom.row })
+    (first, last) = (line[0], line[line.size - 1])
+    number = number_of.get(index) else fail Mistake { spot: first, problem: :unnumbered_stitch }
+    stitches.push(Stitch { number, first, last })
   }
 
   prove every i, stitch in stitches {
@@ -68,10 +85,7 @@ pub fn find_all(grid: Grid) -> List<Stitch> {
 }
 
 spec fn Stitch.is_along(self, line: [Spot]) -> Bool {
-  line.size > 0
-    and @column == line[0].column
-    and @top == line[0].row
-    and @bottom == line[line.size - 1].row
+  line.size > 0 and @first == line[0] and @last == line[line.size - 1]
 }
 
 proof fn is_drawn_along(grid: Grid, stitch: Stitch, line: [Spot]) {
@@ -79,8 +93,8 @@ proof fn is_drawn_along(grid: Grid, stitch: Stitch, line: [Spot]) {
 
   claim stitch.is_drawn(grid) and every spot in line { stitch.covers(spot) }
 
-  prove every row in stitch.top..=stitch.bottom {
-    line[row - stitch.top].row == row and is_needle(grid, row, stitch.column)
+  prove every row in stitch.first.row..=stitch.last.row {
+    line[row - stitch.first.row].row == row and is_needle(grid, row, stitch.first.column)
   }
 }
 
@@ -160,12 +174,5 @@ fn add_spots(edit number_at: Map<Spot, Int>, stitch: Stitch) {
       == if stitch.covers(spot) { stitch.number } else { (old number_at).get(spot) }
   }
 
-  for row in stitch.top..stitch.bottom + 1 {
-    invariant every spot: Spot {
-      is_done = stitch.covers(spot) and spot.row < row
-      number_at.get(spot) == if is_done { stitch.number } else { (old number_at).get(spot) }
-    }
-
-    number_at[Spot { row, column: stitch.column }] = stitch.number
-  }
+  for spot in stitch.spots() { number_at[spot] = stitch.number }
 }

@@ -1,4 +1,4 @@
-import ./helpers { grid_of, refusal }
+import ./helpers { at, grid_of, refusal }
 import ./mistake { Problem }
 
 fn stitches_in(rows: [Str]) -> List<Stitch> { find_all(grid_of(rows)) }
@@ -9,18 +9,18 @@ fn refused(rows: [Str]) -> (Int, Int, Problem)? {
 
 test "stitches are numbered from above or below, and come in the order of their numbers" {
   expect stitches_in([" 10", "-|--+-", "    |", "    9"]) == [
-    Stitch { number: 9, column: 5, top: 2, bottom: 3 },
-    Stitch { number: 10, column: 2, top: 2, bottom: 2 },
+    Stitch { number: 9, first: at(2, 5), last: at(3, 5) },
+    Stitch { number: 10, first: at(2, 2), last: at(2, 2) },
   ]
 }
 
 test "a number between two stitches belongs to the lower one" {
-  expect stitches_in(["2", "|", "1", "|"]).map(stitch => (stitch.number, stitch.top))
+  expect stitches_in(["2", "|", "1", "|"]).map(stitch => (stitch.number, stitch.first.row))
     == [(1, 4), (2, 2)]
 }
 
 test "stitches side by side can be numbered from opposite ends" {
-  expect stitches_in(["1", "||", " 2"]).map(stitch => stitch.column) == [1, 2]
+  expect stitches_in(["1", "||", " 2"]).map(stitch => stitch.first.column) == [1, 2]
 }
 
 test "each stitch needs one number of its own" {

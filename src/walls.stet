@@ -39,7 +39,7 @@ pub spec fn Walls.are_up_to(
     and every spot: Spot {
       @down.has(spot)
         == (is_folded(folds, spot) or any stitch in stitches {
-          stitch.number <= last and runs_down(stitch.column, stitch.top, stitch.bottom, spot)
+          stitch.number <= last and runs_down(stitch.first, stitch.last.row, spot)
         })
     }
 }
@@ -48,9 +48,9 @@ pub spec fn Walls.are_up_to(
 pub spec fn are_apart(folds: [Fold], stitches: [Stitch]) -> Bool {
   every spot: Spot {
     every a in stitches {
-      if runs_down(a.column, a.top, a.bottom, spot) {
+      if runs_down(a.first, a.last.row, spot) {
         not is_folded(folds, spot) and every b in stitches {
-          if runs_down(b.column, b.top, b.bottom, spot) { a.number == b.number }
+          if runs_down(b.first, b.last.row, spot) { a.number == b.number }
         }
       }
     }
@@ -64,18 +64,16 @@ pub proof fn drawn_apart(grid: Grid, folds: [Fold], stitches: [Stitch]) {
 }
 
 spec fn is_folded(folds: [Fold], spot: Spot) -> Bool {
-  any fold in folds {
-    runs_down(fold.top.column, fold.top.row, fold.bottom.row, spot)
-  }
+  any fold in folds { runs_down(fold.top, fold.bottom.row, spot) }
 }
 
 pub spec fn is_sewn(stitches: [Stitch], spot: Spot) -> Bool {
-  any stitch in stitches { runs_down(stitch.column, stitch.top, stitch.bottom, spot) }
+  any stitch in stitches { runs_down(stitch.first, stitch.last.row, spot) }
 }
 
 pub spec fn is_sewn_after(stitches: [Stitch], last: Int, spot: Spot) -> Bool {
   any stitch in stitches {
-    stitch.number > last and runs_down(stitch.column, stitch.top, stitch.bottom, spot)
+    stitch.number > last and runs_down(stitch.first, stitch.last.row, spot)
   }
 }
 
@@ -84,13 +82,9 @@ pub fn Walls.new(strips: [Strip], folds: [Fold], stitches: [Stitch]) -> Walls {
 
   var across = Set<Spot>(), down = Set<Spot>()
   for strip in strips { add_across(edit across, strip) }
-  for fold in folds {
-    add_down(edit down, fold.top.column, fold.top.row, fold.bottom.row)
-  }
+  for fold in folds { add_down(edit down, fold.top, fold.bottom.row) }
 
-  for stitch in stitches {
-    add_down(edit down, stitch.column, stitch.top, stitch.bottom)
-  }
+  for stitch in stitches { add_down(edit down, stitch.first, stitch.last.row) }
 
   Walls { across, down }
 }
@@ -99,8 +93,8 @@ spec fn runs_across(strip: Strip, spot: Spot) -> Bool {
   spot.row == strip.row and strip.left.column <= spot.column < strip.right.column
 }
 
-pub spec fn runs_down(column: Int, top: Int, bottom: Int, spot: Spot) -> Bool {
-  spot.column == column and top <= spot.row < bottom
+pub spec fn runs_down(top: Spot, bottom: Int, spot: Spot) -> Bool {
+  spot.column == top.column and top.row <= spot.row < bottom
 }
 
 fn add_across(edit across: Set<Spot>, strip: Strip) {
@@ -113,12 +107,12 @@ fn add_across(edit across: Set<Spot>, strip: Strip) {
   }
 }
 
-fn add_down(edit down: Set<Spot>, column: Int, top: Int, bottom: Int) {
+fn add_down(edit down: Set<Spot>, top: Spot, bottom: Int) {
   claim every spot: Spot {
-    down.has(spot) == ((old down).has(spot) or runs_down(column, top, bottom, spot))
+    down.has(spot) == ((old down).has(spot) or runs_down(top, bottom, spot))
   }
 
-  for row in top..bottom { down.add(Spot { row, column }) }
+  for row in top.row..bottom { down.add(Spot { row, column: top.column }) }
 }
 
 // Whether the gaps are neighbors, with no wall between them.
