@@ -8,13 +8,14 @@ pub fn Spot.moved(self, rows: Int, columns: Int) -> Spot {
   Spot { row: @row + rows, column: @column + columns }
 }
 
-pub type Glyph = blank | dash | bar | plus | left_bracket | right_bracket | tilde | digit
+pub type Glyph = blank | dash | bar | plus | equals | left_bracket | right_bracket | tilde | digit
 
 table glyph_of(character: Char) -> Glyph? {
   ' '       => :blank
   '-'       => :dash
   '|'       => :bar
   '+'       => :plus
+  '='       => :equals
   '('       => :left_bracket
   ')'       => :right_bracket
   '~'       => :tilde

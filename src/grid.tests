@@ -15,9 +15,9 @@ test "a file from Windows reads the same" {
   expect Grid.read("\u{feff}--\r\n -\r\n").rows == Grid.read("--\n -").rows
 }
 
-expect Grid.read("--\n -=") fails Mistake {
+expect Grid.read("--\n -*") fails Mistake {
   spot: Spot { row: 2, column: 3 },
-  problem: :unknown('='),
+  problem: :unknown('*'),
 }
 
 expect Grid.read("\t--") fails Mistake { spot: Spot { row: 1, column: 1 }, problem: :unknown('\t') }

@@ -13,7 +13,9 @@ pub type Problem =
   | crowded_fold
   | stray_tilde
   | plus_at_edge
+  | equals_on_line
   | unnumbered_stitch
+  | unnumbered_sideways_stitch
   | second_number
   | repeated_number(Int)
   | shared_number
@@ -24,7 +26,7 @@ pub type Problem =
 fn Problem.advice(self) -> Text {
   match self {
     :unknown('\t') => "a tab has no fixed width. Line the drawing up with spaces"
-    :unknown(character) => "{name_of(character)} isn't part of a drawing. Use - ( ) | + ~ and digits, and put # before a note"
+    :unknown(character) => "{name_of(character)} isn't part of a drawing. Use - ( ) | + = ~ and digits, and put # before a note"
     :odd_row_end(character) => "{name_of(character)} ends a row in only some editors. Save the drawing with Unix (LF) or Windows (CR LF) line endings"
     :unjoined_fold => "a fold joins two lines on its open side, which end level with its top and bottom, or just above and below it"
     :too_many_lines_at_fold => "more than two lines run into this fold. Leave a space after a cut edge that's tucked in, and draw two folds apart"
@@ -32,12 +34,14 @@ fn Problem.advice(self) -> Text {
     :crowded_fold => "two folds turn in this one spot. Draw them farther apart"
     :stray_tilde => "one ~ goes at the end of one line, to show that the cloth carries on"
     :plus_at_edge => "a + needs cloth on both sides of it"
+    :equals_on_line => "a = can't have - + | or ~ next to it. A sideways stitch goes through the brackets of folds, so leave a space before anything else"
     :unnumbered_stitch => "this stitch has no number. Put one just above or below it, or if it's part of another stitch, draw the | through the cloth too"
-    :second_number => "this number's stitch already has a number above it"
+    :unnumbered_sideways_stitch => "this stitch has no number. Put one just above or below any = of it, or if it's part of another stitch, fill the gap with ="
+    :second_number => "this number's stitch already has a number above it, or to its left"
     :repeated_number(number) => "there's already a stitch {number}"
     :shared_number =>
       "this number touches more than one stitch. Number neighbors from opposite ends"
-    :stray_number => "this number has no | just above or below it"
+    :stray_number => "this number has no | just above or below it, and no = either"
     :number_on_cloth =>
       "this number touches a line of cloth. Move it off the line, or leave a space"
     :number_too_large => "this number is too large for a stitch"

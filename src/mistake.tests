@@ -12,7 +12,7 @@ fn gist(text: Str) -> Text {
 
 test gist {
   "-\t-"                      => "row 1, column 2: a tab has no fixed width"
-  "\u{feff}--\r\n-=\r\n"      => "row 2, column 2: '=' isn't part of a drawing"
+  "\u{feff}--\r\n-*\r\n"      => "row 2, column 2: '*' isn't part of a drawing"
   "--\r--"                    => "row 1, column 3: U+000D ends a row in only some editors"
   "# ስፌት\u{2028}--"           => "row 1, column 6: U+2028 ends a row in only some editors"
   "# ስፌት\n\n--)"              => "row 3, column 3: a fold joins two lines on its open side"
@@ -21,6 +21,8 @@ test gist {
   "-\n )\n-\n )\n-"           => "row 3, column 2: two folds turn in this one spot"
   "-- ~"                      => "row 1, column 4: one ~ goes at the end of one line"
   "+--"                       => "row 1, column 1: a + needs cloth on both sides of it"
+  "~---=---~"                 => "row 1, column 5: a = can't have - + | or ~ next to it"
+  "-)=\n-)"                   => "row 1, column 3: this stitch has no number"
   "-|-"                       => "row 1, column 2: this stitch has no number"
   " 1\n-|-\n 2"               => "row 3, column 2: this number's stitch already has a number above it"
   " 7 7\n-|-|-"               => "row 1, column 4: there's already a stitch 7"

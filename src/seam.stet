@@ -40,6 +40,7 @@ pub fn Seam.read(text: Str) -> Seam {
   }
 
   grid = Grid.read(text)
+  stitch.check_equals_signs(grid)
   folds = fold.find_all(grid)
   strips = strip.find_all(grid, folds)
   if strips.is_empty() { fail NoCloth {} }

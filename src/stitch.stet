@@ -1,9 +1,10 @@
-// Stitches: numbered columns of bars. They're sewn in the order of their numbers.
-import ./grid { Grid, Run, Spot, is_read_before }
+// Stitches: numbered columns of bars, and sideways ones of = and brackets. They're sewn in the
+// order of their numbers.
+import ./grid { Direction, Grid, Run, Spot, is_read_before }
 import ./mistake { Mistake }
 
 // The needle goes through every spot from `first` to `last`.
-pub data Stitch { number: Int, first: Spot, last: Spot }
+pub data Stitch { number: Int, direction: Direction, first: Spot, last: Spot }
 
 pub spec fn Stitch.covers(self, spot: Spot) -> Bool {
   @first.row <= spot.row <= @last.row and @first.column <= spot.column <= @last.column
@@ -28,8 +29,19 @@ spec fn is_needle(grid: Grid, row: Int, column: Int) -> Bool {
   grid.glyph(row, column) is :bar | :plus
 }
 
-// Whether the stitch is one whole, unbroken column of | and +.
+spec fn is_sideways_needle(grid: Grid, row: Int, column: Int) -> Bool {
+  grid.glyph(row, column) is :equals | :left_bracket | :right_bracket
+}
+
 spec fn Stitch.is_drawn(self, grid: Grid) -> Bool {
+  match @direction {
+    :down => @is_drawn_down(grid)
+    :across => @is_drawn_across(grid)
+  }
+}
+
+// Whether the stitch is one whole, unbroken column of | and +.
+spec fn Stitch.is_drawn_down(self, grid: Grid) -> Bool {
   (top, bottom, column) = (@first.row, @last.row, @first.column)
   top <= bottom
     and @last.column == column
@@ -38,11 +50,21 @@ spec fn Stitch.is_drawn(self, grid: Grid) -> Bool {
     and not is_needle(grid, bottom + 1, column)
 }
 
+// Whether the stitch is one whole, unbroken run of = and brackets, with at least one =.
+spec fn Stitch.is_drawn_across(self, grid: Grid) -> Bool {
+  (left, right, row) = (@first.column, @last.column, @first.row)
+  @last.row == row
+    and (every column in left..=right { is_sideways_needle(grid, row, column) })
+    and (any column in left..=right { grid.glyph(row, column) == :equals })
+    and not is_sideways_needle(grid, row, left - 1)
+    and not is_sideways_needle(grid, row, right + 1)
+}
+
 // Whether these are the stitches in the drawing, with none left out and none read twice.
 pub spec fn are_drawn(stitches: [Stitch], grid: Grid) -> Bool {
   (every stitch in stitches { stitch.is_drawn(grid) })
     and (every spot: Spot {
-      if is_needle(grid, spot.row, spot.column) {
+      if grid.glyph(spot.row, spot.column) is :bar | :plus | :equals {
         any stitch in stitches { stitch.covers(spot) }
       }
     })
@@ -57,11 +79,21 @@ pub spec fn are_in_order(stitches: [Stitch]) -> Bool {
   }
 }
 
+// A = that touches a line would leave a false edge or a broken fold, so this is checked before
+// those are read.
+pub fn check_equals_signs(grid: Grid) {
+  for spot in grid.spots_with([:equals]) {
+    if [-1, 1].any(side => grid.at(spot.moved(0, side)) is :dash | :plus | :bar | :tilde) {
+      fail Mistake { spot, problem: :equals_on_line }
+    }
+  }
+}
+
 // Finds the stitches, in the order that they're sewn.
 pub fn find_all(grid: Grid) -> List<Stitch> {
   claim if succeeds { are_drawn(result, grid) and are_in_order(result) }
 
-  lines = grid.runs(:down, [:bar, :plus])
+  lines = find_lines(grid)
   number_of = read_numbers(grid, lines)
   var stitches = List<Stitch>()
   for index, line in lines {
@@ -70,13 +102,13 @@ pub fn find_all(grid: Grid) -> List<Stitch> {
       number_of.get(i) == stitch.number and stitch.is_along(lines[i])
     }
 
-    (first, last) = (line[0], line[line.size - 1])
-    number = number_of.get(index) else fail Mistake { spot: first, problem: :unnumbered_stitch }
-    stitches.push(Stitch { number, first, last })
+    number = number_of.get(index) else fail missing_number(grid, line)
+    (first, last) = (line.spots[0], line.spots[line.spots.size - 1])
+    stitches.push(Stitch { number, direction: line.direction, first, last })
   }
 
   prove every i, stitch in stitches {
-    stitch.is_drawn(grid) and every spot in lines[i] { stitch.covers(spot) }
+    stitch.is_drawn(grid) and every spot in lines[i].spots { stitch.covers(spot) }
   } by {
     is_drawn_along(grid, stitch, lines[i])
   }
@@ -84,27 +116,83 @@ pub fn find_all(grid: Grid) -> List<Stitch> {
   stitches.sorted_by(stitch => stitch.number)
 }
 
-spec fn Stitch.is_along(self, line: [Spot]) -> Bool {
-  line.size > 0 and @first == line[0] and @last == line[line.size - 1]
+// A stitch before its number is known.
+data Line { direction: Direction, spots: Run }
+
+spec fn Line.is_drawn(self, grid: Grid) -> Bool {
+  match @direction {
+    :down => grid.is_run(:down, [:bar, :plus], @spots)
+    :across => grid.is_run(:across, [:equals, :left_bracket, :right_bracket], @spots)
+      and any spot in @spots { grid.glyph(spot.row, spot.column) == :equals }
+  }
 }
 
-proof fn is_drawn_along(grid: Grid, stitch: Stitch, line: [Spot]) {
-  require grid.is_run(:down, [:bar, :plus], line), stitch.is_along(line)
+fn find_lines(grid: Grid) -> List<Line> {
+  claim every line in result { line.is_drawn(grid) }
+  claim every spot: Spot {
+    if grid.glyph(spot.row, spot.column) is :bar | :plus | :equals {
+      any line in result { line.spots.has(spot) }
+    }
+  }
 
-  claim stitch.is_drawn(grid) and every spot in line { stitch.covers(spot) }
+  claim every i in 0..result.size {
+    every j in 0..i { result[j].spots[0] != result[i].spots[0] }
+  }
 
-  prove every row in stitch.first.row..=stitch.last.row {
-    line[row - stitch.first.row].row == row and is_needle(grid, row, stitch.first.column)
+  var lines = grid.runs(:down, [:bar, :plus]).map(spots => Line { direction: :down, spots })
+  for spots in grid.runs(:across, [:equals, :left_bracket, :right_bracket]) {
+    if spots.any(spot => grid.at(spot) == :equals) {
+      lines.push(Line { direction: :across, spots })
+    }
+  }
+
+  lines
+}
+
+spec fn Stitch.is_along(self, line: Line) -> Bool {
+  @direction == line.direction
+    and @first == line.spots[0]
+    and @last == line.spots[line.spots.size - 1]
+}
+
+proof fn is_drawn_along(grid: Grid, stitch: Stitch, line: Line) {
+  require line.is_drawn(grid), stitch.is_along(line)
+
+  claim stitch.is_drawn(grid) and every spot in line.spots { stitch.covers(spot) }
+
+  (first, last) = (stitch.first, stitch.last)
+  if line.direction == :down {
+    prove every row in first.row..=last.row {
+      line.spots[row - first.row].row == row and is_needle(grid, row, first.column)
+    }
+  } else {
+    prove every column in first.column..=last.column {
+      line.spots[column - first.column].column == column
+        and is_sideways_needle(grid, first.row, column)
+    }
+  }
+}
+
+// A bracket is cloth as well as thread, so a number above or below one isn't the stitch's.
+fn Line.spots_for_number(self, grid: Grid) -> List<Spot> {
+  @spots.filter(spot => grid.at(spot) is :bar | :plus | :equals)
+}
+
+fn missing_number(grid: Grid, line: Line) -> Mistake {
+  spot = line.spots_for_number(grid)[0]
+  match line.direction {
+    :down => Mistake { spot, problem: :unnumbered_stitch }
+    :across => Mistake { spot, problem: :unnumbered_sideways_stitch }
   }
 }
 
 // Returns the number of each line that has one, by its position in the list.
-fn read_numbers(grid: Grid, lines: [Run]) -> Map<Size, Int> {
+fn read_numbers(grid: Grid, lines: [Line]) -> Map<Size, Int> {
   claim if succeeds { are_distinct(result) }
 
   var line_at = Map<Spot, Size>()
   for index, line in lines {
-    for spot in line { line_at[spot] = index }
+    for spot in line.spots_for_number(grid) { line_at[spot] = index }
   }
 
   var number_of = Map<Size, Int>(), used = Set<Int>()
@@ -145,7 +233,8 @@ fn read_number(grid: Grid, digits: Run) -> Int {
 // A number belongs to the stitch just below it, or if there's none, to the one just above it.
 fn numbered_line(line_at: Map<Spot, Size>, digits: Run) -> Size {
   for rows in [1, -1] {
-    touched = digits.filter_map(digit => line_at.get(digit.moved(rows, 0)))
+    var touched = digits.filter_map(digit => line_at.get(digit.moved(rows, 0)))
+    touched.dedup()
     if touched is [line] { return line }
     if touched.size > 1 { fail Mistake { spot: digits[0], problem: :shared_number } }
   }
