@@ -1,15 +1,18 @@
 // The cloth of a drawing, and where a needle passes through it.
+import ./fold { Fold }
 import ./grid { Spot, is_read_before }
-import ./piece { Piece }
+import ./piece { Piece, Pieces }
 import ./stitch { Stitch }
 import ./strip { Strip }
 
 pub type Cloth {
   pub readonly strips: List<Strip>,
-  pub readonly piece_of: List<Piece>,  // for each strip
+  pub readonly folds: List<Fold>,
+  pub readonly pieces: Pieces,
   strip_at: Map<Spot, Size>,
+  fold_at: Map<Spot, Size>,
 }
-  claim @piece_of.size == @strips.size
+  claim @pieces.of_strip.size == @strips.size and @pieces.of_fold.size == @folds.size
   claim every spot, index in @strip_at {
     index < @strips.size and runs_through(@strips[index], spot)
   }
@@ -18,23 +21,30 @@ pub type Cloth {
       if runs_through(@strips[index], spot) { @strip_at.get(spot) == index }
     }
   }
+  claim every spot, index in @fold_at { index < @folds.size and @folds[index].covers(spot) }
+  claim every index in 0..@folds.size {
+    every spot: Spot {
+      if @folds[index].covers(spot) { @fold_at.get(spot) == index }
+    }
+  }
 
 spec fn runs_through(strip: Strip, spot: Spot) -> Bool {
   spot.row == strip.row and strip.left.column < spot.column < strip.right.column
 }
 
-pub fn Cloth.new(take strips: List<Strip>, take piece_of: List<Piece>) -> Cloth {
-  require piece_of.size == strips.size
+pub fn Cloth.new(take strips: List<Strip>, take folds: List<Fold>, take pieces: Pieces) -> Cloth {
+  require pieces.of_strip.size == strips.size and pieces.of_fold.size == folds.size
 
-  claim result.strips == old strips and result.piece_of == old piece_of
+  claim result.strips == old strips and result.folds == old folds and result.pieces == old pieces
 
-  var strip_at = Map<Spot, Size>()
-  for index, strip in strips { lay(edit strip_at, strip, index) }
+  var strip_at = Map<Spot, Size>(), fold_at = Map<Spot, Size>()
+  for index, strip in strips { lay_strip(edit strip_at, strip, index) }
+  for index, fold in folds { lay_fold(edit fold_at, fold, index) }
 
-  Cloth { strips, piece_of, strip_at }
+  Cloth { strips, folds, pieces, strip_at, fold_at }
 }
 
-fn lay(edit strip_at: Map<Spot, Size>, strip: Strip, index: Size) {
+fn lay_strip(edit strip_at: Map<Spot, Size>, strip: Strip, index: Size) {
   claim every spot: Spot {
     if runs_through(strip, spot) {
       strip_at.get(spot) == index and not (old strip_at).has(spot)
@@ -58,22 +68,52 @@ fn lay(edit strip_at: Map<Spot, Size>, strip: Strip, index: Size) {
   }
 }
 
+fn lay_fold(edit fold_at: Map<Spot, Size>, fold: Fold, index: Size) {
+  claim every spot: Spot {
+    if fold.covers(spot) {
+      fold_at.get(spot) == index and not (old fold_at).has(spot)
+    } else {
+      fold_at.get(spot) == (old fold_at).get(spot)
+    }
+  }
+
+  for row in fold.top.row..fold.bottom.row + 1 {
+    invariant every spot: Spot {
+      if fold.covers(spot) and spot.row < row {
+        fold_at.get(spot) == index and not (old fold_at).has(spot)
+      } else {
+        fold_at.get(spot) == (old fold_at).get(spot)
+      }
+    }
+
+    inside = Spot { row, column: fold.top.column }
+    if fold_at.has(inside) { panic("folds don't overlap") }
+    fold_at[inside] = index
+  }
+}
+
 pub fn Cloth.piece_count(self) -> Size {
-  last = @piece_of.max() else return 0
+  last = @pieces.of_strip.max() else return 0
   last + 1
 }
 
 // One passage of a needle through cloth.
 pub data Layer { spot: Spot, piece: Piece }
 
-// A needle passes through cloth that's within its reach, and lies on both sides of it.
+// Going down, a needle passes through the lines that lie on both sides of it. Going sideways, it
+// passes through the folds in its way.
 pub spec fn Cloth.is_layer(self, stitch: Stitch, layer: Layer) -> Bool {
-  stitch.covers(layer.spot) and any index in 0..@strips.size {
-    runs_through(@strips[index], layer.spot) and @piece_of[index] == layer.piece
+  stitch.covers(layer.spot) and match stitch.direction {
+    :down => any index in 0..@strips.size {
+      runs_through(@strips[index], layer.spot) and @pieces.of_strip[index] == layer.piece
+    }
+    :across => any index in 0..@folds.size {
+      @folds[index].covers(layer.spot) and @pieces.of_fold[index] == layer.piece
+    }
   }
 }
 
-// Lists the stitch's layers, from the top.
+// Lists the stitch's layers, from the top or from the left.
 pub fn Cloth.layers(self, stitch: Stitch) -> List<Layer> {
   claim every layer: Layer { result.has(layer) == @is_layer(stitch, layer) }
 
@@ -84,7 +124,12 @@ pub fn Cloth.layers(self, stitch: Stitch) -> List<Layer> {
 
   var layers = List<Layer>()
   for spot in stitch.spots() {
-    if @strip_at.get(spot) is some(index) { layers.push(Layer { spot, piece: @piece_of[index] }) }
+    piece = match stitch.direction {
+      :down => @pieces.of_strip[@strip_at.get(spot) else continue]
+      :across => @pieces.of_fold[@fold_at.get(spot) else continue]
+    }
+
+    layers.push(Layer { spot, piece })
   }
 
   layers
@@ -94,7 +139,7 @@ pub fn Cloth.layers(self, stitch: Stitch) -> List<Layer> {
 pub fn Cloth.loose_pieces(self, stitches: [Stitch]) -> Set<Piece> {
   claim every piece: Piece {
     result.has(piece)
-      == (@piece_of.has(piece) and not any stitch in stitches { @catches(stitch, piece) })
+      == (@pieces.of_strip.has(piece) and not any stitch in stitches { @catches(stitch, piece) })
   }
 
   var caught = Set<Piece>()
@@ -106,10 +151,10 @@ pub fn Cloth.loose_pieces(self, stitches: [Stitch]) -> Set<Piece> {
     caught.extend(@pieces_caught_by(stitch))
   }
 
-  Set.of(@piece_of).difference(caught)
+  Set.of(@pieces.of_strip).difference(caught)
 }
 
-// Lists the piece of each layer, from the top.
+// Lists the piece of each layer, in the same order.
 pub fn Cloth.pieces_caught_by(self, stitch: Stitch) -> List<Piece> {
   claim every piece: Piece { result.has(piece) == @catches(stitch, piece) }
 

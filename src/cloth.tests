@@ -32,3 +32,21 @@ test "a piece is loose if the stitches miss it, even when they shut it in" {
   expect loose_in([" 1", "-|---)", " | - )", "-|---)"]) == [1]
   expect loose_in(["--", "--"]) == [0, 1]
 }
+
+test "a sideways stitch takes each fold in its run, on any of its rows and from either side" {
+  expect layers_in(["   1", "--)=(--", "--) (--"]) == [[0, 1]]
+  expect layers_in(["--) (--", "--)=(--", "   1"]) == [[0, 1]]
+  expect layers_in(["(---)", "( 1 )", "(===)", "(---)"]) == [[0, 0]]
+  expect layers_in(["---- 1", "--) )=", "--) )", "----"]) == [[0]]
+  expect layers_in(["----)", "---))", " 1 ))", " ==))", "---))", "----)"]) == [[1, 0]]
+}
+
+test "a sideways stitch takes no fold beyond a space, no undrawn tip, and no line above or below" {
+  expect layers_in(["    1", "--) = (--", "--)   (--"]) == [[]]
+  expect layers_in(["   1", "-- =", "  )", "--"]) == [[]]
+  expect layers_in(["-------", "=======", "-- 1 --"]) == [[]]
+}
+
+test "a piece that only a sideways stitch catches isn't loose" {
+  expect loose_in(["   1", "--)= (--", "--)  (--"]) == [1]
+}

@@ -2,7 +2,7 @@
 import printf
 import ./cloth { Cloth, Layer }
 import ./edge { Edge }
-import ./grid { Grid, Spot }
+import ./grid { Glyph, Grid, Spot }
 import ./piece
 import ./seam { Seam }
 import ./stitch { Stitch }
@@ -11,10 +11,24 @@ const passage_mark: u8 = '+'
 const exposed_mark: u8 = 'x'
 const enclosed_mark: u8 = 'o'
 
-pub const key: List<Text> = [
-  "{Char(passage_mark)} needle through cloth   {Char(exposed_mark)} exposed edge   {Char(enclosed_mark)} enclosed edge",
-  "The letters name the lines of cloth on their row, from left to right.",
-]
+// A bracket that a needle passes through becomes the brace that faces the same way.
+const left_fold_mark: u8 = '{'
+const right_fold_mark: u8 = '}'
+
+pub fn key(seam: Seam) -> List<Text> {
+  var lines: List<Text> = [
+    "{Char(passage_mark)} needle through cloth   {Char(exposed_mark)} exposed edge   {Char(enclosed_mark)} enclosed edge",
+    "The letters name the lines of cloth on their row, from left to right.",
+  ]
+
+  if seam.stitches.any(
+    stitch => stitch.direction == :across and seam.cloth.layers(stitch).size > 0
+  ) {
+    lines.insert(1, "{Char(right_fold_mark)} or {Char(left_fold_mark)} needle through a fold")
+  }
+
+  lines
+}
 
 // The letters line up as far out as this column, so that one very long row doesn't pad all the
 // rest.
@@ -47,6 +61,10 @@ spec fn is_passage(seam: Seam, spot: Spot) -> Bool {
   any stitch in seam.stitches { is_layer(seam.cloth, stitch, spot) }
 }
 
+spec fn passage_mark_for(glyph: Glyph) -> u8 {
+  if glyph == :left_bracket { '{' } else if glyph == :right_bracket { '}' } else { '+' }
+}
+
 spec fn mark_at(drawn: [List<u8>], spot: Spot) -> u8? {
   if 1 <= spot.row <= drawn.size { drawn[spot.row - 1].get(spot.column - 1) } else { none }
 }
@@ -67,7 +85,7 @@ fn with_marks(seam: Seam) -> List<List<u8>> {
 
   claim every spot: Spot {
     if is_passage(seam, spot) {
-      mark_at(result, spot) == '+'
+      mark_at(result, spot) == passage_mark_for(seam.grid.glyph(spot.row, spot.column))
     } else {
       mark_at(result, spot) == typed_at(seam.grid, spot)
         or any edge in seam.edges { edge.spot == spot }
@@ -75,7 +93,7 @@ fn with_marks(seam: Seam) -> List<List<u8>> {
   }
 
   var drawn = seam.grid.rows.map(row => copy row.drawn.bytes)
-  for stitch in seam.stitches { mark_layers(edit drawn, seam.cloth, stitch) }
+  for stitch in seam.stitches { mark_layers(edit drawn, seam.grid, seam.cloth, stitch) }
 
   prove every edge in seam.edges { not is_passage(seam, edge.spot) }
   mark_edges(edit drawn, seam.edges)
@@ -86,13 +104,23 @@ spec fn is_layer(cloth: Cloth, stitch: Stitch, spot: Spot) -> Bool {
   any layer: Layer { cloth.is_layer(stitch, layer) and layer.spot == spot }
 }
 
-fn mark_layers(edit drawn: List<List<u8>>, cloth: Cloth, stitch: Stitch) {
+fn mark_layers(edit drawn: List<List<u8>>, grid: Grid, cloth: Cloth, stitch: Stitch) {
   claim every spot: Spot {
     mark_at(drawn, spot)
-      == if is_layer(cloth, stitch, spot) { '+' } else { mark_at(old drawn, spot) }
+      == if is_layer(cloth, stitch, spot) {
+        passage_mark_for(grid.glyph(spot.row, spot.column))
+      } else {
+        mark_at(old drawn, spot)
+      }
   }
 
-  for layer in cloth.layers(stitch) { put(edit drawn, layer.spot, passage_mark) }
+  for layer in cloth.layers(stitch) {
+    put(edit drawn, layer.spot, match grid.at(layer.spot) {
+      :left_bracket => left_fold_mark
+      :right_bracket => right_fold_mark
+      else => passage_mark
+    })
+  }
 }
 
 fn mark_edges(edit drawn: List<List<u8>>, edges: [Edge]) {
@@ -128,7 +156,7 @@ fn piece_labels(seam: Seam) -> Map<Int, List<Text>> {
   loose = seam.cloth.loose_pieces(seam.stitches)
   var labels = Map<Int, List<Text>>()
   for index, strip in seam.cloth.strips {
-    owner = seam.cloth.piece_of[index]
+    owner = seam.cloth.pieces.of_strip[index]
     label = if loose.has(owner) { "{piece.name(owner)} (loose)" } else { piece.name(owner) }
     labels.get_or_insert(strip.row, []).push(label)
   }

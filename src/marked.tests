@@ -38,3 +38,14 @@ test "row numbers of any length leave the drawing lined up" {
   expect rows(seam_of(List.filled(10, "~-~")))[8..]
     == [" 9  ~-~   I (loose)", "10  ~-~   J (loose)"]
 }
+
+test "just the brackets that a sideways stitch passes through become braces" {
+  expect rows(seam_of(["    1", "~--)=(--~", "~--) (--~"]))
+    == ["1      1", "2  ~--}=\{--~   A, B", "3  ~--) (--~   A, B"]
+}
+
+test "the key explains braces only if one is made" {
+  expect key(seam_of(["   1", "--)=", "--)"]))[1] == "} or \{ needle through a fold"
+  expect key(seam_of(["    1", "--) =  # }", "--)"])) == key(seam_of(["--"]))
+  expect key(seam_of([" 1", "-|)", "-|)"])).size == 2
+}

@@ -7,6 +7,9 @@ import ./strip { Strip }
 // Pieces are numbered from 0, in the reading order of their first strips.
 pub type Piece = Size
 
+// The piece that each strip and each fold belongs to.
+pub data Pieces { of_strip: List<Piece>, of_fold: List<Piece> }
+
 spec fn ends_at(strip: Strip, tip: Spot) -> Bool {
   strip.row == tip.row and (strip.left.column == tip.column or strip.right.column == tip.column)
 }
@@ -15,15 +18,19 @@ spec fn is_joined_by(fold: Fold, upper: Strip, lower: Strip) -> Bool {
   ends_at(upper, fold.top) and ends_at(lower, fold.bottom)
 }
 
-// Whether each fold joins two strips of one piece.
-pub spec fn keep_folds_whole(piece_of: [Piece], strips: [Strip], folds: [Fold]) -> Bool {
-  piece_of.size == strips.size and every fold in folds {
-    any a in 0..strips.size {
-      any b in 0..strips.size {
-        is_joined_by(fold, strips[a], strips[b]) and piece_of[a] == piece_of[b]
+// Whether each fold joins two strips of its own piece.
+pub spec fn keep_folds_whole(pieces: Pieces, strips: [Strip], folds: [Fold]) -> Bool {
+  pieces.of_strip.size == strips.size
+    and pieces.of_fold.size == folds.size
+    and every i, fold in folds {
+      any a in 0..strips.size {
+        any b in 0..strips.size {
+          is_joined_by(fold, strips[a], strips[b])
+            and pieces.of_strip[a] == pieces.of_fold[i]
+            and pieces.of_strip[b] == pieces.of_fold[i]
+        }
       }
     }
-  }
 }
 
 // Whether only folds make strips one piece: a dye that spreads through the folds, and in no other
@@ -50,12 +57,14 @@ spec fn spreads_through(dyes: [Int], strips: [Strip], folds: [Fold]) -> Bool {
   }
 }
 
-// Returns the piece that each strip belongs to.
-pub fn find_all(strips: [Strip], folds: [Fold]) -> List<Piece> {
+pub fn find_all(strips: [Strip], folds: [Fold]) -> Pieces {
   claim keep_folds_whole(result, strips, folds)
-  claim join_only_by_folds(result, strips, folds)
+  claim join_only_by_folds(result.of_strip, strips, folds)
 
-  trace(strips.size, joins(strips, folds))
+  joined = joins(strips, folds)
+  of_strip = trace(strips.size, joined)
+  of_fold = joined.map(join => of_strip[join.upper])
+  Pieces { of_strip, of_fold }
 }
 
 // The two strips that a fold joins, by their positions in the list of strips.

@@ -6,7 +6,7 @@ fn pieces_in(rows: [Str]) -> List<Piece> {
   grid = grid_of(rows)
   folds = fold.find_all(grid)
   strips = strip.find_all(grid, folds)
-  find_all(strips, folds)
+  find_all(strips, folds).of_strip
 }
 
 test "a piece is followed through all of its folds" {

@@ -11,7 +11,7 @@ import ./strip { Strip }
 pub fn describe(seam: Seam) -> Text {
   var sections: List<Text> = [
     section("Marked copy", marked.rows(seam)),
-    section("Key", marked.key),
+    section("Key", marked.key(seam)),
     section("Pieces", describe_pieces(seam.cloth)),
   ]
 
@@ -39,7 +39,7 @@ fn section(title: Str, lines: [Text]) -> Text {
 fn describe_pieces(cloth: Cloth) -> List<Text> {
   var strips_of = Map<Size, List<Strip>>()
   for index, strip in cloth.strips {
-    strips_of.get_or_insert(cloth.piece_of[index], []).push(strip)
+    strips_of.get_or_insert(cloth.pieces.of_strip[index], []).push(strip)
   }
 
   strips_of.map((number, strips) => "{piece.name(number)} {describe_shape(strips)}.")
@@ -63,7 +63,12 @@ fn describe_layers(cloth: Cloth, stitch: Stitch) -> List<Text> {
   var lines: List<Text> = ["Passes through {layers.size.with_noun("layer", "layers")}:"]
   var passages = Map<Size, Int>()
   for layer in layers {
-    lines.push("  {piece.name(layer.piece)} on row {layer.spot.row}")
+    place = match stitch.direction {
+      :down => "on row {layer.spot.row}"
+      :across => "at its fold in column {layer.spot.column}"
+    }
+
+    lines.push("  {piece.name(layer.piece)} {place}")
     passages.increment(layer.piece)
   }
 
@@ -118,7 +123,7 @@ fn verdict_words(verdict: Verdict) -> Text {
 fn edge_name(cloth: Cloth, edge: Edge) -> Text {
   strip = cloth.strips[edge.strip]
   end = if strip.left.column == strip.right.column { " ({edge.side.name} end)" } else { "" }
-  owner = piece.name(cloth.piece_of[edge.strip])
+  owner = piece.name(cloth.pieces.of_strip[edge.strip])
   "edge of {owner} at row {edge.spot.row}, column {edge.spot.column}{end}"
 }
 

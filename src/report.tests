@@ -30,6 +30,16 @@ test "a stitch is described by its layers, from the top" {
   expect first_stitch_in([" 1", " |", "---"]) == ["Passes through no cloth."]
 }
 
+test "a sideways stitch is described by its folds, from the left" {
+  expect first_stitch_in(["    1 (--", "---)==(", "---)  (--"]) == [
+    "Passes through 2 layers:",
+    "  B at its fold in column 4",
+    "  A at its fold in column 7",
+    "Catches B once and A once, and holds them together.",
+  ]
+  expect first_stitch_in([" 1", "===", "---"]) == ["Passes through no cloth."]
+}
+
 test "each loose piece is named" {
   expect describe_loose_pieces(seam_of(["- 1 -", " -|-"]))
     == ["No stitch catches A.", "No stitch catches B."]

@@ -1,7 +1,7 @@
 // All that a drawing shows about its seam.
 import ./cloth { Cloth }
 import ./edge { Edge }
-import ./fold { Fold }
+import ./fold
 import ./grid { Grid, Spot }
 import ./part { Parts }
 import ./piece
@@ -14,19 +14,18 @@ import ./walls { Gap, Walls }
 pub type Seam {
   pub readonly grid: Grid,
   pub readonly cloth: Cloth,
-  pub readonly folds: List<Fold>,
   pub readonly stitches: List<Stitch>,  // in the order that they're sewn
   pub readonly edges: List<Edge>,
   pub readonly parts: Parts,
 }
-  claim fold.are_drawn(@folds, @grid)
-  claim strip.are_drawn(@cloth.strips, @grid, @folds) and strip.are_real(@cloth.strips, @grid)
+  claim fold.are_drawn(@cloth.folds, @grid)
+  claim strip.are_drawn(@cloth.strips, @grid, @cloth.folds) and strip.are_real(@cloth.strips, @grid)
   claim stitch.are_drawn(@stitches, @grid) and stitch.are_in_order(@stitches)
-  claim piece.keep_folds_whole(@cloth.piece_of, @cloth.strips, @folds)
-  claim piece.join_only_by_folds(@cloth.piece_of, @cloth.strips, @folds)
+  claim piece.keep_folds_whole(@cloth.pieces, @cloth.strips, @cloth.folds)
+  claim piece.join_only_by_folds(@cloth.pieces.of_strip, @cloth.strips, @cloth.folds)
   claim edge.are_cut_ends(@edges, @cloth.strips)
-  claim edge.are_judged(@edges, @cloth.strips, @folds, @stitches)
-  claim edge.are_timed(@edges, @cloth.strips, @folds, @stitches)
+  claim edge.are_judged(@edges, @cloth.strips, @cloth.folds, @stitches)
+  claim edge.are_timed(@edges, @cloth.strips, @cloth.folds, @stitches)
 
 pub data NoCloth {}
 
@@ -34,8 +33,8 @@ pub fn Seam.read(text: Str) -> Seam {
   // Nothing that's found in the text is left out or changed on its way here.
   claim if succeeds {
     identical(result.grid, Grid.read(text))
-      and result.folds == fold.find_all(result.grid)
-      and result.cloth.strips == strip.find_all(result.grid, result.folds)
+      and result.cloth.folds == fold.find_all(result.grid)
+      and result.cloth.strips == strip.find_all(result.grid, result.cloth.folds)
       and result.stitches == stitch.find_all(result.grid)
   }
 
@@ -45,12 +44,12 @@ pub fn Seam.read(text: Str) -> Seam {
   strips = strip.find_all(grid, folds)
   if strips.is_empty() { fail NoCloth {} }
   stitches = stitch.find_all(grid)
-  piece_of = piece.find_all(strips, folds)
+  pieces = piece.find_all(strips, folds)
   proof walls.drawn_apart(grid, folds, stitches)
   edges = edge.find_all(strips, folds, stitches)
-  cloth = Cloth(strips, piece_of)
+  cloth = Cloth(strips, folds, pieces)
   parts = part.find_all(cloth, stitches)
-  Seam { grid, cloth, folds, stitches, edges, parts }
+  Seam { grid, cloth, stitches, edges, parts }
 }
 
 spec fn touches(gap: Gap, spot: Spot) -> Bool {
@@ -59,7 +58,7 @@ spec fn touches(gap: Gap, spot: Spot) -> Bool {
 
 // An edge is judged by one of the four gaps around it. The verdict holds for each of them.
 pub proof fn is_judged_on_every_side(seam: Seam, walls: Walls, edge: Edge, gap: Gap) {
-  require walls.are_of(seam.cloth.strips, seam.folds, seam.stitches)
+  require walls.are_of(seam.cloth.strips, seam.cloth.folds, seam.stitches)
   require seam.edges.has(edge), touches(gap, edge.spot)
 
   claim pockets.is_cut_off(walls, gap) == (edge.verdict != :exposed)
@@ -72,13 +71,13 @@ pub proof fn is_judged_on_every_side(seam: Seam, walls: Walls, edge: Edge, gap: 
   prove every other in seam.cloth.strips {
     if other.row == row { not (other.left.column <= outward < other.right.column) }
   } by {
-    strip.stops_at_cut_end(seam.grid, seam.folds, own, edge.side, other)
+    strip.stops_at_cut_end(seam.grid, seam.cloth.folds, own, edge.side, other)
   }
 
   // So the only wall that can meet the edge is its own cloth.
   prove not walls.across.has(Spot { row, column: outward })
 
-  prove walls.are_up_to(seam.cloth.strips, seam.folds, seam.stitches, Int.max_value())
+  prove walls.are_up_to(seam.cloth.strips, seam.cloth.folds, seam.stitches, Int.max_value())
   pockets.step_keeps_cut_off(walls, Gap { row, column }, Gap { row, column: column - 1 })
 
   // The gaps below the edge lead to those above it, round the end of the cloth.
@@ -96,7 +95,7 @@ pub proof fn is_judged_on_every_side(seam: Seam, walls: Walls, edge: Edge, gap: 
 
 // The harm to avoid: a trainee trusts an enclosed edge, and a way in from the outside lets it fray.
 pub proof fn no_way_leads_to_an_enclosed_edge(seam: Seam, walls: Walls, edge: Edge, route: [Gap]) {
-  require walls.are_of(seam.cloth.strips, seam.folds, seam.stitches)
+  require walls.are_of(seam.cloth.strips, seam.cloth.folds, seam.stitches)
   require seam.edges.has(edge), route.size > 0, touches(route[0], edge.spot)
   require every i in 1..route.size { walls.allow_step(route[i - 1], route[i]) }
   require walls.is_outside(route[route.size - 1])
