@@ -80,7 +80,7 @@ pub spec fn are_timed(edges: [Edge], strips: [Strip], folds: [Fold], stitches: [
 
 // Finds the cut edges, in reading order.
 pub fn find_all(strips: [Strip], folds: [Fold], stitches: [Stitch]) -> List<Edge> {
-  proved require are_in_order(stitches) and are_apart(folds, stitches)
+  proved require are_in_order(stitches) and are_apart(strips, folds, stitches)
 
   claim are_cut_ends(result, strips)
   claim are_judged(result, strips, folds, stitches)
@@ -124,9 +124,10 @@ fn verdict_at(spot: Spot, shut_in: Set<Gap>, closed_by: Map<Gap, Int>) -> Verdic
   :enclosed_by_stitch(number)
 }
 
-// Whether the needle goes by in the very next column beyond the cut edge.
+// Whether the needle goes down in the very next column beyond the cut edge.
 spec fn just_misses(stitch: Stitch, edge: Edge) -> Bool {
-  stitch.first.row <= edge.spot.row <= stitch.last.row
+  stitch.direction == :down
+    and stitch.first.row <= edge.spot.row <= stitch.last.row
     and stitch.first.column
       == if edge.side == :left { edge.spot.column - 1 } else { edge.spot.column + 1 }
 }
@@ -143,6 +144,6 @@ pub fn near_misses(edges: [Edge], stitches: [Stitch]) -> List<Int?> {
     }
   }
 
-  number_at = stitch.numbers_by_spot(stitches)
+  number_at = stitch.numbers_by_spot(stitches.filter(stitch => stitch.direction == :down))
   edges.map(edge => number_at.get(edge.spot.moved(0, edge.side.step)))
 }

@@ -42,3 +42,30 @@ test "an edge is enclosed by the first stitch that shuts it in" {
 test "a tube encloses an edge with no stitch" {
   expect verdicts_in(["(---)", "( - )", "(---)"]) == [:enclosed_by_cloth, :enclosed_by_cloth]
 }
+
+test "a sideways stitch closes the way between two folds, if it passes through both" {
+  belt = ["(-----------)", "( --  1  -- )"]
+  expect verdicts_in(belt + ["(   )===(   )", "(---     ---)"])
+    == [:enclosed_by_stitch(1), :enclosed_by_stitch(1)]
+  expect verdicts_in(belt + [each("(   )== (   )", "(   ) ==(   )"), "(---     ---)"])
+    == [:exposed, :exposed]
+}
+
+test "a sideways stitch shuts in only what's on the closed side of its row" {
+  expect verdicts_in(["(------)", "( -- 1 )", "(======)", "( --   )", "(--~ ~-)"])
+    == [:enclosed_by_stitch(1), :enclosed_by_stitch(1), :exposed, :exposed]
+}
+
+test "a | that ends just above a = leaves a way in" {
+  expect verdicts_in(["  1", "~-|---)", "  | - )", " =====)", " 2  ~-)"]) == [:exposed, :exposed]
+}
+
+test "an edge is enclosed by the later of two stitches, of whichever kind" {
+  (sideways, other) = each((1, 2), (2, 1))
+  expect verdicts_in([
+    "  {other}    {sideways}    0",
+    "~-|---)=(---|-~",
+    "  | --) (-- |",
+    "~-|---------|-~",
+  ]) == [:enclosed_by_stitch(2), :enclosed_by_stitch(2)]
+}

@@ -1,7 +1,7 @@
 // The space that cloth and stitches cut off from the outside.
-import ./grid { Spot }
+import ./grid { Direction, Spot }
 import ./stitch { Stitch, are_in_order }
-import ./walls { Gap, Walls, is_sewn, is_sewn_after, runs_down }
+import ./walls { Gap, Walls, is_sewn, is_sewn_after, thread_of }
 
 // Whether no step from the gap leads out of the region.
 spec fn is_tight(walls: Walls, region: Set<Gap>, gap: Gap) -> Bool {
@@ -44,9 +44,35 @@ pub fn find(walls: Walls) -> Set<Gap> {
 
 // Whether `earlier` is what's left of the walls once the stitches after `last` are unpicked.
 pub spec fn is_unpicked(earlier: Walls, walls: Walls, stitches: [Stitch], last: Int) -> Bool {
-  (every spot: Spot { earlier.across.has(spot) == walls.across.has(spot) }) and every spot: Spot {
-    earlier.down.has(spot) == (walls.down.has(spot) and not is_sewn_after(stitches, last, spot))
-  }
+  (every spot: Spot {
+    earlier.across.has(spot)
+      == (walls.across.has(spot) and not is_sewn_after(stitches, last, :across, spot))
+  })
+    and every spot: Spot {
+      earlier.down.has(spot)
+        == (walls.down.has(spot) and not is_sewn_after(stitches, last, :down, spot))
+    }
+}
+
+// Whether `rest` is what's left of the walls without these stitches.
+spec fn lacks_stitches(rest: Walls, walls: Walls, stitches: [Stitch]) -> Bool {
+  (every spot: Spot {
+    rest.across.has(spot) == (walls.across.has(spot) and not is_sewn(stitches, :across, spot))
+  })
+    and every spot: Spot {
+      rest.down.has(spot) == (walls.down.has(spot) and not is_sewn(stitches, :down, spot))
+    }
+}
+
+// The same, without the walls that go in that direction from these spots.
+spec fn lacks_walls(rest: Walls, walls: Walls, direction: Direction, spots: [Spot]) -> Bool {
+  (every spot: Spot {
+    rest.across.has(spot)
+      == (walls.across.has(spot) and not (direction == :across and spots.has(spot)))
+  })
+    and every spot: Spot {
+      rest.down.has(spot) == (walls.down.has(spot) and not (direction == :down and spots.has(spot)))
+    }
 }
 
 spec fn is_closed_by(closed_by: Map<Gap, Int>, gap: Gap, last: Int) -> Bool {
@@ -80,11 +106,7 @@ pub fn closing_stitches(
   var closed_by = Map<Gap, Int>()
   for at, stitch in reverse stitches {
     invariant is_all_pockets(walls, shut_in)
-    invariant every spot: Spot { walls.across.has(spot) == (old walls).across.has(spot) }
-    invariant every spot: Spot {
-      walls.down.has(spot) == ((old walls).down.has(spot) and not is_sewn(stitches[at..], spot))
-    }
-
+    invariant lacks_stitches(walls, old walls, stitches[at..])
     invariant is_within(shut_in, old shut_in)
     invariant every gap: Gap {
       closed_by.has(gap) == ((old shut_in).has(gap) and not shut_in.has(gap))
@@ -106,10 +128,7 @@ pub fn closing_stitches(
     }
 
     unpick_stitch(edit walls, edit shut_in, edit closed_by, stitch)
-    prove every spot: Spot {
-      walls.down.has(spot) == ((old walls).down.has(spot) and not is_sewn(stitches[at..], spot))
-    }
-
+    prove lacks_stitches(walls, old walls, stitches[at..])
     prove every last: Int {
       every earlier: Walls {
         if is_unpicked(earlier, old walls, stitches, last)
@@ -120,7 +139,8 @@ pub fn closing_stitches(
       }
     } by {
       prove every spot: Spot {
-        is_sewn_after(stitches, last, spot) == is_sewn(stitches[at..], spot)
+        is_sewn_after(stitches, last, :across, spot) == is_sewn(stitches[at..], :across, spot)
+          and is_sewn_after(stitches, last, :down, spot) == is_sewn(stitches[at..], :down, spot)
       }
 
       same_walls_cut_off_alike(walls, earlier, shut_in)
@@ -140,12 +160,7 @@ fn unpick_stitch(
   proved require is_all_pockets(walls, shut_in)
 
   claim is_all_pockets(walls, shut_in) and is_within(shut_in, old shut_in)
-  claim identical(walls.across, old walls.across)
-  claim every spot: Spot {
-    walls.down.has(spot)
-      == ((old walls).down.has(spot) and not runs_down(stitch.first, stitch.last.row, spot))
-  }
-
+  claim lacks_stitches(walls, old walls, [stitch])
   claim every gap: Gap {
     closed_by.get(gap)
       == if (old shut_in).has(gap) and not shut_in.has(gap) {
@@ -155,14 +170,10 @@ fn unpick_stitch(
       }
   }
 
-  for row in stitch.first.row..stitch.last.row {
+  thread = thread_of(stitch)
+  for at, spot in thread {
     invariant is_all_pockets(walls, shut_in) and is_within(shut_in, old shut_in)
-    invariant identical(walls.across, old walls.across)
-    invariant every spot: Spot {
-      walls.down.has(spot)
-        == ((old walls).down.has(spot) and not runs_down(stitch.first, row, spot))
-    }
-
+    invariant lacks_walls(walls, old walls, stitch.direction, thread[..at])
     invariant every gap: Gap {
       closed_by.get(gap)
         == if (old shut_in).has(gap) and not shut_in.has(gap) {
@@ -172,7 +183,7 @@ fn unpick_stitch(
         }
     }
 
-    opened = unpick(edit walls, edit shut_in, Spot { row, column: stitch.first.column })
+    opened = unpick(edit walls, edit shut_in, stitch.direction, spot)
     spec before = closed_by
     for done, gap in opened {
       invariant every other: Gap {
@@ -185,29 +196,36 @@ fn unpick_stitch(
   }
 }
 
-// Takes out one wall that goes down, and returns the gaps that this opens.
-fn unpick(edit walls: Walls, edit shut_in: Set<Gap>, wall: Spot) -> List<Gap> {
+// Takes out one wall, and returns the gaps that this opens.
+fn unpick(
+  edit walls: Walls,
+  edit shut_in: Set<Gap>,
+  direction: Direction,
+  wall: Spot,
+) -> List<Gap> {
   proved require is_all_pockets(walls, shut_in)
 
   claim is_all_pockets(walls, shut_in) and is_within(shut_in, old shut_in)
-  claim identical(walls.across, old walls.across)
-  claim every spot: Spot {
-    walls.down.has(spot) == ((old walls).down.has(spot) and spot != wall)
-  }
-
+  claim lacks_walls(walls, old walls, direction, [wall])
   claim every gap: Gap {
     result.has(gap) == ((old shut_in).has(gap) and not shut_in.has(gap))
   }
 
-  walls.down.swap_remove(wall)
-  left = Gap { row: wall.row, column: wall.column - 1 }
-  right = Gap { row: wall.row, column: wall.column }
-  opened = drain(walls, edit shut_in, [left, right])
+  // The wall parts the gap at its spot from the one above it, or to its left.
+  after = Gap { row: wall.row, column: wall.column }
+  before = match direction {
+    :across => Gap { ..after, row: wall.row - 1 }
+    :down => Gap { ..after, column: wall.column - 1 }
+  }
+
+  edit joined = if direction == :across { walls.across } else { walls.down }
+  joined.swap_remove(wall)
+  opened = drain(walls, edit shut_in, [before, after])
 
   // If the gap had come to be outside, then so would one beside the wall have been before.
   prove every gap in shut_in { not walls.is_outside(gap) } by {
-    reaches_along_row(walls, shut_in, gap, left)
-    reaches_along_row(walls, shut_in, gap, right)
+    reaches_along_row(walls, shut_in, gap, before)
+    reaches_along_row(walls, shut_in, gap, after)
   }
 
   prove every region: Set<Gap> {

@@ -45,7 +45,7 @@ pub fn Seam.read(text: Str) -> Seam {
   if strips.is_empty() { fail NoCloth {} }
   stitches = stitch.find_all(grid)
   pieces = piece.find_all(strips, folds)
-  proof walls.drawn_apart(grid, folds, stitches)
+  proof walls.drawn_apart(grid, strips, folds, stitches)
   edges = edge.find_all(strips, folds, stitches)
   cloth = Cloth(strips, folds, pieces)
   parts = part.find_all(cloth, stitches)

@@ -3,7 +3,7 @@
 // A wall joins the middles of two neighboring spots, and space is measured at the corners of spots.
 // So there's room to pass between two lines even when they're typed on neighboring rows.
 import ./fold { Fold }
-import ./grid { Grid, Spot }
+import ./grid { Direction, Grid, Spot }
 import ./stitch { Stitch }
 import ./strip { Strip }
 
@@ -18,10 +18,10 @@ pub data Walls {
 // Whether there's a wall along all this cloth and thread, and nowhere else.
 pub spec fn Walls.are_of(self, strips: [Strip], folds: [Fold], stitches: [Stitch]) -> Bool {
   (every spot: Spot {
-    @across.has(spot) == any strip in strips { runs_across(strip, spot) }
+    @across.has(spot) == (is_laid(strips, spot) or is_sewn(stitches, :across, spot))
   })
     and every spot: Spot {
-      @down.has(spot) == (is_folded(folds, spot) or is_sewn(stitches, spot))
+      @down.has(spot) == (is_folded(folds, spot) or is_sewn(stitches, :down, spot))
     }
 }
 
@@ -34,47 +34,52 @@ pub spec fn Walls.are_up_to(
   last: Int,
 ) -> Bool {
   (every spot: Spot {
-    @across.has(spot) == any strip in strips { runs_across(strip, spot) }
+    @across.has(spot) == (is_laid(strips, spot) or is_sewn_by(stitches, last, :across, spot))
   })
     and every spot: Spot {
-      @down.has(spot)
-        == (is_folded(folds, spot) or any stitch in stitches {
-          stitch.number <= last and runs_down(stitch.first, stitch.last.row, spot)
-        })
+      @down.has(spot) == (is_folded(folds, spot) or is_sewn_by(stitches, last, :down, spot))
     }
 }
 
-// Whether no stitch shares a wall with a fold or with another stitch, so that each can be unpicked.
-pub spec fn are_apart(folds: [Fold], stitches: [Stitch]) -> Bool {
+// Whether no stitch shares a wall with cloth or with another stitch, so that each can be unpicked.
+pub spec fn are_apart(strips: [Strip], folds: [Fold], stitches: [Stitch]) -> Bool {
   every spot: Spot {
     every a in stitches {
-      if runs_down(a.first, a.last.row, spot) {
-        not is_folded(folds, spot) and every b in stitches {
-          if runs_down(b.first, b.last.row, spot) { a.number == b.number }
-        }
+      if is_thread(a, a.direction, spot) {
+        (if a.direction == :down { not is_folded(folds, spot) } else { not is_laid(strips, spot) })
+          and every b in stitches {
+            if is_thread(b, a.direction, spot) { a.number == b.number }
+          }
       }
     }
   }
 }
 
-pub proof fn drawn_apart(grid: Grid, folds: [Fold], stitches: [Stitch]) {
+pub proof fn drawn_apart(grid: Grid, strips: [Strip], folds: [Fold], stitches: [Stitch]) {
   require fold.are_drawn(folds, grid), stitch.are_drawn(stitches, grid)
+  require strip.are_drawn(strips, grid, folds), strip.are_real(strips, grid)
 
-  claim are_apart(folds, stitches)
+  claim are_apart(strips, folds, stitches)
+}
+
+spec fn is_laid(strips: [Strip], spot: Spot) -> Bool {
+  any strip in strips { runs_across(strip, spot) }
 }
 
 spec fn is_folded(folds: [Fold], spot: Spot) -> Bool {
-  any fold in folds { runs_down(fold.top, fold.bottom.row, spot) }
+  any fold in folds { runs_down(fold, spot) }
 }
 
-pub spec fn is_sewn(stitches: [Stitch], spot: Spot) -> Bool {
-  any stitch in stitches { runs_down(stitch.first, stitch.last.row, spot) }
+pub spec fn is_sewn(stitches: [Stitch], direction: Direction, spot: Spot) -> Bool {
+  any stitch in stitches { is_thread(stitch, direction, spot) }
 }
 
-pub spec fn is_sewn_after(stitches: [Stitch], last: Int, spot: Spot) -> Bool {
-  any stitch in stitches {
-    stitch.number > last and runs_down(stitch.first, stitch.last.row, spot)
-  }
+spec fn is_sewn_by(stitches: [Stitch], last: Int, direction: Direction, spot: Spot) -> Bool {
+  any stitch in stitches { stitch.number <= last and is_thread(stitch, direction, spot) }
+}
+
+pub spec fn is_sewn_after(stitches: [Stitch], last: Int, direction: Direction, spot: Spot) -> Bool {
+  any stitch in stitches { stitch.number > last and is_thread(stitch, direction, spot) }
 }
 
 pub fn Walls.new(strips: [Strip], folds: [Fold], stitches: [Stitch]) -> Walls {
@@ -82,9 +87,13 @@ pub fn Walls.new(strips: [Strip], folds: [Fold], stitches: [Stitch]) -> Walls {
 
   var across = Set<Spot>(), down = Set<Spot>()
   for strip in strips { add_across(edit across, strip) }
-  for fold in folds { add_down(edit down, fold.top, fold.bottom.row) }
-
-  for stitch in stitches { add_down(edit down, stitch.first, stitch.last.row) }
+  for fold in folds { add_down(edit down, fold) }
+  for stitch in stitches {
+    match stitch.direction {
+      :across => across.extend(thread_of(stitch))
+      :down => down.extend(thread_of(stitch))
+    }
+  }
 
   Walls { across, down }
 }
@@ -93,8 +102,13 @@ spec fn runs_across(strip: Strip, spot: Spot) -> Bool {
   spot.row == strip.row and strip.left.column <= spot.column < strip.right.column
 }
 
-pub spec fn runs_down(top: Spot, bottom: Int, spot: Spot) -> Bool {
-  spot.column == top.column and top.row <= spot.row < bottom
+spec fn runs_down(fold: Fold, spot: Spot) -> Bool {
+  spot.column == fold.top.column and fold.top.row <= spot.row < fold.bottom.row
+}
+
+// Whether the stitch's thread joins the spot to the next one in that direction.
+pub spec fn is_thread(stitch: Stitch, direction: Direction, spot: Spot) -> Bool {
+  stitch.direction == direction and stitch.covers(spot) and spot != stitch.last
 }
 
 fn add_across(edit across: Set<Spot>, strip: Strip) {
@@ -107,12 +121,21 @@ fn add_across(edit across: Set<Spot>, strip: Strip) {
   }
 }
 
-fn add_down(edit down: Set<Spot>, top: Spot, bottom: Int) {
+fn add_down(edit down: Set<Spot>, fold: Fold) {
   claim every spot: Spot {
-    down.has(spot) == ((old down).has(spot) or runs_down(top, bottom, spot))
+    down.has(spot) == ((old down).has(spot) or runs_down(fold, spot))
   }
 
-  for row in top.row..bottom { down.add(Spot { row, column: top.column }) }
+  for row in fold.top.row..fold.bottom.row { down.add(Spot { row, column: fold.top.column }) }
+}
+
+// Lists the spots that the stitch's thread joins to the next.
+pub fn thread_of(stitch: Stitch) -> List<Spot> {
+  claim every spot: Spot {
+    result.has(spot) == is_thread(stitch, stitch.direction, spot)
+  }
+
+  stitch.spots().filter(spot => spot != stitch.last)
 }
 
 // Whether the gaps are neighbors, with no wall between them.
