@@ -87,7 +87,13 @@ fn is_loose(sketch: Sketch, piece: Lettered) -> Bool {
 fn marked_copy(sketch: Sketch, pieces: [Lettered], ends: [CutEnd]) -> List<Text> {
   var marked = copy sketch
   for cell in sketch.stitches.flat_map(stitch => copy stitch.path) {
-    if pieces.any(piece => piece.drawn.path.has(cell)) { marked.ink[cell] = '+' }
+    if pieces.any(piece => piece.drawn.path.has(cell)) {
+      marked.ink[cell] = match sketch.ink[cell] {
+        ')' => '}'
+        '(' => '{'
+        else => '+'
+      }
+    }
   }
 
   for end in ends {
@@ -115,6 +121,15 @@ fn marked_copy(sketch: Sketch, pieces: [Lettered], ends: [CutEnd]) -> List<Text>
   })
 }
 
+fn key_to(marked: [Text]) -> List<Text> {
+  var key: List<Text> = ["+ needle through cloth   x exposed edge   o enclosed edge"]
+  if marked.any(row => row.cut('#').0.bytes.any(byte => byte is '{' | '}')) {
+    key.push("} or \{ needle through a fold")
+  }
+
+  key + ["The letters name the lines of cloth on their row, from left to right."]
+}
+
 fn piece_sentence(piece: Lettered) -> Text {
   starts = line_starts(piece.drawn)
   rows = in_words(Set.of(starts.map(start => start.0 + 1)).map(row => "{row}"))
@@ -132,7 +147,13 @@ fn layer_sentences(stitch: Sewn, pieces: [Lettered]) -> List<Text> {
   var layers = List<Text>(), letters = List<Text>()
   for cell in stitch.path {
     piece = pieces.first_where(piece => piece.drawn.path.has(cell)) else continue
-    layers.push("  {piece.letter} on row {cell.0 + 1}")
+    layers.push(
+      if stitch.is_sideways {
+        "  {piece.letter} at its fold in column {cell.1 + 1}"
+      } else {
+        "  {piece.letter} on row {cell.0 + 1}"
+      }
+    )
     letters.push(piece.letter)
   }
 
@@ -153,7 +174,7 @@ fn edge_remarks(stitch: Sewn, ends: [CutEnd]) -> List<Text> {
   var remarks = List<Text>()
   for end in ends {
     (row, column) = end.cell
-    is_near = stitch.path.has((row, column + end.outward))
+    is_near = not stitch.is_sideways and stitch.path.has((row, column + end.outward))
     if is_near { remarks.push("Just misses the {end.name}.") }
     if end.shut_after == stitch.number { remarks.push("Encloses the {end.name}.") }
   }
@@ -226,12 +247,10 @@ fn paragraph(title: Str, lines: [Text], if_empty: Str = "") -> Text {
 pub fn expected_report(sketch: Sketch) -> Text {
   pieces = lettered_pieces(sketch)
   ends = cut_ends(sketch, pieces)
+  marked = marked_copy(sketch, pieces, ends)
   var paragraphs: List<Text> = [
-    paragraph("Marked copy", marked_copy(sketch, pieces, ends)),
-    paragraph("Key", [
-      "+ needle through cloth   x exposed edge   o enclosed edge",
-      "The letters name the lines of cloth on their row, from left to right.",
-    ]),
+    paragraph("Marked copy", marked),
+    paragraph("Key", key_to(marked)),
     paragraph("Pieces", pieces.map(piece_sentence)),
   ]
 
@@ -275,6 +294,7 @@ fn expect_plenty_of_each(reports: [Text], plenty: Int) {
     "(left end)",
     "hold together",
     "No stitch joins",
+    "at its fold",
   ]
 
   all_said = reports.join("")
@@ -292,4 +312,19 @@ test "so do large sketches, with deep folds and long stitches" {
     List.filled_by(100, seed => compare_with_model(Sketch.of(seed, 40, 60))),
     20,
   )
+}
+
+test "any sketch with many folds is read as it was drawn" (seed: Int) {
+  _ = compare_with_model(Sketch.with_many_folds(seed))
+}
+
+test "plenty of their sideways stitches join pieces and enclose edges" {
+  set_time_limit(120s)
+  reports = List.filled_by(2500, seed => compare_with_model(Sketch.with_many_folds(seed)))
+    + List.filled_by(30, seed => compare_with_model(Sketch.with_many_folds(seed, 40, 60)))
+  all_said = reports.join("")
+  sideways = all_said.split_text("\n\n").filter(section => section.contains("at its fold"))
+  findings = ["holds them together", "Encloses", "twice", "3 layers"]
+  expect findings.filter(finding => sideways.count(section => section.contains(finding)) <= 100)
+    == []
 }

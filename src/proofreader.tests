@@ -18,6 +18,7 @@ type Paper {
 pub fn proofread(text: Str) -> Reading {
   var paper = Paper { rows: text.lines().map(row => row.cut('#').0.char_list()) }
   paper.read_characters()
+  if paper.mistakes.is_empty() { paper.read_equals_signs() }
   if paper.mistakes.is_empty() { paper.read_folds() }
   if paper.mistakes.is_empty() { paper.read_lines() }
   if not paper.mistakes.is_empty() { return :broken(paper.mistakes) }
@@ -79,9 +80,17 @@ fn Paper.join(edit self, a: Cell, b: Cell) {
 fn Paper.read_characters(edit self) {
   for row, typed in copy @rows {
     for column, character in typed {
-      if character is not ' ' | '-' | '|' | '+' | '(' | ')' | '~' | '0'..='9' {
+      if character is not ' ' | '-' | '|' | '+' | '=' | '(' | ')' | '~' | '0'..='9' {
         @flag((row, column), :unknown(character))
       }
+    }
+  }
+}
+
+fn Paper.read_equals_signs(edit self) {
+  for (row, column) in @cells_with("-+|~") {
+    for cell in [(row, column - 1), (row, column + 1)] {
+      if @at(cell) == '=' { @flag(cell, :equals_on_line) }
     }
   }
 }
@@ -142,17 +151,32 @@ fn Paper.read_lines(edit self) {
 
 const digits = "0123456789"
 
-fn Paper.read_stitches(edit self) -> List<Sewn> {
-  needles = @cells_with("|+")
+// Lists the path of each stitch, of either kind.
+fn Paper.needles(self) -> List<List<Cell>> {
+  downward = @cells_with("|+")
     .filter(((row, column)) => @at((row - 1, column)) is not '|' | '+')
     .map(top => @streak(top, (1, 0), "|+"))
+  sideways = @cells_with("=").map(cell => {
+    @streak(cell, (0, -1), "=()").reversed() + @streak((cell.0, cell.1 + 1), (0, 1), "=()")
+  })
+
+  downward + Set.of(sideways).keys()
+}
+
+// Whether a part of the stitch that isn't a bracket is that many rows below one of the digits.
+fn Paper.touches(self, path: [Cell], digit_cells: [Cell], rows: Int) -> Bool {
+  path.any(cell => @at(cell) is not '(' | ')' and digit_cells.has((cell.0 - rows, cell.1)))
+}
+
+fn Paper.read_stitches(edit self) -> List<Sewn> {
+  needles = @needles()
   var stitches = List<Sewn>()
   for (row, column) in @cells_with(digits) {
     if @at((row, column - 1)).is_digit() { continue }
     cells = @streak((row, column), (0, 1), digits)
     number = cells.map(cell => "{@at(cell)}").join("").to_int()
-    below = needles.filter(path => cells.has((path[0].0 - 1, path[0].1)))
-    above = needles.filter(path => cells.has((path[0].0 + path.size, path[0].1)))
+    below = needles.filter(path => @touches(path, cells, 1))
+    above = needles.filter(path => @touches(path, cells, -1))
     touched = if below.is_empty() { above } else { below }
     problem: Problem? = if [column - 1, column + cells.size].any(side => @at((row, side)) == '-') {
       :number_on_cloth
@@ -171,13 +195,18 @@ fn Paper.read_stitches(edit self) -> List<Sewn> {
     if problem is some(found) {
       @flag((row, column), found)
     } else if number is some(read_number) {
-      stitches.push(Sewn { number: read_number, path: touched[0] })
+      is_sideways = touched[0].any(cell => @at(cell) == '=')
+      stitches.push(Sewn { number: read_number, path: touched[0], is_sideways })
     }
   }
 
   if not @mistakes.is_empty() { return stitches }
   for path in needles {
-    if not stitches.any(stitch => stitch.path == path) { @flag(path[0], :unnumbered_stitch) }
+    if stitches.any(stitch => stitch.path == path) { continue }
+    match path.first_where(cell => @at(cell) == '=') {
+      some(cell) => @flag(cell, :unnumbered_sideways_stitch)
+      none => @flag(path[0], :unnumbered_stitch)
+    }
   }
 
   stitches

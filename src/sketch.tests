@@ -10,7 +10,7 @@ type Stroke = (Cell, Char)
 // with the cell that it began with.
 pub data Drawn { path: List<Cell>, cut_ends: List<Cell> }
 
-pub data Sewn { number: Int, path: List<Cell> }
+pub data Sewn { number: Int, path: List<Cell>, is_sideways: Bool = false }
 
 pub data Sketch {
   height: Int,
@@ -24,16 +24,37 @@ pub data Sketch {
 pub fn Sketch.of(seed: Int, height: Int = 12, width: Int = 20) -> Sketch {
   var rng = random.new(seed), sketch = Sketch { height, width }
   for _ in 0..rng.below(3) { sketch.try_tube(edit rng) }
-  for _ in 0..rng.between(1, 60) { sketch.try_piece(edit rng) }
+  for _ in 0..rng.between(1, 60) { sketch.try_piece(edit rng, width - 4) }
+  sketch.sew(edit rng, 9)
+  sketch
+}
+
+// Slit tubes and short pieces put several folds on a row, for sideways stitches to join.
+pub fn Sketch.with_many_folds(seed: Int, height: Int = 12, width: Int = 20) -> Sketch {
+  var rng = random.new(seed), sketch = Sketch { height, width }
+  for _ in 0..rng.below(6) { sketch.try_tube(edit rng, is_slit: true) }
+  for _ in 0..rng.between(1, 3 * width) { sketch.try_piece(edit rng, 3) }
+  sketch.sew(edit rng, rng.below(6))
+  sketch
+}
+
+// Sideways stitches take the numbers that are left, so the two kinds are sewn in any order.
+fn Sketch.sew(edit self, edit rng: random.Rng, most_downward: Int) {
   var numbers: List<Int> = [1, 2, 3, 4, 5, 6, 7, 8, 9]
   rng.shuffle(edit numbers)
-  for number in numbers {
+  for number in numbers[..most_downward] {
     for _ in 0..rng.below(30) {
-      if sketch.try_stitch(edit rng, number) { break }
+      if @try_stitch(edit rng, number) { break }
     }
   }
 
-  sketch
+  if rng.chance(0.2) { return }
+  for number in numbers + [0] {
+    if @stitches.any(stitch => stitch.number == number) { continue }
+    for _ in 0..rng.below(30) {
+      if @try_sideways_stitch(edit rng, number) { break }
+    }
+  }
 }
 
 pub fn Sketch.text(self) -> Text {
@@ -47,7 +68,7 @@ pub fn Sketch.text(self) -> Text {
 }
 
 // Wanders to and fro, and keeps the piece if there's room for it.
-fn Sketch.try_piece(edit self, edit rng: random.Rng) {
+fn Sketch.try_piece(edit self, edit rng: random.Rng, longest_line: Int) {
   var row = 1 + rng.below(@height - 1), column = rng.below(@width)
   var heading = if rng.chance(0.5) { 1 } else { -1 }
   var strokes: List<Stroke> = [((row, column), '-')]
@@ -61,7 +82,7 @@ fn Sketch.try_piece(edit self, edit rng: random.Rng) {
       heading = -heading
     }
 
-    length = if rng.chance(0.05) { 0 } else { rng.below(@width - 4) }
+    length = if rng.chance(0.05) { 0 } else { rng.below(longest_line) }
     for _ in 0..min(leg, 1) + length {
       column += heading
       strokes.push(((row, column), '-'))
@@ -74,7 +95,7 @@ fn Sketch.try_piece(edit self, edit rng: random.Rng) {
 }
 
 // Goes round two or four folds, and back to where it began.
-fn Sketch.try_tube(edit self, edit rng: random.Rng) {
+fn Sketch.try_tube(edit self, edit rng: random.Rng, is_slit: Bool = false) {
   var turns = List<Cell>()
   for turn in 0..2 + 2 * rng.below(2) {
     from_side = rng.below(@width / 2 - 1)
@@ -91,7 +112,19 @@ fn Sketch.try_tube(edit self, edit rng: random.Rng) {
     strokes.append(fold_strokes(edit rng, (row, end), next_row, heading))
   }
 
-  @draw_if_it_fits(strokes + [strokes[0]], [])
+  if not is_slit {
+    @draw_if_it_fits(strokes + [strokes[0]], [])
+    return
+  }
+
+  // A slit leaves out one dash of the first line.
+  dashes = turns[1].1 - turns[0].1 - 1
+  if dashes < 3 { return }
+  slit = 1 + rng.below(dashes - 2)
+  @draw_if_it_fits(strokes[slit + 1..] + strokes[..slit], [
+    strokes[slit + 1].0,
+    strokes[slit - 1].0,
+  ])
 }
 
 fn fold_strokes(edit rng: random.Rng, tip: Cell, last_row: Int, heading: Int) -> List<Stroke> {
@@ -173,4 +206,54 @@ fn Sketch.has_room_for_needle(self, row: Int, column: Int) -> Bool {
     none => beside.size < 2  // It would bridge a gap.
     some(glyph) => glyph == '-' and not @pieces.any(piece => piece.cut_ends.has((row, column)))
   }
+}
+
+fn Sketch.try_sideways_stitch(edit self, edit rng: random.Rng, number: Int) -> Bool {
+  brackets = @ink.keys().filter(cell => @ink[cell] is '(' | ')')
+  anywhere = (1 + rng.below(@height - 1), rng.below(@width))
+  (row, start) = if rng.chance(0.05) { anywhere } else { rng.choice(brackets) else anywhere }
+  if not @has_room_for_sideways_needle(row, start) { return false }
+  (left, right) = (@reach(edit rng, row, start, -1), @reach(edit rng, row, start, 1))
+  path = List.filled_by(right - left + 1, step => (row, left + step))
+
+  // A bracket or a = at either end would be part of the run.
+  if [left - 1, right + 1].any(end => @ink.get((row, end)) is some('(' | ')' | '=')) {
+    return false
+  }
+
+  // It takes two folds to enclose anything, so most stitches with fewer are tried again.
+  thread = path.filter(cell => not @ink.has(cell))
+  if thread.is_empty() or (path.size - thread.size < 2 and rng.chance(0.8)) { return false }
+
+  (number_row, column) =
+    (row + if rng.chance(0.5) { 1 } else { -1 }, thread[rng.below(thread.size)].1)
+  if number_row == @height
+      or [-1, 0, 1].any(side => @ink.has((number_row, column + side)))
+      or @ink.get((number_row + 1, column)) is some('|' | '+' | '=') {
+    return false
+  }
+
+  @ink[(number_row, column)] = Char(u8('0' + number))
+  for cell in thread { @ink[cell] = '=' }
+  @stitches.push(Sewn { number, path, is_sideways: true })
+  true
+}
+
+// Returns the column at which a sideways stitch ends on that side, which is often a bracket's.
+fn Sketch.reach(self, edit rng: random.Rng, row: Int, start: Int, side: Int) -> Int {
+  var column = start
+  while @has_room_for_sideways_needle(row, column + side) {
+    if rng.chance(if @ink.has((row, column)) { 0.3 } else { 0.03 }) { break }
+    column += side
+  }
+
+  column
+}
+
+fn Sketch.has_room_for_sideways_needle(self, row: Int, column: Int) -> Bool {
+  if @ink.get((row, column)) is some(glyph) { return glyph is '(' | ')' }
+  beside = [column - 1, column + 1].filter_map(side => @ink.get((row, side)))
+  0 <= column < @width
+    and @ink.get((row - 1, column)) is not some('0'..='9')
+    and not beside.any(glyph => glyph is '-' | '+' | '|' | '~')
 }

@@ -47,6 +47,7 @@ table Slip      | typed: Char {
   dash          | '-'
   bar           | '|'
   plus          | '+'
+  equals        | '='
   left_bracket  | '('
   right_bracket | ')'
   tilde         | '~'
@@ -66,7 +67,7 @@ test "a sketch with slips in it gets the right report or explanation" (
   seed: Int,
   slips: List<(u16, Slip)>,
 ) {
-  text = Sketch.of(seed).text()
+  text = each(Sketch.of(seed), Sketch.with_many_folds(seed)).text()
   _ = compare_with_proofreader(with_slips(text, slips.map(((at, slip)) => (Int(at), slip))))
 }
 
@@ -99,7 +100,7 @@ test "every slip in every place of each example gets the right answer" {
 
 test "so does every drawing of three rows by two columns, and of two by three" {
   set_time_limit(120s)
-  glyphs = " -|+()~1"
+  glyphs = " -|+=()~1"
   columns = each(2, 3)
   for code in 0..glyphs.size.pow(6) {
     var text = ""
@@ -122,6 +123,8 @@ test "so do scribbles, which between them make each kind of mistake" {
     ["- -", " ) ", " ( ", "-) ", " (-", "---"],
     [" ", " ", "-", "|", "|", "1", "2"],
     [" ", " ", "-", "-", "|", "+", "~", ")", "1"],
+    [" ", " ", " ", "=", "=", "|", "1", "2"],
+    ["-)= ", "-) 1", "-)=(-", "-) (-", "  1", "   ="],
   ]
 
   for kit in kits {
@@ -145,7 +148,10 @@ test "so do scribbles, which between them make each kind of mistake" {
     "two folds turn",
     "one ~ goes",
     "a + needs",
-    "has no number",
+    "a = can't have",
+    "draw the | through",
+    "fill the gap with =",
+    "at its fold",
     "already has a number",
     "already a stitch",
     "more than one stitch",
