@@ -1,6 +1,6 @@
 # seam
 
-Reads a seam that's typed as a cross section, and explains which layers each stitch catches, which cut edges show, and which pieces no stitch holds.
+Reads a seam that's typed as a cross section, and explains which layers each stitch catches, which cut edges show, which pieces no stitch holds, and whether the seam holds together.
 
     stet build                       # writes tmp/main
     tmp/main examples/hem.txt        # or give it the drawing on standard input
@@ -47,7 +47,7 @@ Loose pieces
   None. Every piece is caught by a stitch.
 ```
 
-examples/ also has plain, French, flat-felled, bound and piped seams, and a binding that has gone wrong.
+examples/ also has plain, pressed-open, taped, French, flat-felled, bound and piped seams, and a binding that has gone wrong.
 
 ## How to draw
 Use plain text in a font of fixed width, with spaces and no tabs.
@@ -58,7 +58,8 @@ Use plain text in a font of fixed width, with spaces and no tabs.
 | `~----` | Cloth that carries on into the garment, so that this end is no cut edge. |
 | `(` or `)` | A fold. A column of brackets joins the two lines on its open side. |
 | `\|` | A stitch. Draw it unbroken, through every line that it catches. You may type `+` where it crosses one, and have to if the line would have no `-` left, as in `(+~`. |
-| `1`, `2` … | A stitch's number, just above or below it. Stitches are sewn in this order. |
+| `=` | A sideways stitch. It passes through every bracket in its unbroken run of `=` and brackets. A `=` may not have `-`, `+`, `\|` or `~` next to it on its row. |
+| `1`, `2` … | A stitch's number, just above or below it, or any `=` of it. Stitches of both kinds are sewn in this order. |
 | `#` | A note, in any language, to the end of the row. |
 
 A fold's brackets may be level with its lines, as on the left, or between them, as in the middle. Leave a space after an edge that's tucked into a fold, as on the right.
@@ -70,6 +71,21 @@ A fold's brackets may be level with its lines, as on the left, or between them, 
 ```
 
 A stitch catches a line only if there's cloth on both sides of it, as in `--|--` or `--|)`. An edge is enclosed only if every way to it from the outside crosses cloth or a stitch. Layers that merely lie on each other don't enclose anything.
+
+A seam that's pressed open is joined by a sideways stitch, and each fold that it passes through is one layer. Its thread shuts edges in as a `|` does. In the marked copy, on the right, those brackets become `}` and `{`.
+
+```
+        1                     1
+~------)=(------~     ~------}={------~
+   ----) (----           x---) (---x
+```
+
+With two or more pieces, the report ends by saying which of them a chain of stitches joins, and which stitch completes it. Being shut in, as a piping cord is, joins nothing.
+
+```
+Holding together
+  A and B hold together, once stitch 1 is sewn.
+```
 
 The exit code is 0 for a report, whatever it finds. It's 1 for a mistake in the drawing, which is pointed out by row and column, 2 for a wrong option or input that can't be read, and 3 if the report couldn't be written. If whatever reads the report stops early, as `| head` does, it's 141.
 

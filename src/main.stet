@@ -7,9 +7,10 @@ import ./mistake { Mistake }
 import ./report
 import ./seam { NoCloth, Seam }
 
-// Explains a typed cross section of a seam: which layers each stitch catches, and which cut edges
-// show. Draw cloth with -, folds with ( or ), and each stitch with | under or over its number.
-// End a line with ~ if the cloth carries on, and put # before a note.
+// Explains a typed cross section of a seam: which layers each stitch catches, which cut edges show,
+// and which pieces hold together. Draw cloth with -, folds with ( or ), and each stitch with |
+// under or over its number. Draw a stitch that goes sideways through folds with =, as in )=(, and
+// number it at a =. End a line with ~ if the cloth carries on, and put # before a note.
 data Options {
   file: cli.FileOrDash?,  // the drawing, which is otherwise read from standard input
 }

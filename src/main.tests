@@ -110,6 +110,332 @@ test "the whole report on a French seam" with scenarios {
   })
 }
 
+test "the whole report on a seam that's pressed open" with scenarios {
+  input = example("pressed-open")
+  stdout = """
+    Marked copy
+      1  # Plain seam, pressed open
+      2          1
+      3  ~------}=\{------~   A, B
+      4     x---) (---x      A, B
+
+    Key
+      + needle through cloth   x exposed edge   o enclosed edge
+      } or \{ needle through a fold
+      The letters name the lines of cloth on their row, from left to right.
+
+    Pieces
+      A has 1 fold, and lies on rows 3 and 4.
+      B has 1 fold, and lies on rows 3 and 4.
+
+    Stitch 1
+      Passes through 2 layers:
+        A at its fold in column 8
+        B at its fold in column 10
+      Catches A once and B once, and holds them together.
+
+    Cut edges
+      The edge of A at row 4, column 4 is exposed.
+      The edge of B at row 4, column 14 is exposed.
+
+    Loose pieces
+      None. Every piece is caught by a stitch.
+
+    Holding together
+      A and B hold together, once stitch 1 is sewn.
+
+    """
+  with_tool(() => {
+    expect run_command("", input: input) == CommandResult { stdout }
+  })
+}
+
+test "the whole report on two pieces that are topstitched but never joined" with scenarios {
+  input = """
+    # Topstitched, but never joined
+         1           2
+    ~----|----) (----|----~
+       --|----) (----|--
+
+    """
+  stdout = """
+    Marked copy
+      1  # Topstitched, but never joined
+      2       1           2
+      3  ~----+----) (----+----~   A, B
+      4     x-+----) (----+-x      A, B
+
+    Key
+      + needle through cloth   x exposed edge   o enclosed edge
+      The letters name the lines of cloth on their row, from left to right.
+
+    Pieces
+      A has 1 fold, and lies on rows 3 and 4.
+      B has 1 fold, and lies on rows 3 and 4.
+
+    Stitch 1
+      Passes through 2 layers:
+        A on row 3
+        A on row 4
+      Catches A twice, and no other piece.
+
+    Stitch 2
+      Passes through 2 layers:
+        B on row 3
+        B on row 4
+      Catches B twice, and no other piece.
+
+    Cut edges
+      The edge of A at row 4, column 4 is exposed.
+      The edge of B at row 4, column 20 is exposed.
+
+    Loose pieces
+      None. Every piece is caught by a stitch.
+
+    Holding together
+      The stitches leave 2 separate parts.
+      No stitch joins A to another piece.
+      No stitch joins B to another piece.
+
+    """
+  with_tool(() => {
+    expect run_command("", input: input) == CommandResult { stdout }
+  })
+}
+
+test "the whole report on a taped seam" with scenarios {
+  input = example("taped")
+  stdout = """
+    Marked copy
+      1  # Pressed open and taped
+      2       3     1     2
+      3  ~----+----}=\{----+----~   A, B
+      4       |  o-) (-o  |        A, B
+      5     x-+-----------+-x      C
+
+    Key
+      + needle through cloth   x exposed edge   o enclosed edge
+      } or \{ needle through a fold
+      The letters name the lines of cloth on their row, from left to right.
+
+    Pieces
+      A has 1 fold, and lies on rows 3 and 4.
+      B has 1 fold, and lies on rows 3 and 4.
+      C lies flat on row 5.
+
+    Stitch 1
+      Passes through 2 layers:
+        A at its fold in column 11
+        B at its fold in column 13
+      Catches A once and B once, and holds them together.
+
+    Stitch 2
+      Passes through 2 layers:
+        B on row 3
+        C on row 5
+      Catches B once and C once, and holds them together.
+
+    Stitch 3
+      Passes through 2 layers:
+        A on row 3
+        C on row 5
+      Catches A once and C once, and holds them together.
+      Encloses the edge of A at row 4, column 9.
+      Encloses the edge of B at row 4, column 15.
+
+    Cut edges
+      The edge of A at row 4, column 9 is enclosed, once stitch 3 is sewn.
+      The edge of B at row 4, column 15 is enclosed, once stitch 3 is sewn.
+      The edge of C at row 5, column 4 is exposed.
+      The edge of C at row 5, column 20 is exposed.
+
+    Loose pieces
+      None. Every piece is caught by a stitch.
+
+    Holding together
+      A, B and C hold together, once stitch 2 is sewn.
+
+    """
+  with_tool(() => {
+    expect run_command("", input: input) == CommandResult { stdout }
+  })
+}
+
+test "the whole report on a belt that's closed by hand" with scenarios {
+  input = """
+    # A belt, closed by hand
+    (---------------)
+    (   --- 12 ---  )
+    (     =)==(=    )
+    (------    -----)
+
+    """
+  stdout = """
+    Marked copy
+      1  # A belt, closed by hand
+      2  (---------------)   A
+      3  (   o-- 12 --o  )   A, A
+      4  (     =}==\{=    )
+      5  (------    -----)   A, A
+
+    Key
+      + needle through cloth   x exposed edge   o enclosed edge
+      } or \{ needle through a fold
+      The letters name the lines of cloth on their row, from left to right.
+
+    Pieces
+      A has 4 folds, and lies on rows 2, 3 and 5.
+
+    Stitch 12
+      Passes through 2 layers:
+        A at its fold in column 8
+        A at its fold in column 11
+      Catches A twice, and no other piece.
+      Encloses the edge of A at row 3, column 5.
+      Encloses the edge of A at row 3, column 14.
+
+    Cut edges
+      The edge of A at row 3, column 5 is enclosed, once stitch 12 is sewn.
+      The edge of A at row 3, column 14 is enclosed, once stitch 12 is sewn.
+
+    Loose pieces
+      None. Every piece is caught by a stitch.
+
+    """
+  with_tool(() => {
+    expect run_command("", input: input) == CommandResult { stdout }
+  })
+}
+
+test "the whole report on an interlined seam" with scenarios {
+  input = """
+    # Interlined, and tacked first
+        1             2
+    ~---|----) 3 (----|---~
+    ~---|---))===((---|---~
+          --))   ((--
+          ---)   (---
+
+    """
+  stdout = """
+    Marked copy
+      1  # Interlined, and tacked first
+      2      1             2
+      3  ~---+----) 3 (----+---~   A, B
+      4  ~---+---}}===\{\{---+---~   C, D
+      5        x-))   ((-x         C, D
+      6        x--)   (--x         A, B
+
+    Key
+      + needle through cloth   x exposed edge   o enclosed edge
+      } or \{ needle through a fold
+      The letters name the lines of cloth on their row, from left to right.
+
+    Pieces
+      A has 1 fold, and lies on rows 3 and 6.
+      B has 1 fold, and lies on rows 3 and 6.
+      C has 1 fold, and lies on rows 4 and 5.
+      D has 1 fold, and lies on rows 4 and 5.
+
+    Stitch 1
+      Passes through 2 layers:
+        A on row 3
+        C on row 4
+      Catches A once and C once, and holds them together.
+
+    Stitch 2
+      Passes through 2 layers:
+        B on row 3
+        D on row 4
+      Catches B once and D once, and holds them together.
+
+    Stitch 3
+      Passes through 4 layers:
+        C at its fold in column 9
+        A at its fold in column 10
+        B at its fold in column 14
+        D at its fold in column 15
+      Catches C once, A once, B once and D once, and holds them together.
+
+    Cut edges
+      The edge of C at row 5, column 7 is exposed.
+      The edge of D at row 5, column 17 is exposed.
+      The edge of A at row 6, column 7 is exposed.
+      The edge of B at row 6, column 17 is exposed.
+
+    Loose pieces
+      None. Every piece is caught by a stitch.
+
+    Holding together
+      A, B, C and D hold together, once stitch 3 is sewn.
+
+    """
+  with_tool(() => {
+    expect run_command("", input: input) == CommandResult { stdout }
+  })
+}
+
+test "the whole report on a sideways stitch that stops short" with scenarios {
+  input = """
+    # The stitch stops short
+    ~------)    (------~
+          =)=== (
+       ----)  1 (----
+
+    """
+  stdout = """
+    Marked copy
+      1  # The stitch stops short
+      2  ~------)    (------~   A, B (loose)
+      3        =}=== (
+      4     x---)  1 (---x      A, B (loose)
+
+    Key
+      + needle through cloth   x exposed edge   o enclosed edge
+      } or \{ needle through a fold
+      The letters name the lines of cloth on their row, from left to right.
+
+    Pieces
+      A has 1 fold, and lies on rows 2 and 4.
+      B has 1 fold, and lies on rows 2 and 4.
+
+    Stitch 1
+      Passes through 1 layer:
+        A at its fold in column 8
+      Catches A once, and no other piece.
+
+    Cut edges
+      The edge of A at row 4, column 4 is exposed.
+      The edge of B at row 4, column 17 is exposed.
+
+    Loose pieces
+      No stitch catches B.
+
+    Holding together
+      The stitches leave 2 separate parts.
+      No stitch joins A to another piece.
+      No stitch joins B to another piece.
+
+    """
+  with_tool(() => {
+    expect run_command("", input: input) == CommandResult { stdout }
+  })
+}
+
+test "a = in a line of cloth is pointed out" with scenarios {
+  with_tool(() => {
+    run = run_command("", input: "    1\n~---=---~\n")
+    expect run.exit_code == 1 and run.stdout == "" and run.stderr.contains("row 2, column 5")
+  })
+}
+
+test "the two kinds of stitch can't share a number" with scenarios {
+  with_tool(() => {
+    run = run_command("", input: "    1   1\n~---|--)=(------~\n   -|--) (----\n")
+    expect run.exit_code == 1 and run.stdout == "" and run.stderr.contains("already a stitch 1")
+  })
+}
+
 test "a reader that goes away ends the tool with 141" with scenarios {
   with_tool(() => {
     write_file("hem", example("hem"))

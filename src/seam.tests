@@ -12,6 +12,8 @@ fn findings(name: Str) -> (List<Text>, Int, Int, List<Text>) {
 
 test "the common seams come out as a sewing manual has them" {
   expect findings("plain") == (["AB"], 0, 2, [])
+  expect findings("pressed-open") == (["AB"], 0, 2, [])
+  expect findings("taped") == (["AB", "BC", "AC"], 2, 2, [])
   expect findings("french") == (["AB", "AB"], 2, 0, [])
   expect findings("flat-felled") == (["ABAB", "ABAB"], 2, 0, [])
   expect findings("hem") == (["AAA"], 1, 0, [])

@@ -1,0 +1,4 @@
+# Plain seam, pressed open
+        1
+~------)=(------~
+   ----) (----

@@ -1,0 +1,5 @@
+# Pressed open and taped
+     3     1     2
+~----|----)=(----|----~
+     |  --) (--  |
+   --|-----------|--
