@@ -40,3 +40,26 @@ awk 'BEGIN {
 }' > ragged
 timeout 30 "$PROGRAM" ragged > out
 expect_count 50001 'No stitch catches'
+
+# 100,000 folded pieces in a row, with a sideways stitch that joins each to the next. They're sewn
+# from the right, so the part's first piece changes at every stitch.
+awk 'function repeat(text) { for (i = 0; i < 100000; i++) printf "%s", text; print "" }
+BEGIN {
+  for (i = 100000; i > 0; i--) printf "       %-7d", i
+  print ""
+  repeat("(-----)======="); repeat("(-- --)       ")
+}' > chained
+timeout 30 "$PROGRAM" chained > out
+expect_count 199999 'at its fold'
+expect_count 1 'hold together, once stitch 100000 is sewn'
+expect_count 0 'separate parts'
+
+# One sideways stitch that passes through 100,000 tubes, above 2,000 scraps that it misses.
+awk 'function repeat(text, count) { for (i = 0; i < count; i++) printf "%s", text; print "" }
+BEGIN {
+  printf "(-)1"; repeat("(-) ", 99999)
+  repeat("(=)=", 100000); repeat("(-) ", 100000); repeat("- ", 2000)
+}' > threaded
+timeout 30 "$PROGRAM" threaded > out
+expect_count 1 'Passes through 200,000 layers'
+expect_count 1 'The stitches leave 2,001 separate parts'
