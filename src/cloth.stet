@@ -122,17 +122,22 @@ pub fn Cloth.layers(self, stitch: Stitch) -> List<Layer> {
     every j in 0..i { is_read_before(result[j].spot, result[i].spot) }
   }
 
-  var layers = List<Layer>()
-  for spot in stitch.spots() {
-    piece = match stitch.direction {
-      :down => @pieces.of_strip[@strip_at.get(spot) else continue]
-      :across => @pieces.of_fold[@fold_at.get(spot) else continue]
-    }
+  stitch.spots().filter_map(spot => @layer_at(stitch, spot))
+}
 
-    layers.push(Layer { spot, piece })
+fn Cloth.layer_at(self, stitch: Stitch, spot: Spot) -> Layer? {
+  claim if stitch.covers(spot) {
+    every layer: Layer {
+      (result == layer) == (layer.spot == spot and @is_layer(stitch, layer))
+    }
   }
 
-  layers
+  piece = match stitch.direction {
+    :down => @pieces.of_strip[try @strip_at.get(spot)]
+    :across => @pieces.of_fold[try @fold_at.get(spot)]
+  }
+
+  Layer { spot, piece }
 }
 
 // Returns the pieces that none of the stitches catches.

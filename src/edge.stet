@@ -126,10 +126,10 @@ fn verdict_at(spot: Spot, shut_in: Set<Gap>, closed_by: Map<Gap, Int>) -> Verdic
 
 // Whether the needle goes down in the very next column beyond the cut edge.
 spec fn just_misses(stitch: Stitch, edge: Edge) -> Bool {
+  beyond = if edge.side == :left { edge.spot.column - 1 } else { edge.spot.column + 1 }
   stitch.direction == :down
     and stitch.first.row <= edge.spot.row <= stitch.last.row
-    and stitch.first.column
-      == if edge.side == :left { edge.spot.column - 1 } else { edge.spot.column + 1 }
+    and stitch.first.column <= beyond <= stitch.last.column
 }
 
 // For each edge, gives the number of the stitch that just misses it.

@@ -114,7 +114,18 @@ fn mark_layers(edit drawn: List<List<u8>>, grid: Grid, cloth: Cloth, stitch: Sti
       }
   }
 
-  for layer in cloth.layers(stitch) {
+  layers = cloth.layers(stitch)
+  for done, layer in layers {
+    invariant every spot: Spot {
+      is_done = any earlier in layers[..done] { earlier.spot == spot }
+      mark_at(drawn, spot)
+        == if is_done {
+          passage_mark_for(grid.glyph(spot.row, spot.column))
+        } else {
+          mark_at(old drawn, spot)
+        }
+    }
+
     put(edit drawn, layer.spot, match grid.at(layer.spot) {
       :left_bracket => left_fold_mark
       :right_bracket => right_fold_mark

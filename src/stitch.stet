@@ -139,14 +139,39 @@ fn find_lines(grid: Grid) -> List<Line> {
     every j in 0..i { result[j].spots[0] != result[i].spots[0] }
   }
 
-  var lines = grid.runs(:down, [:bar, :plus]).map(spots => Line { direction: :down, spots })
-  for spots in grid.runs(:across, [:equals, :left_bracket, :right_bracket]) {
-    if spots.any(spot => grid.at(spot) == :equals) {
-      lines.push(Line { direction: :across, spots })
+  downward_lines(grid) + sideways_lines(grid)
+}
+
+// Whether the lines are drawn in that direction, and come in reading order.
+spec fn are_lines(lines: [Line], grid: Grid, direction: Direction) -> Bool {
+  (every line in lines { line.direction == direction and line.is_drawn(grid) })
+    and every i in 0..lines.size {
+      every j in 0..i { is_read_before(lines[j].spots[0], lines[i].spots[0]) }
+    }
+}
+
+fn downward_lines(grid: Grid) -> List<Line> {
+  claim are_lines(result, grid, :down)
+  claim every spot: Spot {
+    if is_needle(grid, spot.row, spot.column) {
+      any line in result { line.spots.has(spot) }
     }
   }
 
-  lines
+  grid.runs(:down, [:bar, :plus]).map(spots => Line { direction: :down, spots })
+}
+
+fn sideways_lines(grid: Grid) -> List<Line> {
+  claim are_lines(result, grid, :across)
+  claim every spot: Spot {
+    if grid.glyph(spot.row, spot.column) == :equals {
+      any line in result { line.spots.has(spot) }
+    }
+  }
+
+  grid.runs(:across, [:equals, :left_bracket, :right_bracket])
+    .filter(spots => spots.any(spot => grid.at(spot) == :equals))
+    .map(spots => Line { direction: :across, spots })
 }
 
 spec fn Stitch.is_along(self, line: Line) -> Bool {
@@ -263,5 +288,13 @@ fn add_spots(edit number_at: Map<Spot, Int>, stitch: Stitch) {
       == if stitch.covers(spot) { stitch.number } else { (old number_at).get(spot) }
   }
 
-  for spot in stitch.spots() { number_at[spot] = stitch.number }
+  spots = stitch.spots()
+  for done, next in spots {
+    invariant every spot: Spot {
+      number_at.get(spot)
+        == if spots[..done].has(spot) { stitch.number } else { (old number_at).get(spot) }
+    }
+
+    number_at[next] = stitch.number
+  }
 }
