@@ -13,6 +13,7 @@ pub type Cloth {
   fold_at: Map<Spot, Size>,
 }
   claim @pieces.of_strip.size == @strips.size and @pieces.of_fold.size == @folds.size
+  claim @pieces.are_counted()
   claim every spot, index in @strip_at {
     index < @strips.size and runs_through(@strips[index], spot)
   }
@@ -34,6 +35,7 @@ spec fn runs_through(strip: Strip, spot: Spot) -> Bool {
 
 pub fn Cloth.new(take strips: List<Strip>, take folds: List<Fold>, take pieces: Pieces) -> Cloth {
   require pieces.of_strip.size == strips.size and pieces.of_fold.size == folds.size
+  proved require pieces.are_counted()
 
   claim result.strips == old strips and result.folds == old folds and result.pieces == old pieces
 
@@ -90,11 +92,6 @@ fn lay_fold(edit fold_at: Map<Spot, Size>, fold: Fold, index: Size) {
     if fold_at.has(inside) { panic("folds don't overlap") }
     fold_at[inside] = index
   }
-}
-
-pub fn Cloth.piece_count(self) -> Size {
-  last = @pieces.of_strip.max() else return 0
-  last + 1
 }
 
 // One passage of a needle through cloth.

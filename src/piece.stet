@@ -8,7 +8,7 @@ import ./strip { Strip }
 pub type Piece = Size
 
 // The piece that each strip and each fold belongs to.
-pub data Pieces { of_strip: List<Piece>, of_fold: List<Piece> }
+pub data Pieces { count: Size, of_strip: List<Piece>, of_fold: List<Piece> }
 
 spec fn ends_at(strip: Strip, tip: Spot) -> Bool {
   strip.row == tip.row and (strip.left.column == tip.column or strip.right.column == tip.column)
@@ -16,6 +16,13 @@ spec fn ends_at(strip: Strip, tip: Spot) -> Bool {
 
 spec fn is_joined_by(fold: Fold, upper: Strip, lower: Strip) -> Bool {
   ends_at(upper, fold.top) and ends_at(lower, fold.bottom)
+}
+
+// Whether the pieces that the strips and folds belong to are just those below the count.
+pub spec fn Pieces.are_counted(self) -> Bool {
+  @count <= @of_strip.size
+    and (every piece: Piece { @of_strip.has(piece) == (piece < @count) })
+    and every piece in @of_fold { piece < @count }
 }
 
 // Whether each fold joins two strips of its own piece.
@@ -58,13 +65,14 @@ spec fn spreads_through(dyes: [Int], strips: [Strip], folds: [Fold]) -> Bool {
 }
 
 pub fn find_all(strips: [Strip], folds: [Fold]) -> Pieces {
+  claim result.are_counted()
   claim keep_folds_whole(result, strips, folds)
   claim join_only_by_folds(result.of_strip, strips, folds)
 
   joined = joins(strips, folds)
   of_strip = trace(strips.size, joined)
   of_fold = joined.map(join => of_strip[join.upper])
-  Pieces { of_strip, of_fold }
+  Pieces { count: (of_strip.max() else -1) + 1, of_strip, of_fold }
 }
 
 // The two strips that a fold joins, by their positions in the list of strips.
@@ -101,7 +109,7 @@ spec fn dyes_evenly(dyes: [Int], joins: [Join]) -> Bool {
 fn trace(strip_count: Size, joins: [Join]) -> List<Piece> {
   require every join in joins { join.upper < strip_count and join.lower < strip_count }
 
-  claim result.size == strip_count
+  claim result.size == strip_count and leave_no_gaps(result)
 
   // A folded piece remains one piece.
   claim every join in joins { result[join.upper] == result[join.lower] }
@@ -136,9 +144,15 @@ fn trace(strip_count: Size, joins: [Join]) -> List<Piece> {
   number_in_order(sets.labels(strip_count))
 }
 
+spec fn leave_no_gaps(pieces: [Piece]) -> Bool {
+  every piece in pieces {
+    piece < pieces.size and every lower in 0..piece { pieces.has(lower) }
+  }
+}
+
 // Given the first strip of each strip's piece, gives the pieces numbers that leave no gaps.
 fn number_in_order(first_strips: [Size]) -> List<Piece> {
-  claim result.size == first_strips.size
+  claim result.size == first_strips.size and leave_no_gaps(result)
   claim every a in 0..result.size {
     every b in 0..result.size {
       (result[a] == result[b]) == (first_strips[a] == first_strips[b])

@@ -23,7 +23,7 @@ pub fn describe(seam: Seam) -> Text {
 
   sections.push(section("Cut edges", describe_edges(seam)))
   sections.push(section("Loose pieces", describe_loose_pieces(seam)))
-  if seam.cloth.piece_count() > 1 {
+  if seam.cloth.pieces.count > 1 {
     sections.push(section("Holding together", describe_parts(seam.parts)))
   }
 

@@ -1,5 +1,5 @@
 // All that a drawing shows about its seam.
-import ./cloth { Cloth }
+import ./cloth { Cloth, Layer }
 import ./edge { Edge }
 import ./fold
 import ./grid { Grid, Spot }
@@ -26,6 +26,7 @@ pub type Seam {
   claim edge.are_cut_ends(@edges, @cloth.strips)
   claim edge.are_judged(@edges, @cloth.strips, @cloth.folds, @stitches)
   claim edge.are_timed(@edges, @cloth.strips, @cloth.folds, @stitches)
+  claim @parts.follow_chains(@cloth, @stitches) and @parts.are_timed(@cloth, @stitches)
 
 pub data NoCloth {}
 
@@ -50,6 +51,21 @@ pub fn Seam.read(text: Str) -> Seam {
   cloth = Cloth(strips, folds, pieces)
   parts = part.find_all(cloth, stitches)
   Seam { grid, cloth, stitches, edges, parts }
+}
+
+// A sideways stitch has a layer at each bracket in its run, and nowhere else.
+pub proof fn has_a_layer_at_each_bracket(seam: Seam, stitch: Stitch, spot: Spot) {
+  require seam.stitches.has(stitch), stitch.direction == :across
+
+  claim (any layer: Layer { seam.cloth.is_layer(stitch, layer) and layer.spot == spot })
+    == (stitch.covers(spot)
+      and seam.grid.glyph(spot.row, spot.column) is :left_bracket | :right_bracket)
+
+  prove every index, fold in seam.cloth.folds {
+    if stitch.covers(spot) and fold.covers(spot) {
+      seam.cloth.is_layer(stitch, Layer { spot, piece: seam.cloth.pieces.of_fold[index] })
+    }
+  }
 }
 
 spec fn touches(gap: Gap, spot: Spot) -> Bool {
