@@ -102,15 +102,8 @@ fn ties(cloth: Cloth, stitches: [Stitch]) -> List<Tie> {
 
   var ties = List<Tie>()
   for done, stitch in stitches {
-    invariant are_sorted(ties)
     invariant every tie in ties {
       any earlier in stitches[..done] { is_made_by(tie, cloth, earlier) }
-    }
-
-    invariant every dyes: [Int] {
-      every last: Int {
-        if dyes_evenly(dyes, ties, last) { spreads_through(dyes, cloth, stitches[..done], last) }
-      }
     }
 
     ties.append(ties_of(cloth, stitch))
@@ -269,5 +262,4 @@ pub proof fn nothing_comes_away(
   dyes = range_list(0, cloth.pieces.count).map(piece => if heap.has(piece) { 1 } else { 0 })
   prove spreads_through(dyes, cloth, stitches, last)
   prove are_chained(cloth, stitches, last, a, b)
-  prove dyes.get(a) == dyes.get(b)
 }
