@@ -93,23 +93,25 @@ The exit code is 0 for a report, whatever it finds. It's 1 for a mistake in the 
 The proofs start from the drawing's text, and stop at the findings and the marks, before they're put into words. For any drawing that's accepted, it's proved that:
 - No row is dropped or changed, and its note is just what comes from its first `#` on.
 - Every `-` and `+` is on a line of cloth, and no line has a gap. Each line has a `-` or `+` in it, and is found just once. An end is called cut only if it doesn't run on into more cloth, a `~`, or the tip of a fold that opens toward it.
-- Each fold is a whole column of brackets, each stitch is a whole column of `|` and `+`, and none is left out. Stitches come in the order of their numbers, and no two have the same one.
+- Each fold is a whole column of brackets, each stitch is a whole column of `|` and `+` or a whole run of `=` and brackets with a `=` in it, and none is left out. Stitches come in the order of their numbers, and no two have the same one.
 - Two lines are one piece exactly when a chain of folds joins them.
-- A stitch's layers are exactly the lines that it passes through, each counted once, from the top.
-- A piece is found to be loose exactly when no stitch passes through any of its lines.
+- A `|` stitch's layers are exactly the lines that it passes through, each counted once, from the top.
+- A sideways stitch has one layer for each bracket in its run and no others, from the left. Each is a layer of the piece whose lines that fold joins.
+- A piece is found to be loose exactly when no stitch passes through any of its lines or folds.
+- Two pieces are found to hold together exactly when a chain of stitches joins them. The stitch that's named is the first after whose sewing their whole part is joined, and from then on none of it can come away. Only a piece that's alone gets no stitch.
 - Every cut end of a line is listed as an edge, once, and nothing else is.
-- An edge is found to be enclosed exactly when it's in a pocket that's walled by cloth and stitches. No route from the outside reaches any side of such an edge without crossing one of them.
+- An edge is found to be enclosed exactly when it's in a pocket that's walled by cloth and stitches of either kind. No route from the outside reaches any side of such an edge without crossing one of them.
 - The stitch that's said to enclose an edge is the first after whose sewing it's shut in. An edge is said to be inside a tube exactly when cloth alone shuts it in.
-- An edge is found to be just missed exactly when a stitch goes by in the next column beyond it, and that's the stitch that's named.
-- In the marked copy, each exposed edge gets `x`, each enclosed one `o` and each passage `+`, and every other character of the drawing is left as it was typed.
+- An edge is found to be just missed exactly when a `|` stitch goes by in the next column beyond it, and that's the stitch that's named.
+- In the marked copy, each exposed edge gets `x`, each enclosed one `o` and each passage `+`, or `}` at a `)` and `{` at a `(`. Every other character of the drawing is left as it was typed.
 
-That no line runs through the middle of another, and that a line ends at each tip of a fold, are checked on every run.
+That no line runs through the middle of another, that no two folds overlap, and that a line ends at each tip of a fold, are checked on every run.
 
 The rest is only tested:
-- Which drawings are accepted, and which mistake and place are shown for the others. That includes refusing a row that ends in an odd way, and a line that touches the back or the middle of a fold.
+- Which drawings are accepted, and which mistake and place are shown for the others. That includes refusing a row that ends in an odd way, a line that touches the back or the middle of a fold, and a `=` that touches a line.
 - What each character stands for, the value of a number and which stitch it belongs to, and whether a fold's brackets are level with its lines or between them.
-- The pieces' letters, how many folds a piece is said to have and whether it's called a tube, how many times a stitch is said to catch each piece, the row numbers, letters and notes around the marked copy, all the wording, and the exit codes.
+- The pieces' letters, how many folds a piece is said to have and whether it's called a tube, how many times a stitch is said to catch each piece, the listing and counting of the parts, when `Holding together` and the Key's line on braces are shown, the row numbers, letters and notes around the marked copy, all the wording, and the exit codes.
 
-For thousands of random seams, some with tubes and some 40 rows deep, the whole report has to match that of a separate, slow model. A second reader of the notation judges seams with slips in them, each single slip in the examples, random scribbles, and every drawing of two characters by three or three by two, with 1 as its only digit. A sound one has to get the model's report, and a broken one has to be refused for a mistake that it really has, in the right place.
+For thousands of random seams, some with tubes, some with many folds and sideways stitches, and some 40 rows deep, the whole report has to match that of a separate, slow model. A second reader of the notation judges seams with slips in them, each single slip in the examples, random scribbles, and every drawing of two characters by three or three by two, with 1 as its only digit. A sound one has to get the model's report, and a broken one has to be refused for a mistake that it really has, in the right place.
 
-Time and memory grow in step with the drawing: one of a million characters takes under half a second and about 100 MB if its lines are long, and up to about 4 seconds and 500 MB if it's all single dashes.
+Time and memory grow in step with the drawing: one of a million characters takes under half a second and about 100 MB if its lines are long, and up to about 4 seconds and 600 MB if it's all single dashes.

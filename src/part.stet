@@ -4,7 +4,8 @@ import ./cloth { Cloth }
 import ./piece { Piece }
 import ./stitch { Stitch, are_in_order }
 
-// A part goes by its first piece.
+// A part goes by its first piece. Look up only parts in `joined_by`, since it keeps those that were
+// merged into others.
 pub data Parts {
   of_piece: List<Piece>,
   joined_by: Map<Piece, Int>,  // the stitch that completes each part of more than one piece
