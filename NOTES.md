@@ -1,7 +1,8 @@
 # Notes
 
 ## Open questions
-None.
+1. May two pieces have the same name, or one be named with another's letter? The ticket on names doesn't say. The name alone could then be taken for the wrong piece, against rules 1, 5, 6 and 8. For now it's accepted, and such a piece is given with its letter in every section, as in `B (lining)`.
+2. May one piece have two different names, as a front with a cut-on facing might? To pick one would be a guess, against rule 7, and would leave a note in the marked copy that the description contradicts, against rule 6. For now it's a mistake.
 
 ## Rules that must always hold
 1. A folded piece is still one piece, and cloth that no fold joins is never taken for one piece.
@@ -14,6 +15,8 @@ None.
 8. I'm told that pieces hold together exactly when a chain of stitches joins them, and never before the stitch that completes it.
 9. Each fold that a sideways stitch passes through counts as one layer, and nothing else does.
 10. All that I'm told about enclosed edges, loose pieces and the marked copy is as true with sideways stitches as without.
+11. A drawing with no `#:` note gets the report that it got before pieces had names, with each piece called by its letter.
+12. Names never change which layers a stitch catches, or which edges show.
 
 ## Other rules
 - Pieces are lettered A to Z, then AA and so on, in the order that a reader meets them. Rows and columns count from 1, and include rows that are blank or hold notes.
@@ -40,6 +43,12 @@ None.
 - A sideways stitch's layers are listed from left to right, each by the column of its fold.
 - A drawing with two or more pieces ends with the section `Holding together`. A stitch of either kind joins all the pieces that it catches, and being shut in joins nothing. A part is a set of pieces that are joined, directly or through others, or else one piece alone.
 - That section counts the parts if there's more than one, and then gives each a line, in the order of their first pieces. The line names the part's pieces in the order of their lettering, and the first stitch after whose sewing they're all joined.
+- A note gives names only if its first two characters are `#:`. So `# : back` and `# hem #: back` are ordinary notes.
+- A name's tabs and control characters are treated as a note's are. After that, spaces of any kind are dropped from round it, no-break spaces too. Names are the same only if they then match character for character.
+- An empty place is never a mistake, even where there's no line for it.
+- A name with no line is shown at its note's first `#`. That's looked for after every mistake in the drawing itself, and after a lack of cloth.
+- A piece's name may be repeated on any of its lines. A different name is refused, at the first `#` of the note that gives it. That's looked for last of all.
+- `Pieces` gives a named piece as `A (skirt)`. Later sections give just its name, unless that's also another piece's name or letter, or the way that `Pieces` gives another. Then they give it as `Pieces` does. Names never change the order of anything.
 - Only the first mistake that's found is shown.
 - In the marked copy, a `)` that a sideways stitch passes through becomes `}`, a `(` becomes `{`, and the `=` stay. The Key explains those marks only when one is made.
 - In the marked copy, a note stays in its column, unless it has to move right to make room for the letters. A note's tabs become spaces, and its other control characters are replaced.
