@@ -1,4 +1,5 @@
 // A typed drawing as a grid of glyphs, before any of them is given a meaning.
+import printf
 import ./mistake { Mistake }
 
 // A place in the drawing. Rows and columns count from 1, as they do in an editor.
@@ -27,6 +28,8 @@ pub data Row {
   drawn: Text,  // This is ASCII, so each byte is one column.
   note: Text,   // The rest of the row from its #, if it has one.
 }
+
+pub fn Row.printable_note(self) -> Text { printf.replace_control_chars(@note.replace("\t", " ")) }
 
 pub type Grid { pub readonly rows: List<Row> }
 

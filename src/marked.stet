@@ -1,5 +1,4 @@
 // The copy of the drawing that has the findings marked on it.
-import printf
 import ./cloth { Cloth, Layer }
 import ./edge { Edge }
 import ./grid { Glyph, Grid, Spot }
@@ -44,7 +43,7 @@ pub fn rows(seam: Seam) -> List<Text> {
 
   var lines = List<Text>()
   for index, row in drawn {
-    note = printf.replace_control_chars(seam.grid.rows[index].note.replace("\t", " "))
+    note = seam.grid.rows[index].printable_note()
     before_note = if labels.get(index + 1) is some(names) {
       "{row.trim_end().pad_end(width)}   {names.join(", ")}  ".pad_end(row.size)
     } else {
@@ -168,7 +167,7 @@ fn piece_labels(seam: Seam) -> Map<Int, List<Text>> {
   var labels = Map<Int, List<Text>>()
   for index, strip in seam.cloth.strips {
     owner = seam.cloth.pieces.of_strip[index]
-    label = if loose.has(owner) { "{piece.name(owner)} (loose)" } else { piece.name(owner) }
+    label = if loose.has(owner) { "{piece.letter(owner)} (loose)" } else { piece.letter(owner) }
     labels.get_or_insert(strip.row, []).push(label)
   }
 

@@ -164,7 +164,7 @@ fn number_in_order(first_strips: [Size]) -> List<Piece> {
 }
 
 // Pieces are lettered like a spreadsheet's columns: A to Z, then AA, AB and so on.
-pub fn name(piece: Piece) -> Text {
-  letter = "{Char(u8('A' + piece % 26))}"
-  if piece < 26 { letter } else { name(piece / 26 - 1) + letter }
+pub fn letter(piece: Piece) -> Text {
+  last = "{Char(u8('A' + piece % 26))}"
+  if piece < 26 { last } else { letter(piece / 26 - 1) + last }
 }

@@ -42,7 +42,7 @@ fn describe_pieces(cloth: Cloth) -> List<Text> {
     strips_of.get_or_insert(cloth.pieces.of_strip[index], []).push(strip)
   }
 
-  strips_of.map((number, strips) => "{piece.name(number)} {describe_shape(strips)}.")
+  strips_of.map((number, strips) => "{piece.letter(number)} {describe_shape(strips)}.")
 }
 
 fn describe_shape(strips: [Strip]) -> Text {
@@ -68,11 +68,11 @@ fn describe_layers(cloth: Cloth, stitch: Stitch) -> List<Text> {
       :across => "at its fold in column {layer.spot.column}"
     }
 
-    lines.push("  {piece.name(layer.piece)} {place}")
+    lines.push("  {piece.letter(layer.piece)} {place}")
     passages.increment(layer.piece)
   }
 
-  caught = listed(passages.map((number, count) => "{piece.name(number)} {times(count)}"))
+  caught = listed(passages.map((number, count) => "{piece.letter(number)} {times(count)}"))
   lines.push(match passages.size {
     1 => "Catches {caught}, and no other piece."
     else => "Catches {caught}, and holds them together."
@@ -123,19 +123,19 @@ fn verdict_words(verdict: Verdict) -> Text {
 fn edge_name(cloth: Cloth, edge: Edge) -> Text {
   strip = cloth.strips[edge.strip]
   end = if strip.left.column == strip.right.column { " ({edge.side.name} end)" } else { "" }
-  owner = piece.name(cloth.pieces.of_strip[edge.strip])
+  owner = piece.letter(cloth.pieces.of_strip[edge.strip])
   "edge of {owner} at row {edge.spot.row}, column {edge.spot.column}{end}"
 }
 
 fn describe_loose_pieces(seam: Seam) -> List<Text> {
   loose = seam.cloth.loose_pieces(seam.stitches).keys().sorted()
   if loose.is_empty() { return ["None. Every piece is caught by a stitch."] }
-  loose.map(number => "No stitch catches {piece.name(number)}.")
+  loose.map(number => "No stitch catches {piece.letter(number)}.")
 }
 
 fn describe_parts(parts: Parts) -> List<Text> {
   var names_in = Map<Piece, List<Text>>()
-  for number, part in parts.of_piece { names_in.get_or_insert(part, []).push(piece.name(number)) }
+  for number, part in parts.of_piece { names_in.get_or_insert(part, []).push(piece.letter(number)) }
 
   var lines = List<Text>()
   if names_in.size > 1 {

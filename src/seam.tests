@@ -4,9 +4,10 @@ import ./helpers { example }
 // loose pieces.
 fn findings(name: Str) -> (List<Text>, Int, Int, List<Text>) {
   seam = Seam.read(example(name))
-  layers = seam.stitches.map(stitch => seam.cloth.pieces_caught_by(stitch).map(piece.name).join(""))
+  layers =
+    seam.stitches.map(stitch => seam.cloth.pieces_caught_by(stitch).map(piece.letter).join(""))
   exposed = seam.edges.count(edge => edge.verdict == :exposed)
-  loose = seam.cloth.loose_pieces(seam.stitches).map(piece.name)
+  loose = seam.cloth.loose_pieces(seam.stitches).map(piece.letter)
   (layers, seam.edges.size - exposed, exposed, loose)
 }
 
