@@ -436,6 +436,20 @@ test "the two kinds of stitch can't share a number" with scenarios {
   })
 }
 
+test "a name with no line is pointed out" with scenarios {
+  (input, place) = each(
+    (
+      "       1\n~------|---   #: skirt\n~------|---   #: facing, lining # two layers\n",
+      "row 3, column 15",
+    ),
+    ("       1    #: skirt\n~------|---\n~------|---\n", "row 1, column 13"),
+  )
+  with_tool(() => {
+    run = run_command("", input: input)
+    expect run.exit_code == 1 and run.stdout == "" and run.stderr.contains(place)
+  })
+}
+
 test "a reader that goes away ends the tool with 141" with scenarios {
   with_tool(() => {
     write_file("hem", example("hem"))

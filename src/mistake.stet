@@ -22,6 +22,8 @@ pub type Problem =
   | stray_number
   | number_on_cloth
   | number_too_large
+  | name_without_line(Text)
+  | second_name(Text)
 
 fn Problem.advice(self) -> Text {
   match self {
@@ -45,6 +47,8 @@ fn Problem.advice(self) -> Text {
     :number_on_cloth =>
       "this number touches a line of cloth. Move it off the line, or leave a space"
     :number_too_large => "this number is too large for a stitch"
+    :name_without_line(name) => "the name '{name}' has no line of cloth to go with it. Names go to the lines on their own row, from left to right, and a second # begins an ordinary note"
+    :second_name(name) => "this note gives a second name to the piece that's called '{name}'. Lines that folds join are one piece, so give them one name"
   }
 }
 

@@ -30,5 +30,7 @@ test gist {
   "1\n--"                     => "row 1, column 1: this number has no | just above or below it"
   "-1\n-|-"                   => "row 1, column 2: this number touches a line of cloth"
   " 9223372036854775808\n-|-" => "row 1, column 2: this number is too large for a stitch"
+  "-- #: ፊት፣ ጀርባ"             => "row 1, column 4: the name 'ጀርባ' has no line of cloth to go with it"
+  "-) #: a\n-) #: b"          => "row 2, column 4: this note gives a second name to the piece that's called 'a'"
   " 9223372036854775807\n-|-" => "no mistake"
 }

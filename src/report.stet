@@ -12,7 +12,7 @@ pub fn describe(seam: Seam) -> Text {
   var sections: List<Text> = [
     section("Marked copy", marked.rows(seam)),
     section("Key", marked.key(seam)),
-    section("Pieces", describe_pieces(seam.cloth)),
+    section("Pieces", describe_pieces(seam)),
   ]
 
   remarks = edge_remarks(seam)
@@ -36,13 +36,13 @@ fn section(title: Str, lines: [Text]) -> Text {
   text
 }
 
-fn describe_pieces(cloth: Cloth) -> List<Text> {
+fn describe_pieces(seam: Seam) -> List<Text> {
   var strips_of = Map<Size, List<Strip>>()
-  for index, strip in cloth.strips {
-    strips_of.get_or_insert(cloth.pieces.of_strip[index], []).push(strip)
+  for index, strip in seam.cloth.strips {
+    strips_of.get_or_insert(seam.cloth.pieces.of_strip[index], []).push(strip)
   }
 
-  strips_of.map((number, strips) => "{piece.letter(number)} {describe_shape(strips)}.")
+  strips_of.map((number, strips) => "{seam.names.in_full(number)} {describe_shape(strips)}.")
 }
 
 fn describe_shape(strips: [Strip]) -> Text {

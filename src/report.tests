@@ -1,15 +1,20 @@
 import ./helpers { seam_of }
 
 test "each piece is described by its folds and rows" {
-  expect describe_pieces(seam_of(["--- --) (-)", "    --) (-)"]).cloth) == [
+  expect describe_pieces(seam_of(["--- --) (-)", "    --) (-)"])) == [
     "A lies flat on row 1.",
     "B has 1 fold, and lies on rows 1 and 2.",
     "C is a closed tube with 2 folds, and lies on rows 1 and 2.",
   ]
 }
 
+test "a named piece is listed by its letter and then its name" {
+  expect describe_pieces(seam_of(["-- -- #: , yoke"]))
+    == ["A lies flat on row 1.", "B (yoke) lies flat on row 1."]
+}
+
 test "a row that a piece comes back to is named once" {
-  expect describe_pieces(seam_of(["(-----)", "(-- --)"]).cloth)
+  expect describe_pieces(seam_of(["(-----)", "(-- --)"]))
     == ["A has 2 folds, and lies on rows 1 and 2."]
 }
 

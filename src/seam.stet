@@ -3,6 +3,7 @@ import ./cloth { Cloth, Layer }
 import ./edge { Edge }
 import ./fold
 import ./grid { Grid, Spot }
+import ./names { Names }
 import ./part { Parts }
 import ./piece
 import ./pockets
@@ -17,6 +18,7 @@ pub type Seam {
   pub readonly stitches: List<Stitch>,  // in the order that they're sewn
   pub readonly edges: List<Edge>,
   pub readonly parts: Parts,
+  pub readonly names: Names,
 }
   claim fold.are_drawn(@cloth.folds, @grid)
   claim strip.are_drawn(@cloth.strips, @grid, @cloth.folds) and strip.are_real(@cloth.strips, @grid)
@@ -50,7 +52,7 @@ pub fn Seam.read(text: Str) -> Seam {
   edges = edge.find_all(strips, folds, stitches)
   cloth = Cloth(strips, folds, pieces)
   parts = part.find_all(cloth, stitches)
-  Seam { grid, cloth, stitches, edges, parts }
+  Seam { grid, cloth, stitches, edges, parts, names: names.find_all(grid, cloth) }
 }
 
 // A sideways stitch has a layer at each bracket in its run, and nowhere else.

@@ -1,0 +1,74 @@
+import ./helpers { seam_of }
+import ./mistake { Problem }
+import ./seam { NoCloth }
+
+fn places_of(note: Str) -> List<Text> { places_in(Row { drawn: "", note }) }
+
+test places_of {
+  "#: skirt"                 => ["skirt"]
+  "#:front,back"             => ["front", "back"]
+  "#: ፊት፣ ጀርባ, yoke"         => ["ፊት", "ጀርባ", "yoke"]
+  "#:  Trouser  leg  # a, b" => ["Trouser  leg"]
+  "#: front #: back"         => ["front"]
+  "#: , back,"               => ["", "back", ""]
+  "#:"                       => [""]
+  "#:: -|- 1"                => [": -|- 1"]
+  "#:\tbias\tstrip\t,\t"     => ["bias strip", ""]
+  "#: \u{1b}[2J, a\u{202e}"  => ["\u{fffd}[2J", "a\u{fffd}"]
+  "#:\u{a0}a\u{a0}b\u{3000}" => ["a\u{a0}b"]
+  ""                         => []
+  "# : back"                 => []
+  "# hem #: back"            => []
+  "##: back"                 => []
+}
+
+fn pieces_in(rows: [Str]) -> List<Text> {
+  seam = seam_of(rows)
+  List.filled_by(seam.cloth.pieces.count, number => seam.names.in_full(number))
+}
+
+test "names go to the lines of their own row, from the left" {
+  expect pieces_in(["- -", "- - - #: a, , c", "- - #: d"])
+    == ["A", "B", "C (a)", "D", "E (c)", "F (d)", "G"]
+}
+
+test "a row's lines are counted from the left, whatever their letters" {
+  expect pieces_in(["   (-", "-- (- #: cord, binding"]) == ["A (binding)", "B (cord)"]
+}
+
+test "a stitch that's beside the cloth isn't a line" {
+  expect pieces_in(["1", "| -- #: tape"]) == ["A (tape)"]
+}
+
+test "one name is enough for a folded piece, on any of its lines, and it may be repeated" {
+  (top, bottom) = each(("#: hem", ""), ("", "#: hem"), ("", "#: , hem"), ("#:hem", "#: hem ,hem"))
+  expect pieces_in(["(-----) {top}", "(-- --) {bottom}"]) == ["A (hem)"]
+}
+
+test "an empty place needs no line" { expect pieces_in(["#: , ", "-- #: a,,\t"]) == ["A (a)"] }
+
+fn mistake_in(rows: [Str]) -> (Int, Int, Problem)? {
+  _ = seam_of(rows) catch Mistake(mistake) {
+    return (mistake.spot.row, mistake.spot.column, mistake.problem)
+  }
+
+  none
+}
+
+test "a name with no line is refused at its note's first #, and isn't given to the next row" {
+  expect mistake_in(["-- #: a, b # c", "--"]) == (1, 4, :name_without_line("b"))
+  expect mistake_in(["--", "-- #: , b"]) == (2, 4, :name_without_line("b"))
+  expect mistake_in(["#: a", "--"]) == (1, 1, :name_without_line("a"))
+  expect mistake_in(["--", "  ) #: a", "--"]) == (2, 5, :name_without_line("a"))
+}
+
+test "a piece can't have two names" {
+  expect mistake_in(["--) #: front", "--) #: facing"]) == (2, 5, :second_name("front"))
+  expect mistake_in(["(-----)", "(-- --) #: belt, Belt"]) == (2, 9, :second_name("belt"))
+}
+
+test "names are judged after the drawing, and a second name last of all" {
+  expect mistake_in(["#: a", "-|-"]) == (2, 2, :unnumbered_stitch)
+  expect seam_of(["#: a"]) fails NoCloth {}
+  expect mistake_in(["-) #: a", "-) #: b", "#: c"]) == (3, 1, :name_without_line("c"))
+}
