@@ -422,6 +422,315 @@ test "the whole report on a sideways stitch that stops short" with scenarios {
   })
 }
 
+test "the whole report on two named pieces" with scenarios {
+  input = """
+           1
+    ~------|---   #: skirt
+    ~------|---   #: facing
+
+    """
+  stdout = """
+    Marked copy
+      1         1
+      2  ~------+--x   A  #: skirt
+      3  ~------+--x   B  #: facing
+
+    Key
+      + needle through cloth   x exposed edge   o enclosed edge
+      The letters name the lines of cloth on their row, from left to right.
+
+    Pieces
+      A (skirt) lies flat on row 2.
+      B (facing) lies flat on row 3.
+
+    Stitch 1
+      Passes through 2 layers:
+        skirt on row 2
+        facing on row 3
+      Catches skirt once and facing once, and holds them together.
+
+    Cut edges
+      The edge of skirt at row 2, column 11 is exposed.
+      The edge of facing at row 3, column 11 is exposed.
+
+    Loose pieces
+      None. Every piece is caught by a stitch.
+
+    Holding together
+      skirt and facing hold together, once stitch 1 is sewn.
+
+    """
+  with_tool(() => {
+    expect run_command("", input: input) == CommandResult { stdout }
+  })
+}
+
+test "the whole report on a folded piece that's named once" with scenarios {
+  input = """
+              1
+    ~---------|-------)   # outside
+           (--|----   )
+           (--|-------)   #:   trouser leg   # turned twice, then pressed
+
+    """
+  stdout = """
+    Marked copy
+      1            1
+      2  ~---------+-------)   A  # outside
+      3         (--+---o   )   A
+      4         (--+-------)   A  #:   trouser leg   # turned twice, then pressed
+
+    Key
+      + needle through cloth   x exposed edge   o enclosed edge
+      The letters name the lines of cloth on their row, from left to right.
+
+    Pieces
+      A (trouser leg) has 2 folds, and lies on rows 2, 3 and 4.
+
+    Stitch 1
+      Passes through 3 layers:
+        trouser leg on row 2
+        trouser leg on row 3
+        trouser leg on row 4
+      Catches trouser leg 3 times, and no other piece.
+      Encloses the edge of trouser leg at row 3, column 15.
+
+    Cut edges
+      The edge of trouser leg at row 3, column 15 is enclosed, once stitch 1 is sewn.
+
+    Loose pieces
+      None. Every piece is caught by a stitch.
+
+    """
+  with_tool(() => {
+    expect run_command("", input: input) == CommandResult { stdout }
+  })
+}
+
+test "the whole report on a named, taped seam that's read from a file" with scenarios {
+  input = """
+         3     1     2
+    ~----|----)=(----|----~   #: front, back
+         |  --) (--  |        #: front,back
+       --|-----------|--      #: Seam tape
+
+    """
+  stdout = """
+    Marked copy
+      1       3     1     2
+      2  ~----+----}=\{----+----~   A, B  #: front, back
+      3       |  o-) (-o  |        A, B  #: front,back
+      4     x-+-----------+-x      C  #: Seam tape
+
+    Key
+      + needle through cloth   x exposed edge   o enclosed edge
+      } or \{ needle through a fold
+      The letters name the lines of cloth on their row, from left to right.
+
+    Pieces
+      A (front) has 1 fold, and lies on rows 2 and 3.
+      B (back) has 1 fold, and lies on rows 2 and 3.
+      C (Seam tape) lies flat on row 4.
+
+    Stitch 1
+      Passes through 2 layers:
+        front at its fold in column 11
+        back at its fold in column 13
+      Catches front once and back once, and holds them together.
+
+    Stitch 2
+      Passes through 2 layers:
+        back on row 2
+        Seam tape on row 4
+      Catches back once and Seam tape once, and holds them together.
+
+    Stitch 3
+      Passes through 2 layers:
+        front on row 2
+        Seam tape on row 4
+      Catches front once and Seam tape once, and holds them together.
+      Encloses the edge of front at row 3, column 9.
+      Encloses the edge of back at row 3, column 15.
+
+    Cut edges
+      The edge of front at row 3, column 9 is enclosed, once stitch 3 is sewn.
+      The edge of back at row 3, column 15 is enclosed, once stitch 3 is sewn.
+      The edge of Seam tape at row 4, column 4 is exposed.
+      The edge of Seam tape at row 4, column 20 is exposed.
+
+    Loose pieces
+      None. Every piece is caught by a stitch.
+
+    Holding together
+      front, back and Seam tape hold together, once stitch 2 is sewn.
+
+    """
+  with_tool(() => {
+    write_file("seam.txt", input)
+    expect run_command("seam.txt") == CommandResult { stdout }
+  })
+}
+
+test "the whole report on piping with only some pieces named" with scenarios {
+  input = """
+              1
+    ~---------|---
+              |
+       (------|---   #: bias strip
+       (  --  |      #: cord
+       (------|---
+              |
+    ~---------|---   # : cushion
+
+    """
+  stdout = """
+    Marked copy
+      1            1
+      2  ~---------+--x   A
+      3            |
+      4     (------+--x   B  #: bias strip
+      5     (  oo  |      C (loose)  #: cord
+      6     (------+--x   B
+      7            |
+      8  ~---------+--x   D  # : cushion
+
+    Key
+      + needle through cloth   x exposed edge   o enclosed edge
+      The letters name the lines of cloth on their row, from left to right.
+
+    Pieces
+      A lies flat on row 2.
+      B (bias strip) has 1 fold, and lies on rows 4 and 6.
+      C (cord) lies flat on row 5.
+      D lies flat on row 8.
+
+    Stitch 1
+      Passes through 4 layers:
+        A on row 2
+        bias strip on row 4
+        bias strip on row 6
+        D on row 8
+      Catches A once, bias strip twice and D once, and holds them together.
+      Encloses the edge of cord at row 5, column 7.
+      Encloses the edge of cord at row 5, column 8.
+
+    Cut edges
+      The edge of A at row 2, column 14 is exposed.
+      The edge of bias strip at row 4, column 14 is exposed.
+      The edge of cord at row 5, column 7 is enclosed, once stitch 1 is sewn.
+      The edge of cord at row 5, column 8 is enclosed, once stitch 1 is sewn.
+      The edge of bias strip at row 6, column 14 is exposed.
+      The edge of D at row 8, column 14 is exposed.
+
+    Loose pieces
+      No stitch catches cord.
+
+    Holding together
+      The stitches leave 2 separate parts.
+      A, bias strip and D hold together, once stitch 1 is sewn.
+      No stitch joins cord to another piece.
+
+    """
+  with_tool(() => {
+    expect run_command("", input: input) == CommandResult { stdout }
+  })
+}
+
+test "the whole report on pieces that are named in Amharic" with scenarios {
+  input = """
+            1
+    ~------)=(------~   #: ፊት፣ ጀርባ
+       ----) (----
+
+    """
+  stdout = """
+    Marked copy
+      1          1
+      2  ~------}=\{------~   A, B  #: ፊት፣ ጀርባ
+      3     x---) (---x      A, B
+
+    Key
+      + needle through cloth   x exposed edge   o enclosed edge
+      } or \{ needle through a fold
+      The letters name the lines of cloth on their row, from left to right.
+
+    Pieces
+      A (ፊት) has 1 fold, and lies on rows 2 and 3.
+      B (ጀርባ) has 1 fold, and lies on rows 2 and 3.
+
+    Stitch 1
+      Passes through 2 layers:
+        ፊት at its fold in column 8
+        ጀርባ at its fold in column 10
+      Catches ፊት once and ጀርባ once, and holds them together.
+
+    Cut edges
+      The edge of ፊት at row 3, column 4 is exposed.
+      The edge of ጀርባ at row 3, column 14 is exposed.
+
+    Loose pieces
+      None. Every piece is caught by a stitch.
+
+    Holding together
+      ፊት and ጀርባ hold together, once stitch 1 is sewn.
+
+    """
+  with_tool(() => {
+    expect run_command("", input: input) == CommandResult { stdout }
+  })
+}
+
+test "the whole report on a note with empty places" with scenarios {
+  input = """
+       1        2
+    ~--|---) (--|---~   #: , back,
+      -|---) (--|-
+
+    """
+  stdout = """
+    Marked copy
+      1     1        2
+      2  ~--+---) (--+---~   A, B  #: , back,
+      3    x+---) (--+x      A, B
+
+    Key
+      + needle through cloth   x exposed edge   o enclosed edge
+      The letters name the lines of cloth on their row, from left to right.
+
+    Pieces
+      A has 1 fold, and lies on rows 2 and 3.
+      B (back) has 1 fold, and lies on rows 2 and 3.
+
+    Stitch 1
+      Passes through 2 layers:
+        A on row 2
+        A on row 3
+      Catches A twice, and no other piece.
+
+    Stitch 2
+      Passes through 2 layers:
+        back on row 2
+        back on row 3
+      Catches back twice, and no other piece.
+
+    Cut edges
+      The edge of A at row 3, column 3 is exposed.
+      The edge of back at row 3, column 14 is exposed.
+
+    Loose pieces
+      None. Every piece is caught by a stitch.
+
+    Holding together
+      The stitches leave 2 separate parts.
+      No stitch joins A to another piece.
+      No stitch joins back to another piece.
+
+    """
+  with_tool(() => {
+    expect run_command("", input: input) == CommandResult { stdout }
+  })
+}
+
 test "a = in a line of cloth is pointed out" with scenarios {
   with_tool(() => {
     run = run_command("", input: "    1\n~---=---~\n")

@@ -56,3 +56,8 @@ pub fn Names.in_full(self, number: Piece) -> Text {
   name = @of_piece.get(number) else return piece.letter(number)
   "{piece.letter(number)} ({name})"
 }
+
+// What the description calls the piece, once it has been introduced.
+pub fn Names.in_short(self, number: Piece) -> Text {
+  @of_piece.get(number) else piece.letter(number)
+}

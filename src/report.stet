@@ -1,8 +1,6 @@
 // The description that a trainee reads.
-import ./cloth { Cloth }
 import ./edge { Edge, Verdict, near_misses }
 import ./marked
-import ./part { Parts }
 import ./piece { Piece }
 import ./seam { Seam }
 import ./stitch { Stitch }
@@ -17,14 +15,14 @@ pub fn describe(seam: Seam) -> Text {
 
   remarks = edge_remarks(seam)
   for stitch in seam.stitches {
-    lines = describe_layers(seam.cloth, stitch) + (remarks.get(stitch.number) else [])
+    lines = describe_layers(seam, stitch) + (remarks.get(stitch.number) else [])
     sections.push(section("Stitch {stitch.number}", lines))
   }
 
   sections.push(section("Cut edges", describe_edges(seam)))
   sections.push(section("Loose pieces", describe_loose_pieces(seam)))
   if seam.cloth.pieces.count > 1 {
-    sections.push(section("Holding together", describe_parts(seam.parts)))
+    sections.push(section("Holding together", describe_parts(seam)))
   }
 
   sections.join("\n")
@@ -56,8 +54,8 @@ fn describe_shape(strips: [Strip]) -> Text {
   "{shape} {folds.with_noun("fold", "folds")}, and lies on rows {listed(rows)}"
 }
 
-fn describe_layers(cloth: Cloth, stitch: Stitch) -> List<Text> {
-  layers = cloth.layers(stitch)
+fn describe_layers(seam: Seam, stitch: Stitch) -> List<Text> {
+  layers = seam.cloth.layers(stitch)
   if layers.is_empty() { return ["Passes through no cloth."] }
 
   var lines: List<Text> = ["Passes through {layers.size.with_noun("layer", "layers")}:"]
@@ -68,11 +66,11 @@ fn describe_layers(cloth: Cloth, stitch: Stitch) -> List<Text> {
       :across => "at its fold in column {layer.spot.column}"
     }
 
-    lines.push("  {piece.letter(layer.piece)} {place}")
+    lines.push("  {seam.names.in_short(layer.piece)} {place}")
     passages.increment(layer.piece)
   }
 
-  caught = listed(passages.map((number, count) => "{piece.letter(number)} {times(count)}"))
+  caught = listed(passages.map((number, count) => "{seam.names.in_short(number)} {times(count)}"))
   lines.push(match passages.size {
     1 => "Catches {caught}, and no other piece."
     else => "Catches {caught}, and holds them together."
@@ -92,7 +90,7 @@ fn edge_remarks(seam: Seam) -> Map<Int, List<Text>> {
   missed_by = near_misses(seam.edges, seam.stitches)
   var remarks = Map<Int, List<Text>>()
   for index, edge in seam.edges {
-    name = edge_name(seam.cloth, edge)
+    name = edge_name(seam, edge)
     if missed_by[index] is some(number) {
       remarks.get_or_insert(number, []).push("Just misses the {name}.")
     }
@@ -107,7 +105,7 @@ fn edge_remarks(seam: Seam) -> Map<Int, List<Text>> {
 
 fn describe_edges(seam: Seam) -> List<Text> {
   if seam.edges.is_empty() { return ["None."] }
-  seam.edges.map(edge => "The {edge_name(seam.cloth, edge)} is {verdict_words(edge.verdict)}.")
+  seam.edges.map(edge => "The {edge_name(seam, edge)} is {verdict_words(edge.verdict)}.")
 }
 
 fn verdict_words(verdict: Verdict) -> Text {
@@ -120,22 +118,24 @@ fn verdict_words(verdict: Verdict) -> Text {
 
 // A side is named only for a single dash, whose edges share a spot. To someone who sews, "right"
 // suggests the right side of the fabric.
-fn edge_name(cloth: Cloth, edge: Edge) -> Text {
-  strip = cloth.strips[edge.strip]
+fn edge_name(seam: Seam, edge: Edge) -> Text {
+  strip = seam.cloth.strips[edge.strip]
   end = if strip.left.column == strip.right.column { " ({edge.side.name} end)" } else { "" }
-  owner = piece.letter(cloth.pieces.of_strip[edge.strip])
+  owner = seam.names.in_short(seam.cloth.pieces.of_strip[edge.strip])
   "edge of {owner} at row {edge.spot.row}, column {edge.spot.column}{end}"
 }
 
 fn describe_loose_pieces(seam: Seam) -> List<Text> {
   loose = seam.cloth.loose_pieces(seam.stitches).keys().sorted()
   if loose.is_empty() { return ["None. Every piece is caught by a stitch."] }
-  loose.map(number => "No stitch catches {piece.letter(number)}.")
+  loose.map(number => "No stitch catches {seam.names.in_short(number)}.")
 }
 
-fn describe_parts(parts: Parts) -> List<Text> {
+fn describe_parts(seam: Seam) -> List<Text> {
   var names_in = Map<Piece, List<Text>>()
-  for number, part in parts.of_piece { names_in.get_or_insert(part, []).push(piece.letter(number)) }
+  for number, part in seam.parts.of_piece {
+    names_in.get_or_insert(part, []).push(seam.names.in_short(number))
+  }
 
   var lines = List<Text>()
   if names_in.size > 1 {
@@ -143,7 +143,7 @@ fn describe_parts(parts: Parts) -> List<Text> {
   }
 
   for part, names in names_in {
-    lines.push(match parts.joined_by.get(part) {
+    lines.push(match seam.parts.joined_by.get(part) {
       some(number) => "{listed(names)} hold together, once stitch {number} is sewn."
       none => "No stitch joins {listed(names)} to another piece."
     })

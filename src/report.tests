@@ -20,7 +20,7 @@ test "a row that a piece comes back to is named once" {
 
 fn first_stitch_in(rows: [Str]) -> List<Text> {
   seam = seam_of(rows)
-  describe_layers(seam.cloth, seam.stitches[0])
+  describe_layers(seam, seam.stitches[0])
 }
 
 test "a stitch is described by its layers, from the top" {
@@ -81,7 +81,7 @@ test "a stitch doesn't just miss an edge that it's short of, a space from or sew
   expect edge_remarks(seam_of(["   4", "~- |", "  -|-", "~--"])).is_empty()
 }
 
-fn parts_in(rows: [Str]) -> List<Text> { describe_parts(seam_of(rows).parts) }
+fn parts_in(rows: [Str]) -> List<Text> { describe_parts(seam_of(rows)) }
 
 test "a part is complete at the stitch that brings in its last piece, and not at a later one" {
   expect parts_in([" 0 7", "-|-|-", "-|-|-"]) == ["A and B hold together, once stitch 0 is sewn."]
@@ -115,6 +115,18 @@ test "being shut in joins nothing" {
 
 test "Z comes before AA in a part" {
   expect parts_in([" 1"] + List.filled(27, "-|-"))[0].contains("Y, Z and AA hold together")
+}
+
+test "names leave the pieces in the order of their letters" {
+  expect parts_in([" 1", "-|- #: yoke", "-|- #: back"])
+    == ["yoke and back hold together, once stitch 1 is sewn."]
+  expect describe_loose_pieces(seam_of(["- - #: yoke, back"]))
+    == ["No stitch catches yoke.", "No stitch catches back."]
+}
+
+test "an edge that's just missed is called by its piece's name" {
+  expect edge_remarks(seam_of(["  4", "~-| #: yoke"]))[4]
+    == ["Just misses the edge of yoke at row 2, column 2."]
 }
 
 test "one piece alone gets no section on holding together" {
