@@ -6,7 +6,10 @@ import ./mistake { Mistake }
 import ./piece { Piece }
 import ./strip { Strip }
 
-pub type Names { pub readonly of_piece: Map<Piece, Text> }
+pub type Names {
+  pub readonly of_piece: Map<Piece, Text>,
+  unclear: Set<Text>,  // the names that could be taken for more than one piece
+}
 
 // Lists the places of the row's note, from the left. An empty one names nothing.
 fn places_in(row: Row) -> List<Text> {
@@ -27,7 +30,7 @@ pub fn find_all(grid: Grid, cloth: Cloth) -> Names {
     }
   }
 
-  Names { of_piece }
+  Names { unclear: find_unclear(of_piece, cloth.pieces.count), of_piece }
 }
 
 fn match_to_lines(grid: Grid, strips: [Strip]) -> List<Given> {
@@ -51,13 +54,39 @@ fn line_at(strips: [Strip], row: Int, place: Size) -> Size? {
   if strips.get(index)?.row == row { index } else { none }
 }
 
+fn find_unclear(of_piece: Map<Piece, Text>, count: Size) -> Set<Text> {
+  var unclear = Set<Text>(), owners = Map<Text, Piece>()
+  if of_piece.is_empty() { return unclear }
+  for number, name in of_piece { owners[name] = number }
+
+  for number in 0..count {
+    for word in words_for(of_piece, number) {
+      if owners.get(word) is some(owner) and owner != number { unclear.add(word) }
+    }
+  }
+
+  unclear
+}
+
+// All that a reader could take to mean the piece.
+fn words_for(of_piece: Map<Piece, Text>, number: Piece) -> List<Text> {
+  name = of_piece.get(number) else return [piece.letter(number)]
+  [piece.letter(number), name, with_letter(number, name)]
+}
+
+fn with_letter(number: Piece, name: Str) -> Text { "{piece.letter(number)} ({name})" }
+
 // Gives the piece's letter and then any name, as in "A (skirt)".
 pub fn Names.in_full(self, number: Piece) -> Text {
   name = @of_piece.get(number) else return piece.letter(number)
-  "{piece.letter(number)} ({name})"
+  with_letter(number, name)
 }
 
 // What the description calls the piece, once it has been introduced.
 pub fn Names.in_short(self, number: Piece) -> Text {
-  @of_piece.get(number) else piece.letter(number)
+  if @of_piece.get(number) is some(name) and not @unclear.has(name) {
+    name
+  } else {
+    @in_full(number)
+  }
 }

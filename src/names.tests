@@ -72,3 +72,18 @@ test "names are judged after the drawing, and a second name last of all" {
   expect seam_of(["#: a"]) fails NoCloth {}
   expect mistake_in(["-) #: a", "-) #: b", "#: c"]) == (3, 1, :name_without_line("c"))
 }
+
+fn short_names(rows: [Str]) -> List<Text> {
+  seam = seam_of(rows)
+  List.filled_by(seam.cloth.pieces.count, number => seam.names.in_short(number))
+}
+
+test "a piece keeps its letter just where its name could be taken for another piece" {
+  expect short_names(["- - - #: lining, shell, lining"]) == ["A (lining)", "shell", "C (lining)"]
+  expect short_names(["- - #: B"]) == ["A (B)", "B"]
+  expect short_names(["- - #: B, A"]) == ["A (B)", "B (A)"]
+  expect short_names(["- - #: B, shell"]) == ["A (B)", "shell"]
+  expect short_names(["- - - #: a, a, A (a)"]) == ["A (a)", "B (a)", "C (A (a))"]
+  expect short_names(["- - - #: A, D, b"]) == ["A", "D", "b"]
+  expect short_names(["-) #: hem", "-) #: hem"]) == ["hem"]
+}

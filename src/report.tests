@@ -124,6 +124,17 @@ test "names leave the pieces in the order of their letters" {
     == ["No stitch catches yoke.", "No stitch catches back."]
 }
 
+test "pieces that share a name are counted apart, and the loose one can be told from the others" {
+  rows = [" 1", "-|- - #: lining, lining", "-|- #: lining"]
+  expect first_stitch_in(rows).last()
+    == "Catches A (lining) once and C (lining) once, and holds them together."
+  expect describe_loose_pieces(seam_of(rows)) == ["No stitch catches B (lining)."]
+  expect parts_in(rows)[1..] == [
+    "A (lining) and C (lining) hold together, once stitch 1 is sewn.",
+    "No stitch joins B (lining) to another piece.",
+  ]
+}
+
 test "an edge that's just missed is called by its piece's name" {
   expect edge_remarks(seam_of(["  4", "~-| #: yoke"]))[4]
     == ["Just misses the edge of yoke at row 2, column 2."]
