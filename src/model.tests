@@ -1,5 +1,6 @@
 // A slow model that writes the whole report on a sketch. It knows what was drawn, so it never has
 // to read the text. To judge the edges, it paints the sketch at twice its size and pours water on.
+import random
 import ./report
 import ./seam { Seam }
 import ./sketch { Cell, Drawn, Sewn, Sketch }
@@ -29,14 +30,28 @@ fn wet_points(sketch: Sketch, last_stitch: Int) -> Set<Cell> {
   wet
 }
 
-data Lettered { letter: Text, drawn: Drawn }
+// `title` is how Pieces gives it, and `called` is how the later sections do.
+data Lettered { letter: Text, title: Text, called: Text, drawn: Drawn }
 
 // Letters the pieces in the order that a reader first meets them.
 fn lettered_pieces(sketch: Sketch) -> List<Lettered> {
   alphabet = "ABCDEFGHIJKLMNOPQRSTUVWXYZ".char_list().map(letter => "{letter}")
   letters = alphabet + alphabet.flat_map(first => alphabet.map(second => first + second))
   in_order = sketch.pieces.sorted_by(piece => piece.path.sorted())
-  List.filled_by(in_order.size, i => Lettered { letter: letters[i], drawn: in_order[i] })
+  var pieces = List.filled_by(in_order.size, i => {
+    title = if in_order[i].name is some(name) { "{letters[i]} ({name})" } else { copy letters[i] }
+    Lettered { letter: letters[i], title, called: title, drawn: in_order[i] }
+  })
+
+  for i, drawn in in_order {
+    name = drawn.name else continue
+    meant = pieces.filter(
+      other => other.drawn.name == name or other.letter == name or other.title == name
+    )
+    if meant.size == 1 { pieces[i].called = name }
+  }
+
+  pieces
 }
 
 // `outward` is the change of column that leads away from the cloth.
@@ -53,7 +68,7 @@ fn cut_ends(sketch: Sketch, pieces: [Lettered]) -> List<CutEnd> {
     for (row, column) in Set.of(piece.drawn.cut_ends) {
       for (outward, side) in [(-1, "left"), (1, "right")] {
         if steps.has(((row, column), (row, column + outward))) { continue }
-        var name = "edge of {piece.letter} at row {row + 1}, column {column + 1}"
+        var name = "edge of {piece.called} at row {row + 1}, column {column + 1}"
         if steps.is_empty() { name.add(" ({side} end)") }
         ends.push(CutEnd { cell: (row, column), outward, name })
       }
@@ -133,35 +148,35 @@ fn key_to(marked: [Text]) -> List<Text> {
 fn piece_sentence(piece: Lettered) -> Text {
   starts = line_starts(piece.drawn)
   rows = in_words(Set.of(starts.map(start => start.0 + 1)).map(row => "{row}"))
-  if starts.size == 1 { return "{piece.letter} lies flat on row {rows}." }
+  if starts.size == 1 { return "{piece.title} lies flat on row {rows}." }
   shape = if piece.drawn.path.first() == piece.drawn.path.last() {
     "is a closed tube with {starts.size} folds"
   } else {
     "has {(starts.size - 1).with_noun("fold", "folds")}"
   }
 
-  "{piece.letter} {shape}, and lies on rows {rows}."
+  "{piece.title} {shape}, and lies on rows {rows}."
 }
 
 fn layer_sentences(stitch: Sewn, pieces: [Lettered]) -> List<Text> {
-  var layers = List<Text>(), letters = List<Text>()
+  var layers = List<Text>(), names = List<Text>()
   for cell in stitch.path {
     piece = pieces.first_where(piece => piece.drawn.path.has(cell)) else continue
     layers.push(
       if stitch.is_sideways {
-        "  {piece.letter} at its fold in column {cell.1 + 1}"
+        "  {piece.called} at its fold in column {cell.1 + 1}"
       } else {
-        "  {piece.letter} on row {cell.0 + 1}"
+        "  {piece.called} on row {cell.0 + 1}"
       }
     )
-    letters.push(piece.letter)
+    names.push(piece.called)
   }
 
   if layers.is_empty() { return ["Passes through no cloth."] }
-  caught = Set.of(letters).map(letter => match letters.count(other => other == letter) {
-    1 => "{letter} once"
-    2 => "{letter} twice"
-    count => "{letter} {count} times"
+  caught = Set.of(names).map(name => match names.count(other => other == name) {
+    1 => "{name} once"
+    2 => "{name} twice"
+    count => "{name} {count} times"
   })
 
   ending = if caught.size == 1 { "no other piece" } else { "holds them together" }
@@ -207,7 +222,7 @@ fn lifted_with(
     }
   }
 
-  pieces.filter(piece => cells.has(piece.drawn.path[0])).map(piece => copy piece.letter)
+  pieces.filter(piece => cells.has(piece.drawn.path[0])).map(piece => copy piece.called)
 }
 
 fn part_sentences(sketch: Sketch, pieces: [Lettered]) -> List<Text> {
@@ -215,9 +230,9 @@ fn part_sentences(sketch: Sketch, pieces: [Lettered]) -> List<Text> {
   var sentences = List<Text>()
   for piece in pieces {
     part = lifted_with(piece, sketch, pieces, Int.max_value())
-    if part == [piece.letter] {
-      sentences.push("No stitch joins {piece.letter} to another piece.")
-    } else if part[0] == piece.letter {
+    if part == [piece.called] {
+      sentences.push("No stitch joins {piece.called} to another piece.")
+    } else if part[0] == piece.called {
       enough = numbers.filter(number => lifted_with(piece, sketch, pieces, number) == part)
       sentences.push("{in_words(part)} hold together, once stitch {enough[0]} is sewn.")
     }
@@ -262,7 +277,7 @@ pub fn expected_report(sketch: Sketch) -> Text {
   paragraphs.push(paragraph("Cut edges", ends.map(edge_sentence), "None."))
   loose = pieces
     .filter(piece => is_loose(sketch, piece))
-    .map(piece => "No stitch catches {piece.letter}.")
+    .map(piece => "No stitch catches {piece.called}.")
   paragraphs.push(paragraph("Loose pieces", loose, "None. Every piece is caught by a stitch."))
   if pieces.size >= 2 {
     paragraphs.push(paragraph("Holding together", part_sentences(sketch, pieces)))
@@ -327,4 +342,50 @@ test "plenty of their sideways stitches join pieces and enclose edges" {
   findings = ["holds them together", "Encloses", "twice", "3 layers"]
   expect findings.filter(finding => sideways.count(section => section.contains(finding)) <= 100)
     == []
+}
+
+// Names most of the pieces, each on some of its lines. Some names are shared, and some are letters.
+pub fn with_names(sketch: Sketch, seed: Int) -> Sketch {
+  choices: List<Text> = ["skirt", "bias strip", "ፊት", "ጀርባ", "-|- 1", "A", "B", "A (skirt)"]
+  var rng = random.new(seed), named = copy sketch, places = List<(Cell, Text)>()
+  for edit piece in named.pieces {
+    name = choices[rng.below(choices.size)]
+    for start in line_starts(piece) {
+      is_named_here = rng.chance(0.6)
+      if is_named_here { piece.name = name }
+      places.push((start, if is_named_here { copy name } else { "" }))
+    }
+  }
+
+  places.sort()
+  for row in 0..sketch.height {
+    var typed = places.filter(place => place.0.0 == row).map(place => copy place.1)
+    if rng.chance(0.3) { typed.push("") }
+    while typed.last() == "" and rng.chance(0.6) { _ = typed.pop() }
+    if typed.is_empty() { continue }
+    comma = [",", ", ", "፣", " ፣  "][rng.below(4)]
+    ending = ["", "  ", "# pressed, twice", " #: lining"][rng.below(4)]
+    for at, character in "#:{" ".repeat(rng.below(3))}{typed.join(comma)}{ending}".char_list() {
+      named.ink[(row, sketch.width + at)] = character
+      named.width = max(named.width, sketch.width + at + 1)
+    }
+  }
+
+  named
+}
+
+test "any sketch with names is described by them" (seed: Int, naming_seed: Int) {
+  sketch = each(Sketch.of(seed), Sketch.with_many_folds(seed))
+  _ = compare_with_model(with_names(sketch, naming_seed))
+}
+
+test "plenty of those names stand alone, and plenty need their letters" {
+  set_time_limit(120s)
+  all_said = List
+    .filled_by(500, seed => compare_with_model(with_names(Sketch.with_many_folds(seed), seed)))
+    .join("")
+  findings = [
+    "edge of ፊት at", "(ፊት) at row", "edge of A (B) at", "ጀርባ at its fold", "catches skirt.",
+  ]
+  expect findings.filter(finding => all_said.count(finding) <= 20) == []
 }

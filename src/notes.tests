@@ -2,6 +2,7 @@
 import ./grid { Spot }
 import ./marked
 import ./mistake { Mistake }
+import ./model { with_names }
 import ./report
 import ./seam { Seam }
 import ./sketch { Sketch }
@@ -63,4 +64,20 @@ test "a note stays where it's typed, unless its row's letters need the room" (
     room_from = if has_letters { without_notes[index].size + 2 } else { 0 }
     expect before.size == max(margin + typed_at, room_from)
   }
+}
+
+test "names change no finding and no mark, and a space before each : takes them all away" (
+  seed: Int,
+) {
+  sketch = each(Sketch.of(seed), Sketch.with_many_folds(seed))
+  if sketch.pieces.is_empty() { return }
+  text = with_names(sketch, seed).text()
+  (plain, named) = (Seam.read(sketch.text()), Seam.read(text))
+  expect named.stitches == plain.stitches and named.edges == plain.edges
+  expect plain.stitches.all(stitch => named.cloth.layers(stitch) == plain.cloth.layers(stitch))
+  expect marked.rows(named).map(row => copy row.cut('#').0.trim_end()) == marked.rows(plain)
+
+  unnamed = Seam.read(text.replace("#:", "# :"))
+  expect report.describe(unnamed).cut_text("\nKey\n").1
+    == report.describe(plain).cut_text("\nKey\n").1
 }

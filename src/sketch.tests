@@ -8,7 +8,7 @@ type Stroke = (Cell, Char)
 
 // The path lists every cell of the piece, in order from one end to the other. A tube's path ends
 // with the cell that it began with.
-pub data Drawn { path: List<Cell>, cut_ends: List<Cell> }
+pub data Drawn { path: List<Cell>, cut_ends: List<Cell>, name: Text? = none }
 
 pub data Sewn { number: Int, path: List<Cell>, is_sideways: Bool = false }
 
