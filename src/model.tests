@@ -87,7 +87,7 @@ fn cut_ends(sketch: Sketch, pieces: [Lettered]) -> List<CutEnd> {
 }
 
 // Returns the leftmost cell of each of the piece's lines, in reading order.
-fn line_starts(piece: Drawn) -> List<Cell> {
+pub fn line_starts(piece: Drawn) -> List<Cell> {
   steps = piece.steps()
   Set.of(piece.path).keys().sorted().filter(((row, column)) => {
     goes_right = steps.is_empty() or steps.has(((row, column), (row, column + 1)))

@@ -2,6 +2,7 @@
 // mistakes, or else walks along each piece and gives back the sketch that was typed.
 import ./grid { Spot }
 import ./mistake { Mistake, Problem }
+import ./model { line_starts }
 import ./sketch { Cell, Drawn, Sewn, Sketch }
 
 pub type Reading = sound(Sketch) | broken(List<Mistake>) | no_cloth
@@ -25,8 +26,11 @@ pub fn proofread(text: Str) -> Reading {
   if paper.next_to.is_empty() { return :no_cloth }
   stitches = paper.read_stitches()
   if not paper.mistakes.is_empty() { return :broken(paper.mistakes) }
+  var pieces = paper.pieces()
+  paper.read_names(text, edit pieces)
+  if not paper.mistakes.is_empty() { return :broken(paper.mistakes) }
 
-  var sketch = Sketch { height: paper.rows.size, width: 0, pieces: paper.pieces(), stitches }
+  var sketch = Sketch { height: paper.rows.size, width: 0, pieces, stitches }
   for row, line in text.lines() {
     sketch.width = max(sketch.width, line.char_count())
     for column, character in line.char_list() { sketch.ink[(row, column)] = character }
@@ -234,4 +238,47 @@ fn Paper.pieces(self) -> List<Drawn> {
   }
 
   pieces
+}
+
+// Spells out each place of a #: note, a character at a time.
+fn places_on(line: Str) -> List<Text> {
+  [':', ..] = (line.cut('#').1 else "").char_list() else return []
+  var places: List<Text> = [""]
+  for character in line[line.find_or_end('#') + 2..].chars {
+    match character {
+      '#' => break
+      ',' | '፣' => places.push("")
+      else => places[places.size - 1].push_char(character)
+    }
+  }
+
+  places.map(place => copy place.trim())
+}
+
+fn Paper.read_names(edit self, text: Str, edit pieces: List<Drawn>) {
+  var lines = List<(Cell, Size)>(), clashes = List<(Cell, Text)>()
+  for index, piece in pieces {
+    lines.append(line_starts(piece).map(start => (start, index)))
+  }
+
+  for row, typed in text.lines() {
+    note = (row, @rows[row].size)
+    on_row = lines.filter(line => line.0.0 == row).sorted()
+    for place, name in places_on(typed) {
+      if name == "" { continue }
+      if place >= on_row.size {
+        @flag(note, :name_without_line(name))
+        continue
+      }
+
+      edit piece = pieces[on_row[place].1]
+      match piece.name {
+        none => piece.name = name
+        some(first) => if first != name { clashes.push((note, first)) }
+      }
+    }
+  }
+
+  if not @mistakes.is_empty() { return }
+  for (note, first) in clashes { @flag(note, :second_name(first)) }
 }

@@ -3,7 +3,7 @@
 import random
 import ./helpers { example_texts }
 import ./mistake { Mistake }
-import ./model { expected_report }
+import ./model { expected_report, with_names }
 import ./proofreader { proofread }
 import ./report
 import ./seam { NoCloth, Seam }
@@ -53,6 +53,8 @@ table Slip      | typed: Char {
   tilde         | '~'
   digit         | '1'
   note          | '#'
+  colon         | ':'
+  comma         | ','
   new_line      | '\n'
   letter        | 'ስ'
 }
@@ -67,7 +69,8 @@ test "a sketch with slips in it gets the right report or explanation" (
   seed: Int,
   slips: List<(u16, Slip)>,
 ) {
-  text = each(Sketch.of(seed), Sketch.with_many_folds(seed)).text()
+  text =
+    each(Sketch.of(seed), Sketch.with_many_folds(seed), with_names(Sketch.of(seed), seed)).text()
   _ = compare_with_proofreader(with_slips(text, slips.map(((at, slip)) => (Int(at), slip))))
 }
 
@@ -125,6 +128,7 @@ test "so do scribbles, which between them make each kind of mistake" {
     [" ", " ", "-", "-", "|", "+", "~", ")", "1"],
     [" ", " ", " ", "=", "=", "|", "1", "2"],
     ["-)= ", "-) 1", "-)=(-", "-) (-", "  1", "   ="],
+    ["-) ", "-) #:a", "-) #:b", "-  ", "-  ", "#:,a", "#:a፣b"],
   ]
 
   for kit in kits {
@@ -157,6 +161,9 @@ test "so do scribbles, which between them make each kind of mistake" {
     "more than one stitch",
     "has no |",
     "touches a line of cloth",
+    "no line of cloth to go with it",
+    "a second name",
+    "(a) has 1 fold",
   ]
 
   expect kinds.filter(kind => not answers.contains(kind)) == []
