@@ -61,6 +61,7 @@ Use plain text in a font of fixed width, with spaces and no tabs.
 | `=` | A sideways stitch. It passes through every bracket in its unbroken run of `=` and brackets. A `=` may not have `-`, `+`, `\|` or `~` next to it on its row. |
 | `1`, `2` … | A stitch's number, just above or below it, or any `=` of it. Stitches of both kinds are sewn in this order. |
 | `#` | A note, in any language, to the end of the row. |
+| `#:` | A note that names the lines of cloth on its row, from left to right. Part the names with `,` or `፣`. A second `#` begins an ordinary note. |
 
 A fold's brackets may be level with its lines, as on the left, or between them, as in the middle. Leave a space after an edge that's tucked into a fold, as on the right.
 
@@ -86,6 +87,19 @@ With two or more pieces, the report ends by saying which of them a chain of stit
 Holding together
   A and B hold together, once stitch 1 is sewn.
 ```
+
+Pieces go by letters, unless you name them. A name may be in any language, and have spaces in it.
+
+```
+        1
+~------)=(------~   #: front, back   # pressed open
+   ----) (----
+```
+
+The marked copy keeps its letters, and `Pieces` gives both, as in `A (front)`. From then on the report uses the names: `Catches front once and back once, and holds them together.`
+- One name is enough for a folded piece, on any of its rows. You may repeat it, but a different name for the same piece is a mistake.
+- You may give fewer names than lines, or leave a place empty, as in `#: , back`. A name with no line to go with it is a mistake.
+- If a name is also another piece's name or letter, the report keeps the letter with it, as in `B (lining)`, so that the two can be told apart.
 
 The exit code is 0 for a report, whatever it finds. It's 1 for a mistake in the drawing, which is pointed out by row and column, 2 for a wrong option or input that can't be read, and 3 if the report couldn't be written. If whatever reads the report stops early, as `| head` does, it's 141.
 

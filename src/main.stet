@@ -10,7 +10,8 @@ import ./seam { NoCloth, Seam }
 // Explains a typed cross section of a seam: which layers each stitch catches, which cut edges show,
 // and which pieces hold together. Draw cloth with -, folds with ( or ), and each stitch with |
 // under or over its number. Draw a stitch that goes sideways through folds with =, as in )=(, and
-// number it at a =. End a line with ~ if the cloth carries on, and put # before a note.
+// number it at a =. End a line with ~ if the cloth carries on, and put # before a note. A note
+// that begins #: names the lines of cloth on its row from left to right, as in #: front, back.
 data Options {
   file: cli.FileOrDash?,  // the drawing, which is otherwise read from standard input
 }

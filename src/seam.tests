@@ -1,4 +1,5 @@
 import ./helpers { example }
+import ./report
 
 // Sums a seam up as the layers of each stitch, the numbers of enclosed and exposed edges, and the
 // loose pieces.
@@ -21,4 +22,10 @@ test "the common seams come out as a sewing manual has them" {
   expect findings("bound") == (["AABAA"], 3, 0, [])
   expect findings("piping") == (["ABBD"], 2, 4, ["C"])
   expect findings("faulty-binding") == (["AA"], 0, 3, ["B"])
+}
+
+test "the piping example names its pieces" {
+  described = report.describe(Seam.read(example("piping")))
+  expect described.contains("Catches cushion top once, bias strip twice and cushion side once,")
+  expect described.contains("No stitch catches cord.")
 }

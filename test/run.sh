@@ -40,6 +40,7 @@ expect_text err 'no such file or folder'
 expect_exit 0 "$PROGRAM" --help
 expect_text out usage
 expect_text out ')=('
+expect_text out '#:'
 
 if [ -w /dev/full ]; then
   expect_exit 3 sh -c '"$PROGRAM" hem > /dev/full'
