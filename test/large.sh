@@ -63,3 +63,15 @@ BEGIN {
 timeout 30 "$PROGRAM" threaded > out
 expect_count 1 'Passes through 200,000 layers'
 expect_count 1 'The stitches leave 2,001 separate parts'
+
+# 100,000 pieces on one row, each with a name of its own, above 50,000 rows that share one name.
+awk 'BEGIN {
+  for (i = 0; i < 100000; i++) printf "-- "
+  printf "#:"
+  for (i = 0; i < 100000; i++) printf " scrap %d,", i
+  for (i = 0; i < 50000; i++) printf "\n-- #: lining"
+}' > named
+timeout 30 "$PROGRAM" named > out
+expect_count 100000 'No stitch catches scrap [0-9]*\.'
+expect_count 50000 'No stitch catches [A-Z]* (lining)\.'
+expect_count 1 'The edge of scrap 99999 at row 1, column 299999 is exposed'
