@@ -13,17 +13,94 @@ pub type Names {
 
 // Lists the places of the row's note, from the left. An empty one names nothing.
 fn places_in(row: Row) -> List<Text> {
+  claim result.size == 0 or row.note.starts_with("#:")
+
   if not row.note.starts_with("#:") { return [] }
   listed = row.printable_note()[2..].cut('#').0.replace("፣", ",")
   listed.split(',').map(place => copy unicode.trim(place))
+}
+
+spec fn is_typed(name: Text, grid: Grid, row: Int, place: Int) -> Bool {
+  1 <= row <= grid.rows.size
+    and grid.rows[row - 1].note.starts_with("#:")
+    and name.size > 0
+    and places_in(grid.rows[row - 1]).get(place) == name
+}
+
+// Whether the strip is on that row, with just that many lines to its left.
+spec fn is_line_at(strips: [Strip], index: Int, row: Int, place: Int) -> Bool {
+  0 <= index < strips.size
+    and strips[index].row == row
+    and strips[..index].count(other => other.row == row) == place
+}
+
+spec fn are_by_row(strips: [Strip]) -> Bool {
+  every i in 0..strips.size {
+    every j in 0..i { strips[j].row <= strips[i].row }
+  }
+}
+
+// Whether the name is typed in the place that goes with the strip.
+spec fn is_given_to(name: Text, grid: Grid, strips: [Strip], index: Int) -> Bool {
+  0 <= index < strips.size and any place: Int {
+    is_typed(name, grid, strips[index].row, place)
+      and is_line_at(strips, index, strips[index].row, place)
+  }
+}
+
+spec fn all_have_lines(grid: Grid, strips: [Strip]) -> Bool {
+  every row: Int {
+    every place: Int {
+      every name: Text {
+        if is_typed(name, grid, row, place) {
+          any index in 0..strips.size { is_line_at(strips, index, row, place) }
+        }
+      }
+    }
+  }
+}
+
+pub spec fn is_name_of(name: Text, grid: Grid, cloth: Cloth, number: Piece) -> Bool {
+  any index in 0..cloth.strips.size {
+    cloth.pieces.of_strip[index] == number and is_given_to(name, grid, cloth.strips, index)
+  }
+}
+
+// Whether no name is left over, and each piece has just the name that's typed for any of its lines.
+pub spec fn Names.are_typed(self, grid: Grid, cloth: Cloth) -> Bool {
+  all_have_lines(grid, cloth.strips) and every number: Piece {
+    every name: Text {
+      (@of_piece.get(number) == name) == is_name_of(name, grid, cloth, number)
+    }
+  }
 }
 
 // A name, with the # of its note and the position of its line in the list of strips.
 data Given { name: Text, note: Spot, strip: Size }
 
 pub fn find_all(grid: Grid, cloth: Cloth) -> Names {
+  proved require are_by_row(cloth.strips)
+
+  claim if succeeds { result.are_typed(grid, cloth) }
+  claim if fails {
+    not all_have_lines(grid, cloth.strips) or any number: Piece {
+      any a: Text {
+        any b: Text {
+          a != b and is_name_of(a, grid, cloth, number) and is_name_of(b, grid, cloth, number)
+        }
+      }
+    }
+  }
+
   var of_piece = Map<Piece, Text>()
-  for given in match_to_lines(grid, cloth.strips) {
+  matched = match_to_lines(grid, cloth.strips)
+  for done, given in matched {
+    invariant every earlier in matched[..done] {
+      of_piece.get(cloth.pieces.of_strip[earlier.strip]) == earlier.name
+    }
+
+    invariant every number, name in of_piece { is_name_of(name, grid, cloth, number) }
+
     known = of_piece.get_or_insert(cloth.pieces.of_strip[given.strip], given.name)
     if known != given.name {
       fail Mistake { spot: given.note, problem: :second_name(known) }
@@ -34,13 +111,45 @@ pub fn find_all(grid: Grid, cloth: Cloth) -> Names {
 }
 
 fn match_to_lines(grid: Grid, strips: [Strip]) -> List<Given> {
+  proved require are_by_row(strips)
+
+  claim succeeds == all_have_lines(grid, strips)
+  claim if succeeds {
+    every given in result { is_given_to(given.name, grid, strips, given.strip) }
+  }
+
+  claim if succeeds {
+    every line: Int {
+      every name: Text {
+        if is_given_to(name, grid, strips, line) {
+          any given in result { given.strip == line and given.name == name }
+        }
+      }
+    }
+  }
+
   var matched = List<Given>()
   for index, row in grid.rows {
     note = Spot { row: index + 1, column: row.drawn.size + 1 }
     for place, name in places_in(row) {
+      invariant every number: Int {
+        every at: Int {
+          every typed: Text {
+            is_done = number <= index or (number == index + 1 and at < place)
+            if is_done and is_typed(typed, grid, number, at) {
+              any given in matched {
+                given.name == typed and is_line_at(strips, given.strip, number, at)
+              }
+            }
+          }
+        }
+      }
+
       if name.is_empty() { continue }
+      prove is_typed(name, grid, note.row, place)
       strip = line_at(strips, note.row, place)
         else fail Mistake { spot: note, problem: :name_without_line(name) }
+
       matched.push(Given { name, note, strip })
     }
   }
@@ -50,6 +159,10 @@ fn match_to_lines(grid: Grid, strips: [Strip]) -> List<Given> {
 
 // Finds the line of the row that has that many others to its left.
 fn line_at(strips: [Strip], row: Int, place: Size) -> Size? {
+  proved require are_by_row(strips)
+
+  claim every index: Int { (result == index) == is_line_at(strips, index, row, place) }
+
   index = strips.partition_point(strip => strip.row < row) + place
   if strips.get(index)?.row == row { index } else { none }
 }

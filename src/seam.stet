@@ -5,7 +5,7 @@ import ./fold
 import ./grid { Grid, Spot }
 import ./names { Names }
 import ./part { Parts }
-import ./piece
+import ./piece { Piece }
 import ./pockets
 import ./stitch { Stitch }
 import ./strip
@@ -29,6 +29,7 @@ pub type Seam {
   claim edge.are_judged(@edges, @cloth.strips, @cloth.folds, @stitches)
   claim edge.are_timed(@edges, @cloth.strips, @cloth.folds, @stitches)
   claim @parts.follow_chains(@cloth, @stitches) and @parts.are_timed(@cloth, @stitches)
+  claim @names.are_typed(@grid, @cloth)
 
 pub data NoCloth {}
 
@@ -125,5 +126,17 @@ pub proof fn no_way_leads_to_an_enclosed_edge(seam: Seam, walls: Walls, edge: Ed
     if pockets.is_pocket(walls, pocket) and pocket.has(route[0]) { edge.verdict == :exposed }
   } by {
     pockets.no_route_escapes(walls, pocket, route)
+  }
+}
+
+// A drawing with no #: note has all its pieces called by their letters.
+pub proof fn has_only_letters_unless_named(seam: Seam, number: Piece) {
+  require every row in seam.grid.rows { not row.note.starts_with("#:") }
+
+  claim seam.names.in_full(number) == piece.letter(number)
+  claim seam.names.in_short(number) == piece.letter(number)
+
+  if seam.names.of_piece.get(number) is some(name) {
+    prove names.is_name_of(name, seam.grid, seam.cloth, number)
   }
 }
