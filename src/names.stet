@@ -9,7 +9,9 @@ import ./strip { Strip }
 pub type Names {
   pub readonly of_piece: Map<Piece, Text>,
   unclear: Set<Text>,  // the names that could be taken for more than one piece
+  pub readonly count: Size,
 }
+  claim are_told_apart(@of_piece, @unclear, @count)
 
 // Lists the places of the row's note, from the left. An empty one names nothing.
 fn places_in(row: Row) -> List<Text> {
@@ -68,7 +70,7 @@ pub spec fn is_name_of(name: Text, grid: Grid, cloth: Cloth, number: Piece) -> B
 
 // Whether no name is left over, and each piece has just the name that's typed for any of its lines.
 pub spec fn Names.are_typed(self, grid: Grid, cloth: Cloth) -> Bool {
-  all_have_lines(grid, cloth.strips) and every number: Piece {
+  @count == cloth.pieces.count and all_have_lines(grid, cloth.strips) and every number: Piece {
     every name: Text {
       (@of_piece.get(number) == name) == is_name_of(name, grid, cloth, number)
     }
@@ -107,7 +109,8 @@ pub fn find_all(grid: Grid, cloth: Cloth) -> Names {
     }
   }
 
-  Names { unclear: find_unclear(of_piece, cloth.pieces.count), of_piece }
+  count = cloth.pieces.count
+  Names { unclear: find_unclear(of_piece, count), of_piece, count }
 }
 
 fn match_to_lines(grid: Grid, strips: [Strip]) -> List<Given> {
@@ -167,13 +170,50 @@ fn line_at(strips: [Strip], row: Int, place: Size) -> Size? {
   if strips.get(index)?.row == row { index } else { none }
 }
 
+spec fn full_spelling(of_piece: Map<Piece, Text>, number: Piece) -> [u8] {
+  name = of_piece.get(number) else return piece.spelling(number)
+  piece.spelling(number) + " (".bytes + name.bytes + ")".bytes
+}
+
+spec fn could_mean(word: Text, of_piece: Map<Piece, Text>, number: Piece) -> Bool {
+  word.bytes == piece.spelling(number)
+    or of_piece.get(number) == word
+    or word.bytes == full_spelling(of_piece, number)
+}
+
+// Whether a name is left to stand alone only if it can't mean another piece.
+spec fn are_told_apart(of_piece: Map<Piece, Text>, unclear: Set<Text>, count: Size) -> Bool {
+  every number, name in of_piece {
+    every other in 0..count {
+      if number < count and other != number and could_mean(name, of_piece, other) {
+        unclear.has(name)
+      }
+    }
+  }
+}
+
 fn find_unclear(of_piece: Map<Piece, Text>, count: Size) -> Set<Text> {
+  claim are_told_apart(of_piece, result, count)
+
   var unclear = Set<Text>(), owners = Map<Text, Piece>()
   if of_piece.is_empty() { return unclear }
   for number, name in of_piece { owners[name] = number }
+  prove every name, owner in owners { of_piece.get(owner) == name }
+  prove every _, name in of_piece { owners.has(name) }
 
   for number in 0..count {
-    for word in words_for(of_piece, number) {
+    words = words_for(of_piece, number)
+    for done, word in words {
+      invariant every name, owner in owners {
+        every other in 0..number {
+          if other != owner and could_mean(name, of_piece, other) { unclear.has(name) }
+        }
+      }
+
+      invariant every name, owner in owners {
+        if number != owner and words[..done].has(name) { unclear.has(name) }
+      }
+
       if owners.get(word) is some(owner) and owner != number { unclear.add(word) }
     }
   }
@@ -183,6 +223,8 @@ fn find_unclear(of_piece: Map<Piece, Text>, count: Size) -> Set<Text> {
 
 // All that a reader could take to mean the piece.
 fn words_for(of_piece: Map<Piece, Text>, number: Piece) -> List<Text> {
+  claim every word: Text { result.has(word) == could_mean(word, of_piece, number) }
+
   name = of_piece.get(number) else return [piece.letter(number)]
   [piece.letter(number), name, with_letter(number, name)]
 }
@@ -191,6 +233,8 @@ fn with_letter(number: Piece, name: Str) -> Text { "{piece.letter(number)} ({nam
 
 // Gives the piece's letter and then any name, as in "A (skirt)".
 pub fn Names.in_full(self, number: Piece) -> Text {
+  claim result.bytes == full_spelling(@of_piece, number)
+
   name = @of_piece.get(number) else return piece.letter(number)
   with_letter(number, name)
 }
@@ -202,4 +246,17 @@ pub fn Names.in_short(self, number: Piece) -> Text {
   } else {
     @in_full(number)
   }
+}
+
+// The harm to avoid: a trainee takes what's said of one piece to be about another.
+pub proof fn no_two_are_called_the_same(names: Names, a: Piece, b: Piece) {
+  require a < names.count, b < names.count, a != b
+
+  claim names.in_short(a) != names.in_short(b)
+
+  (x, y) = (piece.spelling(a), piece.spelling(b))
+  (long_x, long_y) = (full_spelling(names.of_piece, a), full_spelling(names.of_piece, b))
+  prove long_x[..x.size] == x and (long_x.size == x.size or long_x[x.size] == ' ')
+  prove long_y[..y.size] == y and (long_y.size == y.size or long_y[y.size] == ' ')
+  prove long_x != long_y
 }
