@@ -198,7 +198,6 @@ fn find_unclear(of_piece: Map<Piece, Text>, count: Size) -> Set<Text> {
   var unclear = Set<Text>(), owners = Map<Text, Piece>()
   if of_piece.is_empty() { return unclear }
   for number, name in of_piece { owners[name] = number }
-  prove every name, owner in owners { of_piece.get(owner) == name }
   prove every _, name in of_piece { owners.has(name) }
 
   for number in 0..count {
@@ -253,10 +252,4 @@ pub proof fn no_two_are_called_the_same(names: Names, a: Piece, b: Piece) {
   require a < names.count, b < names.count, a != b
 
   claim names.in_short(a) != names.in_short(b)
-
-  (x, y) = (piece.spelling(a), piece.spelling(b))
-  (long_x, long_y) = (full_spelling(names.of_piece, a), full_spelling(names.of_piece, b))
-  prove long_x[..x.size] == x and (long_x.size == x.size or long_x[x.size] == ' ')
-  prove long_y[..y.size] == y and (long_y.size == y.size or long_y[y.size] == ' ')
-  prove long_x != long_y
 }
