@@ -118,14 +118,18 @@ The proofs start from the drawing's text, and stop at the findings and the marks
 - The stitch that's said to enclose an edge is the first after whose sewing it's shut in. An edge is said to be inside a tube exactly when cloth alone shuts it in.
 - An edge is found to be just missed exactly when a `|` stitch goes by in the next column beyond it, and that's the stitch that's named.
 - In the marked copy, each exposed edge gets `x`, each enclosed one `o` and each passage `+`, or `}` at a `)` and `{` at a `(`. Every other character of the drawing is left as it was typed.
+- A piece has a name exactly when that name is in the place that goes with one of its lines, counting from the left of the row. Names are refused only if one has no line or a piece gets two different ones, and then they always are. Parting a `#:` note into its places is only tested.
+- No two pieces are called the same. If there's no `#:` note, each is called by its letter.
 
 That no line runs through the middle of another, that no two folds overlap, and that a line ends at each tip of a fold, are checked on every run.
 
 The rest is only tested:
 - Which drawings are accepted, and which mistake and place are shown for the others. That includes refusing a row that ends in an odd way, a line that touches the back or the middle of a fold, and a `=` that touches a line.
 - What each character stands for, the value of a number and which stitch it belongs to, and whether a fold's brackets are level with its lines or between them.
+- How a `#:` note is parted and its names are tidied, that a name stands without its letter whenever it can, and that each sentence names the right piece.
+- That a drawing gets the same layers, edges and marks with names as without. What's proved of them above holds either way.
 - The pieces' letters, how many folds a piece is said to have and whether it's called a tube, how many times a stitch is said to catch each piece, the listing and counting of the parts, when `Holding together` and the Key's line on braces are shown, the row numbers, letters and notes around the marked copy, all the wording, and the exit codes.
 
-For thousands of random seams, some with tubes, some with many folds and sideways stitches, and some 40 rows deep, the whole report has to match that of a separate, slow model. A second reader of the notation judges seams with slips in them, each single slip in the examples, random scribbles, and every drawing of two characters by three or three by two, with 1 as its only digit. A sound one has to get the model's report, and a broken one has to be refused for a mistake that it really has, in the right place.
+For thousands of random seams, some with tubes, some with many folds and sideways stitches, some with names, and some 40 rows deep, the whole report has to match that of a separate, slow model. A second reader of the notation judges seams with slips in them, each single slip in the examples, random scribbles, and every drawing of two characters by three or three by two, with 1 as its only digit. A sound one has to get the model's report, and a broken one has to be refused for a mistake that it really has, in the right place.
 
-Time and memory grow in step with the drawing: one of a million characters takes under half a second and about 100 MB if its lines are long, and up to about 4 seconds and 600 MB if it's all single dashes.
+Time and memory grow in step with the drawing: one of a million characters takes under half a second and about 100 MB if its lines are long, and up to about 4 seconds and 600 MB if it's all single dashes. The exception is a very long name, since it's printed at every mention of its piece: one of 50,000 characters, on a piece with 5,000 stitches, makes a report of 500 MB and takes about 1 GB.
