@@ -105,7 +105,7 @@ The exit code is 0 for a report, whatever it finds. It's 1 for a mistake in the 
 
 ## What's proved and what's tested
 The proofs start from the drawing's text, and stop at the findings and the marks, before they're put into words. For any drawing that's accepted, it's proved that:
-- No row is dropped or changed, and its note is just what comes from its first `#` on.
+- Every row is read whole, and its note is all that comes from its first `#` on.
 - Every `-` and `+` is on a line of cloth, and no line has a gap. Each line has a `-` or `+` in it, and is found just once. An end is called cut only if it doesn't run on into more cloth, a `~`, or the tip of a fold that opens toward it.
 - Each fold is a whole column of brackets, each stitch is a whole column of `|` and `+` or a whole run of `=` and brackets with a `=` in it, and none is left out. Stitches come in the order of their numbers, and no two have the same one.
 - Two lines are one piece exactly when a chain of folds joins them.
@@ -118,15 +118,19 @@ The proofs start from the drawing's text, and stop at the findings and the marks
 - The stitch that's said to enclose an edge is the first after whose sewing it's shut in. An edge is said to be inside a tube exactly when cloth alone shuts it in.
 - An edge is found to be just missed exactly when a `|` stitch goes by in the next column beyond it, and that's the stitch that's named.
 - In the marked copy, each exposed edge gets `x`, each enclosed one `o` and each passage `+`, or `}` at a `)` and `{` at a `(`. Every other character of the drawing is left as it was typed.
-- A piece has a name exactly when that name is in the place that goes with one of its lines, counting from the left of the row. Names are refused only if one has no line or a piece gets two different ones, and then they always are. Parting a `#:` note into its places is only tested.
-- No two pieces are called the same. If there's no `#:` note, each is called by its letter.
+- The names that were read from a `#:` note go to the lines on its row, from left to right, and so to their pieces. No piece gets a name in any other way.
+- No two pieces are called by exactly the same characters. Two names can still look alike, as when one has an invisible character in it.
+- If there's no `#:` note, each piece is called by its letter.
+
+It's also proved that the names that were read are refused exactly when one has no line, or a piece gets two different ones.
 
 That no line runs through the middle of another, that no two folds overlap, and that a line ends at each tip of a fold, are checked on every run.
 
 The rest is only tested:
 - Which drawings are accepted, and which mistake and place are shown for the others. That includes refusing a row that ends in an odd way, a line that touches the back or the middle of a fold, and a `=` that touches a line.
-- What each character stands for, the value of a number and which stitch it belongs to, and whether a fold's brackets are level with its lines or between them.
-- How a `#:` note is parted and its names are tidied, that a name stands without its letter whenever it can, and that each sentence names the right piece.
+- What each character stands for, the value of a number and which stitch it belongs to, and whether a fold joins the lines that are level with its brackets or those just above and below them.
+- Reading the names from a `#:` note: finding them all, parting them at commas, and dropping the spaces round them.
+- That each sentence names the right piece, and uses its name without its letter unless that could mean another piece.
 - That a drawing gets the same layers, edges and marks with names as without. What's proved of them above holds either way.
 - The pieces' letters, how many folds a piece is said to have and whether it's called a tube, how many times a stitch is said to catch each piece, the listing and counting of the parts, when `Holding together` and the Key's line on braces are shown, the row numbers, letters and notes around the marked copy, all the wording, and the exit codes.
 
