@@ -20,3 +20,30 @@ Each of these follows a rule or a limit in NOTES.md or README.md, but could trou
 4. **A direction mark in a name is printed as `�`** at every mention, as with U+200F before an Arabic name. It's treated as a control character, as in any note.
 5. **The two open questions in NOTES.md still need an answer.** Two pieces named `sleeve` are called `A (sleeve)` and `B (sleeve)` throughout, where the ticket asks for the name in place of the letter. A folded piece with `#: front` on one row and `#: facing` on the other is refused.
 6. **A name has no limit on its length.** One of 50,000 characters, on a piece with 5,000 stitches, gave a report of 500 MB and took about 1 GB, as README.md says.
+
+## 2027-01-07, at b7bc2c7
+**No bug found.** The code is the same as in the review above, so I looked where that one didn't.
+
+What I tried, on the built program:
+- About 120,000 drawings, made by editing the examples and a few small drawings at random, again and again, and by flipping and mirroring them. A separate script, which follows README.md and NOTES.md, worked out each whole report, with its wording, letters, near misses, names and marked copy. All 60,000 reports matched byte for byte, and 13,000 of them had an enclosed edge. The other 59,000 drawings were refused by both. I didn't compare which mistake was shown.
+- Every Unicode character but line breaks, `#` and the two commas, at the start, middle and end of a name. Only spaces, controls, direction marks and 128 private-use codes (U+10FE80 to U+10FEFF) were changed.
+- Some twenty-five drawings typed by hand, such as a box pleat, many of them with a slip that an instructor might make.
+- A file reached through a link, a chain of links, a linked folder and a named pipe, and links that dangle or loop. File names in Amharic, in Latin-1 and with a leading dash.
+- A drawing typed at a terminal, one that arrives in two halves, and non-blocking pipes whose reader waits 40 seconds.
+- Sixteen shapes of about a million characters, such as 200,000 near misses and a number with 999,990 zeros. None took over 1.7 seconds or 530 MB.
+
+### For the owner to decide
+The six points above still stand. These also follow a written rule, but could trouble a user.
+1. **A missing space can turn a bound edge into another seam, with no warning.** On the left, A is a binding that encloses the edges of two plies. On the right the plies touch the brackets, so they're read as one folded piece, and the binding as two flat ones. That's the settled rule for a fold that's level with two lines. With brackets on all four rows, such a slip is refused.
+   ```
+        1                1
+     ---|----         ---|----
+   ~----|--- )      ~----|----)
+   ~----|--- )      ~----|----)
+     ---|----         ---|----
+   ```
+2. **A comma or `#` that's meant as part of a name changes it, with no warning.** On the row `~------)=(------~`, `#: front, left` names the second piece `left`. And `#: panel #1` and `#: panel #2` name two pieces `panel`.
+3. **A piece named `loose` looks loose when it isn't.** `Pieces` gives it as `A (loose)`, which is how the marked copy labels a piece that no stitch catches.
+4. **Two seams in one file are read as one.** If each has a stitch 1, the file is refused. If the numbers run on, two sound seams get `The stitches leave 2 separate parts.`
+5. **Ethiopic numerals can't number a stitch.** `፩` is refused, with advice to use "digits" that doesn't say 0 to 9.
+6. **README.md's "under half a second" for long lines holds only with few stitches.** 1,000 lines of 1,000 columns, with 249 stitches through them all, took 1.2 seconds and 176 MB.
