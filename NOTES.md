@@ -1,8 +1,7 @@
 # Notes
 
 ## Open questions
-1. May two pieces have the same name, or one be named with another's letter? The ticket on names doesn't say. The name alone could then be taken for the wrong piece, against rules 1, 5, 6 and 8. For now it's accepted, and such a piece is given with its letter in every section, as in `B (lining)`.
-2. May one piece have two different names, as a front with a cut-on facing might? To pick one would be a guess, against rule 7, and would leave a note in the marked copy that the description contradicts, against rule 6. For now it's a mistake.
+None.
 
 ## Rules that must always hold
 1. A folded piece is still one piece, and cloth that no fold joins is never taken for one piece.
