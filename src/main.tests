@@ -731,6 +731,135 @@ test "the whole report on a note with empty places" with scenarios {
   })
 }
 
+test "the whole report on names that look the same" with scenarios {
+  input = """
+           1
+    ~------|---   #: dublé
+    ~------|---   #: duble\u{301}
+    ~------|---   #: Dublé
+
+    """
+  stdout = """
+    Marked copy
+      1         1
+      2  ~------+--x   A  #: dublé
+      3  ~------+--x   B  #: duble\u{301}
+      4  ~------+--x   C  #: Dublé
+
+    Key
+      + needle through cloth   x exposed edge   o enclosed edge
+      The letters name the lines of cloth on their row, from left to right.
+
+    Pieces
+      A (dublé) lies flat on row 2.
+      B (duble\u{301}) lies flat on row 3.
+      C (Dublé) lies flat on row 4.
+
+    Stitch 1
+      Passes through 3 layers:
+        A (dublé) on row 2
+        B (duble\u{301}) on row 3
+        Dublé on row 4
+      Catches A (dublé) once, B (duble\u{301}) once and Dublé once, and holds them together.
+
+    Cut edges
+      The edge of A (dublé) at row 2, column 11 is exposed.
+      The edge of B (duble\u{301}) at row 3, column 11 is exposed.
+      The edge of Dublé at row 4, column 11 is exposed.
+
+    Loose pieces
+      None. Every piece is caught by a stitch.
+
+    Holding together
+      A (dublé), B (duble\u{301}) and Dublé hold together, once stitch 1 is sewn.
+
+    """
+  with_tool(() => {
+    expect run_command("", input: input) == CommandResult { stdout }
+  })
+}
+
+test "the whole report on a name that's repeated with other spaces" with scenarios {
+  input = """
+           1
+    ~------|---)   #: seam tape
+        ---|---)   #: seam\u{a0} tape\u{200b}
+
+    """
+  stdout = """
+    Marked copy
+      1         1
+      2  ~------+---)   A  #: seam tape
+      3      x--+---)   A  #: seam\u{a0} tape\u{200b}
+
+    Key
+      + needle through cloth   x exposed edge   o enclosed edge
+      The letters name the lines of cloth on their row, from left to right.
+
+    Pieces
+      A (seam tape) has 1 fold, and lies on rows 2 and 3.
+
+    Stitch 1
+      Passes through 2 layers:
+        seam tape on row 2
+        seam tape on row 3
+      Catches seam tape twice, and no other piece.
+
+    Cut edges
+      The edge of seam tape at row 3, column 5 is exposed.
+
+    Loose pieces
+      None. Every piece is caught by a stitch.
+
+    """
+  with_tool(() => {
+    expect run_command("", input: input) == CommandResult { stdout }
+  })
+}
+
+test "the whole report on names with zero-width spaces" with scenarios {
+  input = """
+           1      #: \u{200b}
+    ~------|---   #: \u{200b}
+    ~------|---   #: A\u{200b}
+
+    """
+  stdout = """
+    Marked copy
+      1         1      #: \u{200b}
+      2  ~------+--x   A  #: \u{200b}
+      3  ~------+--x   B  #: A\u{200b}
+
+    Key
+      + needle through cloth   x exposed edge   o enclosed edge
+      The letters name the lines of cloth on their row, from left to right.
+
+    Pieces
+      A lies flat on row 2.
+      B (A\u{200b}) lies flat on row 3.
+
+    Stitch 1
+      Passes through 2 layers:
+        A on row 2
+        B (A\u{200b}) on row 3
+      Catches A once and B (A\u{200b}) once, and holds them together.
+
+    Cut edges
+      The edge of A at row 2, column 11 is exposed.
+      The edge of B (A\u{200b}) at row 3, column 11 is exposed.
+
+    Loose pieces
+      None. Every piece is caught by a stitch.
+
+    Holding together
+      A and B (A\u{200b}) hold together, once stitch 1 is sewn.
+
+    """
+  with_tool(() => {
+    expect run_command("", input: input) == CommandResult { stdout }
+  })
+}
+
 test "a = in a line of cloth is pointed out" with scenarios {
   with_tool(() => {
     run = run_command("", input: "    1\n~---=---~\n")
