@@ -1,6 +1,7 @@
 // A slow model that writes the whole report on a sketch. It knows what was drawn, so it never has
 // to read the text. To judge the edges, it paints the sketch at twice its size and pours water on.
 import random
+import unicode
 import ./report
 import ./seam { Seam }
 import ./sketch { Cell, Drawn, Sewn, Sketch }
@@ -30,6 +31,12 @@ fn wet_points(sketch: Sketch, last_stitch: Int) -> Set<Cell> {
   wet
 }
 
+// Follows the rule for comparing names, a step at a time.
+pub fn as_compared(name: Str) -> Text {
+  visible = unicode.split_where(name, unicode.is_default_ignorable).join("")
+  unicode.nfc(unicode.words(visible).join(" "))
+}
+
 // `title` is how Pieces gives it, and `called` is how the later sections do.
 data Lettered { letter: Text, title: Text, called: Text, drawn: Drawn }
 
@@ -45,9 +52,11 @@ fn lettered_pieces(sketch: Sketch) -> List<Lettered> {
 
   for i, drawn in in_order {
     name = drawn.name else continue
-    meant = pieces.filter(
-      other => other.drawn.name == name or other.letter == name or other.title == name
-    )
+    meant = pieces.filter(other => {
+      ways: List<Text> = [other.drawn.name else "", other.letter, other.title]
+      ways.any(way => as_compared(way) == as_compared(name))
+    })
+
     if meant.size == 1 { pieces[i].called = name }
   }
 
@@ -344,23 +353,40 @@ test "plenty of their sideways stitches join pieces and enclose edges" {
     == []
 }
 
+// Each row has ways to type one name.
+const spellings: List<List<Text>> = [
+  ["skirt", "skirt", "skirt\u{200b}", "\u{2060} sk\u{ad}irt"],
+  ["bias strip", "bias\u{a0}strip", "bias \u{200b}\u{3000}strip"],
+  ["dublé", "duble\u{301}", "duble\u{200d}\u{301}"],
+  ["Dublé"],
+  ["ፊት"],
+  ["ጀርባ"],
+  ["-|- 1"],
+  ["A", "\u{feff}A"],
+  ["B", "B", "B\u{fe0f}"],
+  ["A (skirt)", "A  (skirt\u{200c})"],
+  ["A ( skirt)"],
+]
+
+const empty_places: List<Text> = ["", "", "\u{200b}", "\u{3164}\u{a0}\u{200b}"]
+
 // Names most of the pieces, each on some of its lines. Some names are shared, and some are letters.
 pub fn with_names(sketch: Sketch, seed: Int) -> Sketch {
-  choices: List<Text> = ["skirt", "bias strip", "ፊት", "ጀርባ", "-|- 1", "A", "B", "A (skirt)"]
   var rng = random.new(seed), named = copy sketch, places = List<(Cell, Text)>()
   for edit piece in named.pieces {
-    name = choices[rng.below(choices.size)]
+    ways = spellings[rng.below(spellings.size)]
     for start in line_starts(piece) {
       is_named_here = rng.chance(0.6)
-      if is_named_here { piece.name = name }
-      places.push((start, if is_named_here { copy name } else { "" }))
+      typed = one_of(edit rng, if is_named_here { ways } else { empty_places })
+      if is_named_here and piece.name is none { piece.name = typed }
+      places.push((start, typed))
     }
   }
 
   places.sort()
   for row in 0..sketch.height {
     var typed = places.filter(place => place.0.0 == row).map(place => copy place.1)
-    if rng.chance(0.3) { typed.push("") }
+    if rng.chance(0.3) { typed.push(one_of(edit rng, empty_places)) }
     while typed.last() == "" and rng.chance(0.6) { _ = typed.pop() }
     if typed.is_empty() { continue }
     comma = [",", ", ", "፣", " ፣  "][rng.below(4)]
@@ -374,6 +400,8 @@ pub fn with_names(sketch: Sketch, seed: Int) -> Sketch {
   named
 }
 
+fn one_of(edit rng: random.Rng, choices: [Text]) -> Text { choices[rng.below(choices.size)] }
+
 test "any sketch with names is described by them" (seed: Int, naming_seed: Int) {
   sketch = each(Sketch.of(seed), Sketch.with_many_folds(seed))
   _ = compare_with_model(with_names(sketch, naming_seed))
@@ -385,7 +413,13 @@ test "plenty of those names stand alone, and plenty need their letters" {
     .filled_by(500, seed => compare_with_model(with_names(Sketch.with_many_folds(seed), seed)))
     .join("")
   findings = [
-    "edge of ፊት at", "(ፊት) at row", "edge of A (B) at", "ጀርባ at its fold", "catches skirt.",
+    "edge of ፊት at",
+    "(ፊት) at row",
+    "edge of A (B) at",
+    "ጀርባ at its fold",
+    "catches skirt.",
+    "(duble\u{301}) at row",
+    "edge of duble\u{301} at",
   ]
   expect findings.filter(finding => all_said.count(finding) <= 20) == []
 }

@@ -2,6 +2,7 @@
 import unicode
 import ./cloth { Cloth }
 import ./grid { Grid, Row, Spot }
+import ./look { look_of }
 import ./mistake { Mistake }
 import ./piece { Piece }
 import ./strip { Strip }
@@ -251,5 +252,5 @@ pub fn Names.in_short(self, number: Piece) -> Text {
 pub proof fn no_two_are_called_the_same(names: Names, a: Piece, b: Piece) {
   require a < names.count, b < names.count, a != b
 
-  claim names.in_short(a) != names.in_short(b)
+  claim look_of(names.in_short(a)) != look_of(names.in_short(b))
 }

@@ -1,8 +1,9 @@
 // A second reader of the notation, written from README.md and NOTES.md. It finds a drawing's
 // mistakes, or else walks along each piece and gives back the sketch that was typed.
+import unicode
 import ./grid { Spot }
 import ./mistake { Mistake, Problem }
-import ./model { line_starts }
+import ./model { as_compared, line_starts }
 import ./sketch { Cell, Drawn, Sewn, Sketch }
 
 pub type Reading = sound(Sketch) | broken(List<Mistake>) | no_cloth
@@ -252,7 +253,7 @@ fn places_on(line: Str) -> List<Text> {
     }
   }
 
-  places.map(place => copy place.trim())
+  places.map(place => copy unicode.trim(place))
 }
 
 fn Paper.read_names(edit self, text: Str, edit pieces: List<Drawn>) {
@@ -265,7 +266,7 @@ fn Paper.read_names(edit self, text: Str, edit pieces: List<Drawn>) {
     note = (row, @rows[row].size)
     on_row = lines.filter(line => line.0.0 == row).sorted()
     for place, name in places_on(typed) {
-      if name == "" { continue }
+      if as_compared(name) == "" { continue }
       if place >= on_row.size {
         @flag(note, :name_without_line(name))
         continue
@@ -274,7 +275,7 @@ fn Paper.read_names(edit self, text: Str, edit pieces: List<Drawn>) {
       edit piece = pieces[on_row[place].1]
       match piece.name {
         none => piece.name = name
-        some(first) => if first != name { clashes.push((note, first)) }
+        some(first) => if as_compared(first) != as_compared(name) { clashes.push((note, first)) }
       }
     }
   }
