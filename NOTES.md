@@ -16,6 +16,7 @@ None.
 10. All that I'm told about enclosed edges, loose pieces and the marked copy is as true with sideways stitches as without.
 11. A drawing with no `#:` note gets the report that it got before pieces had names, with each piece called by its letter.
 12. Names never change which layers a stitch catches, or which edges show.
+13. No two pieces are called the same, by the way that names are compared.
 
 ## Other rules
 - Pieces are lettered A to Z, then AA and so on, in the order that a reader meets them. Rows and columns count from 1, and include rows that are blank or hold notes.
@@ -43,10 +44,11 @@ None.
 - A drawing with two or more pieces ends with the section `Holding together`. A stitch of either kind joins all the pieces that it catches, and being shut in joins nothing. A part is a set of pieces that are joined, directly or through others, or else one piece alone.
 - That section counts the parts if there's more than one, and then gives each a line, in the order of their first pieces. The line names the part's pieces in the order of their lettering, and the first stitch after whose sewing they're all joined.
 - A note gives names only if its first two characters are `#:`. So `# : back` and `# hem #: back` are ordinary notes.
-- A name's tabs and control characters are treated as a note's are. After that, spaces of any kind are dropped from round it, no-break spaces too. Names are the same only if they then match character for character.
-- An empty place is never a mistake, even where there's no line for it.
+- A name's tabs and control characters are treated as a note's are. After that, spaces of any kind are dropped from round it, no-break spaces too. It's printed as it then stands.
+- Wherever a name is compared, Unicode's default ignorable characters are left out, then the spaces round it. Any run of spaces, of any kind, counts as one, and the rest is put in NFC. Nothing else makes names the same.
+- A place with only invisible characters and spaces is empty. An empty place is never a mistake, even where there's no line for it.
 - A name with no line is shown at its note's first `#`. That's looked for after every mistake in the drawing itself, and after a lack of cloth.
-- A piece's name may be repeated on any of its lines. A different name is refused, at the first `#` of the note that gives it. That's looked for last of all.
+- A piece's name may be repeated on any of its lines, and the first in reading order is the one that's printed. A different name is refused, at the first `#` of the note that gives it. That's looked for last of all.
 - `Pieces` gives a named piece as `A (skirt)`. Later sections give just its name, unless that's also another piece's name or letter, or the way that `Pieces` gives another. Then they give it as `Pieces` does. Names never change the order of anything.
 - Only the first mistake that's found is shown.
 - In the marked copy, a `)` that a sideways stitch passes through becomes `}`, a `(` becomes `{`, and the `=` stay. The Key explains those marks only when one is made.

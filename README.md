@@ -100,6 +100,7 @@ The marked copy keeps its letters, and `Pieces` gives both, as in `A (front)`. F
 - One name is enough for a folded piece, on any of its rows. You may repeat it, but a different name for the same piece is a mistake.
 - You may give fewer names than lines, or leave a place empty, as in `#: , back`. A name with no line to go with it is a mistake.
 - If a name is also another piece's name or letter, the report keeps the letter with it, as in `B (lining)`, so that the two can be told apart.
+- Names that differ only in invisible characters, in the kind or number of spaces between their words, or in how an accented letter was typed are the same name. Nothing else makes them the same: `Tape` isn't `tape`, and letters of different scripts differ, however alike they look.
 
 The exit code is 0 for a report, whatever it finds. It's 1 for a mistake in the drawing, which is pointed out by row and column, 2 for a wrong option or input that can't be read, and 3 if the report couldn't be written. If whatever reads the report stops early, as `| head` does, it's 141.
 
@@ -118,11 +119,11 @@ The proofs start from the drawing's text, and stop at the findings and the marks
 - The stitch that's said to enclose an edge is the first after whose sewing it's shut in. An edge is said to be inside a tube exactly when cloth alone shuts it in.
 - An edge is found to be just missed exactly when a `|` stitch goes by in the next column beyond it, and that's the stitch that's named.
 - In the marked copy, each exposed edge gets `x`, each enclosed one `o` and each passage `+`, or `}` at a `)` and `{` at a `(`. Every other character of the drawing is left as it was typed.
-- The names that were read from a `#:` note go to the lines on its row, from left to right, and so to their pieces. No piece gets a name in any other way.
-- No two pieces are called by exactly the same characters. Two names can still look alike, as when one has an invisible character in it.
+- The names that were read from a `#:` note go to the lines on its row, from left to right, and so to their pieces. A piece has the first name that's given for it, and no piece gets a name in any other way.
+- No two pieces are called the same, by the program's comparison of names.
 - If there's no `#:` note, each piece is called by its letter.
 
-It's also proved that the names that were read are refused exactly when one has no line, or a piece gets two different ones.
+It's also proved that the names that were read are refused exactly when one has no line, or a piece gets two that differ by that comparison.
 
 That no line runs through the middle of another, that no two folds overlap, and that a line ends at each tip of a fold, are checked on every run.
 
@@ -130,6 +131,7 @@ The rest is only tested:
 - Which drawings are accepted, and which mistake and place are shown for the others. That includes refusing a row that ends in an odd way, a line that touches the back or the middle of a fold, and a `=` that touches a line.
 - What each character stands for, the value of a number and which stitch it belongs to, and whether a fold joins the lines that are level with its brackets or those just above and below them.
 - Reading the names from a `#:` note: finding them all, parting them at commas, and dropping the spaces round them.
+- The comparison itself: that it leaves out just what's said above, and so which places count as empty.
 - That each sentence names the right piece, and uses its name without its letter unless that could mean another piece.
 - That a drawing gets the same layers, edges and marks with names as without. What's proved of them above holds either way.
 - The pieces' letters, how many folds a piece is said to have and whether it's called a tube, how many times a stitch is said to catch each piece, the listing and counting of the parts, when `Holding together` and the Key's line on braces are shown, the row numbers, letters and notes around the marked copy, all the wording, and the exit codes.

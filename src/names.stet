@@ -2,19 +2,25 @@
 import unicode
 import ./cloth { Cloth }
 import ./grid { Grid, Row, Spot }
-import ./look { look_of }
+import ./look { Look, look_of }
 import ./mistake { Mistake }
 import ./piece { Piece }
 import ./strip { Strip }
 
+// A name is printed as it's typed, and compared by its look.
+pub type Name { pub readonly typed: Text, look: Look }
+  claim @look == look_of(@typed)
+
+fn Name.new(typed: Text) -> Name { Name { typed, look: look_of(typed) } }
+
 pub type Names {
-  pub readonly of_piece: Map<Piece, Text>,
-  unclear: Set<Text>,  // the names that could be taken for more than one piece
+  pub readonly of_piece: Map<Piece, Name>,
+  unclear: Set<Look>,  // the names that could be taken for more than one piece
   pub readonly count: Size,
 }
   claim are_told_apart(@of_piece, @unclear, @count)
 
-// Lists the places of the row's note, from the left. An empty one names nothing.
+// Lists the places of the row's note, from the left. One with nothing to see names nothing.
 fn places_in(row: Row) -> List<Text> {
   claim result.size == 0 or row.note.starts_with("#:")
 
@@ -23,11 +29,11 @@ fn places_in(row: Row) -> List<Text> {
   listed.split(',').map(place => copy unicode.trim(place))
 }
 
-spec fn is_typed(name: Text, grid: Grid, row: Int, place: Int) -> Bool {
+spec fn is_typed(name: Name, grid: Grid, row: Int, place: Int) -> Bool {
   1 <= row <= grid.rows.size
     and grid.rows[row - 1].note.starts_with("#:")
-    and name.size > 0
-    and places_in(grid.rows[row - 1]).get(place) == name
+    and name.look.size > 0
+    and places_in(grid.rows[row - 1]).get(place) == name.typed
 }
 
 // Whether the strip is on that row, with just that many lines to its left.
@@ -44,7 +50,7 @@ spec fn are_by_row(strips: [Strip]) -> Bool {
 }
 
 // Whether the name is typed in the place that goes with the strip.
-spec fn is_given_to(name: Text, grid: Grid, strips: [Strip], index: Int) -> Bool {
+spec fn is_given_to(name: Name, grid: Grid, strips: [Strip], index: Int) -> Bool {
   0 <= index < strips.size and any place: Int {
     is_typed(name, grid, strips[index].row, place)
       and is_line_at(strips, index, strips[index].row, place)
@@ -54,7 +60,7 @@ spec fn is_given_to(name: Text, grid: Grid, strips: [Strip], index: Int) -> Bool
 spec fn all_have_lines(grid: Grid, strips: [Strip]) -> Bool {
   every row: Int {
     every place: Int {
-      every name: Text {
+      every name: Name {
         if is_typed(name, grid, row, place) {
           any index in 0..strips.size { is_line_at(strips, index, row, place) }
         }
@@ -63,23 +69,42 @@ spec fn all_have_lines(grid: Grid, strips: [Strip]) -> Bool {
   }
 }
 
-pub spec fn is_name_of(name: Text, grid: Grid, cloth: Cloth, number: Piece) -> Bool {
+pub spec fn is_name_of(name: Name, grid: Grid, cloth: Cloth, number: Piece) -> Bool {
   any index in 0..cloth.strips.size {
     cloth.pieces.of_strip[index] == number and is_given_to(name, grid, cloth.strips, index)
   }
 }
 
-// Whether no name is left over, and each piece has just the name that's typed for any of its lines.
-pub spec fn Names.are_typed(self, grid: Grid, cloth: Cloth) -> Bool {
-  @count == cloth.pieces.count and all_have_lines(grid, cloth.strips) and every number: Piece {
-    every name: Text {
-      (@of_piece.get(number) == name) == is_name_of(name, grid, cloth, number)
-    }
+// Whether the name is typed for a line of the piece, and none is for any line of it that's earlier.
+spec fn is_first_name_of(name: Name, grid: Grid, cloth: Cloth, number: Piece) -> Bool {
+  any index in 0..cloth.strips.size {
+    cloth.pieces.of_strip[index] == number
+      and is_given_to(name, grid, cloth.strips, index)
+      and every earlier in 0..index {
+        every other: Name {
+          if is_given_to(other, grid, cloth.strips, earlier) {
+            cloth.pieces.of_strip[earlier] != number
+          }
+        }
+      }
   }
 }
 
+// Whether no name is left over, and each piece has the first name that's typed for its lines, which
+// all the others look like.
+pub spec fn Names.are_typed(self, grid: Grid, cloth: Cloth) -> Bool {
+  @count == cloth.pieces.count
+    and all_have_lines(grid, cloth.strips)
+    and (every number, name in @of_piece { is_first_name_of(name, grid, cloth, number) })
+    and every number: Piece {
+      every name: Name {
+        if is_name_of(name, grid, cloth, number) { @of_piece.get(number)?.look == name.look }
+      }
+    }
+}
+
 // A name, with the # of its note and the position of its line in the list of strips.
-data Given { name: Text, note: Spot, strip: Size }
+data Given { name: Name, note: Spot, strip: Size }
 
 pub fn find_all(grid: Grid, cloth: Cloth) -> Names {
   proved require are_by_row(cloth.strips)
@@ -87,26 +112,28 @@ pub fn find_all(grid: Grid, cloth: Cloth) -> Names {
   claim if succeeds { result.are_typed(grid, cloth) }
   claim if fails {
     not all_have_lines(grid, cloth.strips) or any number: Piece {
-      any a: Text {
-        any b: Text {
-          a != b and is_name_of(a, grid, cloth, number) and is_name_of(b, grid, cloth, number)
+      any a: Name {
+        any b: Name {
+          a.look != b.look
+            and is_name_of(a, grid, cloth, number)
+            and is_name_of(b, grid, cloth, number)
         }
       }
     }
   }
 
-  var of_piece = Map<Piece, Text>()
+  var of_piece = Map<Piece, Name>()
   matched = match_to_lines(grid, cloth.strips)
   for done, given in matched {
     invariant every earlier in matched[..done] {
-      of_piece.get(cloth.pieces.of_strip[earlier.strip]) == earlier.name
+      of_piece.get(cloth.pieces.of_strip[earlier.strip])?.look == earlier.name.look
     }
 
-    invariant every number, name in of_piece { is_name_of(name, grid, cloth, number) }
+    invariant every number, name in of_piece { is_first_name_of(name, grid, cloth, number) }
 
     known = of_piece.get_or_insert(cloth.pieces.of_strip[given.strip], given.name)
-    if known != given.name {
-      fail Mistake { spot: given.note, problem: :second_name(known) }
+    if known.look != given.name.look {
+      fail Mistake { spot: given.note, problem: :second_name(known.typed) }
     }
   }
 
@@ -123,8 +150,14 @@ fn match_to_lines(grid: Grid, strips: [Strip]) -> List<Given> {
   }
 
   claim if succeeds {
+    every i in 0..result.size {
+      every j in 0..i { result[j].strip < result[i].strip }
+    }
+  }
+
+  claim if succeeds {
     every line: Int {
-      every name: Text {
+      every name: Name {
         if is_given_to(name, grid, strips, line) {
           any given in result { given.strip == line and given.name == name }
         }
@@ -134,11 +167,21 @@ fn match_to_lines(grid: Grid, strips: [Strip]) -> List<Given> {
 
   var matched = List<Given>()
   for index, row in grid.rows {
+    invariant every given in matched {
+      given.strip < strips.size and strips[given.strip].row <= index
+    }
+
     note = Spot { row: index + 1, column: row.drawn.size + 1 }
-    for place, name in places_in(row) {
+    for place, text in places_in(row) {
+      invariant every given in matched {
+        given.strip < strips.size
+          and (strips[given.strip].row <= index
+            or any at in 0..place { is_line_at(strips, given.strip, index + 1, at) })
+      }
+
       invariant every number: Int {
         every at: Int {
-          every typed: Text {
+          every typed: Name {
             is_done = number <= index or (number == index + 1 and at < place)
             if is_done and is_typed(typed, grid, number, at) {
               any given in matched {
@@ -149,11 +192,13 @@ fn match_to_lines(grid: Grid, strips: [Strip]) -> List<Given> {
         }
       }
 
-      if name.is_empty() { continue }
+      name = Name(text)
+      if name.look.is_empty() { continue }
       prove is_typed(name, grid, note.row, place)
       strip = line_at(strips, note.row, place)
-        else fail Mistake { spot: note, problem: :name_without_line(name) }
+        else fail Mistake { spot: note, problem: :name_without_line(text) }
 
+      prove every given in matched { given.strip < strip }
       matched.push(Given { name, note, strip })
     }
   }
@@ -171,39 +216,39 @@ fn line_at(strips: [Strip], row: Int, place: Size) -> Size? {
   if strips.get(index)?.row == row { index } else { none }
 }
 
-spec fn full_spelling(of_piece: Map<Piece, Text>, number: Piece) -> [u8] {
+spec fn full_spelling(of_piece: Map<Piece, Name>, number: Piece) -> [u8] {
   name = of_piece.get(number) else return piece.spelling(number)
-  piece.spelling(number) + " (".bytes + name.bytes + ")".bytes
+  piece.spelling(number) + " (".bytes + name.typed.bytes + ")".bytes
 }
 
-spec fn could_mean(word: Text, of_piece: Map<Piece, Text>, number: Piece) -> Bool {
-  word.bytes == piece.spelling(number)
-    or of_piece.get(number) == word
-    or word.bytes == full_spelling(of_piece, number)
+spec fn could_mean(look: Look, of_piece: Map<Piece, Name>, number: Piece) -> Bool {
+  look == look_of(piece.letter(number))
+    or (of_piece.get(number) is some(name)
+      and (look == name.look or look == look_of(with_letter(number, name.typed))))
 }
 
 // Whether a name is left to stand alone only if it can't mean another piece.
-spec fn are_told_apart(of_piece: Map<Piece, Text>, unclear: Set<Text>, count: Size) -> Bool {
+spec fn are_told_apart(of_piece: Map<Piece, Name>, unclear: Set<Look>, count: Size) -> Bool {
   every number, name in of_piece {
     every other in 0..count {
-      if number < count and other != number and could_mean(name, of_piece, other) {
-        unclear.has(name)
+      if number < count and other != number and could_mean(name.look, of_piece, other) {
+        unclear.has(name.look)
       }
     }
   }
 }
 
-fn find_unclear(of_piece: Map<Piece, Text>, count: Size) -> Set<Text> {
+fn find_unclear(of_piece: Map<Piece, Name>, count: Size) -> Set<Look> {
   claim are_told_apart(of_piece, result, count)
 
-  var unclear = Set<Text>(), owners = Map<Text, Piece>()
+  var unclear = Set<Look>(), owners = Map<Look, Piece>()
   if of_piece.is_empty() { return unclear }
-  for number, name in of_piece { owners[name] = number }
-  prove every _, name in of_piece { owners.has(name) }
+  for number, name in of_piece { owners[name.look] = number }
+  prove every _, name in of_piece { owners.has(name.look) }
 
   for number in 0..count {
-    words = words_for(of_piece, number)
-    for done, word in words {
+    looks = looks_for(of_piece, number)
+    for done, look in looks {
       invariant every name, owner in owners {
         every other in 0..number {
           if other != owner and could_mean(name, of_piece, other) { unclear.has(name) }
@@ -211,10 +256,10 @@ fn find_unclear(of_piece: Map<Piece, Text>, count: Size) -> Set<Text> {
       }
 
       invariant every name, owner in owners {
-        if number != owner and words[..done].has(name) { unclear.has(name) }
+        if number != owner and looks[..done].has(name) { unclear.has(name) }
       }
 
-      if owners.get(word) is some(owner) and owner != number { unclear.add(word) }
+      if owners.get(look) is some(owner) and owner != number { unclear.add(look) }
     }
   }
 
@@ -222,11 +267,12 @@ fn find_unclear(of_piece: Map<Piece, Text>, count: Size) -> Set<Text> {
 }
 
 // All that a reader could take to mean the piece.
-fn words_for(of_piece: Map<Piece, Text>, number: Piece) -> List<Text> {
-  claim every word: Text { result.has(word) == could_mean(word, of_piece, number) }
+fn looks_for(of_piece: Map<Piece, Name>, number: Piece) -> List<Look> {
+  claim every look: Look { result.has(look) == could_mean(look, of_piece, number) }
 
-  name = of_piece.get(number) else return [piece.letter(number)]
-  [piece.letter(number), name, with_letter(number, name)]
+  letter = look_of(piece.letter(number))
+  name = of_piece.get(number) else return [letter]
+  [letter, name.look, look_of(with_letter(number, name.typed))]
 }
 
 fn with_letter(number: Piece, name: Str) -> Text { "{piece.letter(number)} ({name})" }
@@ -236,13 +282,13 @@ pub fn Names.in_full(self, number: Piece) -> Text {
   claim result.bytes == full_spelling(@of_piece, number)
 
   name = @of_piece.get(number) else return piece.letter(number)
-  with_letter(number, name)
+  with_letter(number, name.typed)
 }
 
 // What the description calls the piece, once it has been introduced.
 pub fn Names.in_short(self, number: Piece) -> Text {
-  if @of_piece.get(number) is some(name) and not @unclear.has(name) {
-    name
+  if @of_piece.get(number) is some(name) and not @unclear.has(name.look) {
+    name.typed
   } else {
     @in_full(number)
   }

@@ -47,6 +47,11 @@ test "one name is enough for a folded piece, on any of its lines, and it may be 
 
 test "an empty place needs no line" { expect pieces_in(["#: , ", "-- #: a,,\t"]) == ["A (a)"] }
 
+test "of the ways that a piece's name is typed, the first is printed" {
+  expect pieces_in(["(-----) #: \u{200b}", "(-- --) #: a\u{a0}b, a b"]) == ["A (a\u{a0}b)"]
+  expect pieces_in(["-) #: \u{200b} e\u{301}", "-) #: é"]) == ["A (\u{200b} e\u{301})"]
+}
+
 fn mistake_in(rows: [Str]) -> (Int, Int, Problem)? {
   _ = seam_of(rows) catch Mistake(mistake) {
     return (mistake.spot.row, mistake.spot.column, mistake.problem)
@@ -86,4 +91,10 @@ test "a piece keeps its letter just where its name could be taken for another pi
   expect short_names(["- - - #: a, a, A (a)"]) == ["A (a)", "B (a)", "C (A (a))"]
   expect short_names(["- - - #: A, D, b"]) == ["A", "D", "b"]
   expect short_names(["-) #: hem", "-) #: hem"]) == ["hem"]
+}
+
+test "that goes by how the name looks, and how Pieces prints the other" {
+  expect short_names(["- - #: \u{200b}B"]) == ["A (\u{200b}B)", "B"]
+  expect short_names(["- - #: é, A  (e\u{301})"]) == ["é", "B (A  (e\u{301}))"]
+  expect short_names(["- - #: \u{200b} a, A ( a)"]) == ["\u{200b} a", "B (A ( a))"]
 }

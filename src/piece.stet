@@ -2,6 +2,7 @@
 import graph
 import ./fold { Fold }
 import ./grid { Spot }
+import ./look { are_capitals }
 import ./strip { Strip }
 
 // Pieces are numbered from 0, in the reading order of their first strips.
@@ -164,7 +165,7 @@ fn number_in_order(first_strips: [Size]) -> List<Piece> {
 }
 
 pub spec fn spelling(piece: Piece) -> [u8] {
-  claim not result.has(' ') and column_number(result) == piece + 1
+  claim are_capitals(result) and column_number(result) == piece + 1
 
   before: [u8] = if piece < 26 { [] } else { spelling(piece / 26 - 1) }
   before + [u8('A' + piece % 26)]

@@ -75,3 +75,16 @@ timeout 30 "$PROGRAM" named > out
 expect_count 100000 'No stitch catches scrap [0-9]*\.'
 expect_count 50000 'No stitch catches [A-Z]* (lining)\.'
 expect_count 1 'The edge of scrap 99999 at row 1, column 299999 is exposed'
+
+# One piece that's named on each of its 40,000 rows, first with 500,000 zero-width spaces. Comparing
+# the names mustn't cost their product.
+awk 'BEGIN {
+  for (row = 0; row < 40000; row++) {
+    left = (row == 0 || row == 39999) ? " -" : int((row - 1) / 2) % 2 ? " (" : "(-"
+    printf "%s--%s #: frill", left, (int(row / 2) % 2 ? "-)" : ")")
+    if (row == 0) for (i = 0; i < 500000; i++) printf "\342\200\213"
+    print ""
+  }
+}' > pasted
+timeout 30 "$PROGRAM" pasted > out
+expect_count 1 'has 39,999 folds'
