@@ -860,6 +860,93 @@ test "the whole report on names with zero-width spaces" with scenarios {
   })
 }
 
+test "the whole report on names that are typed with Amharic punctuation" with scenarios {
+  input = """
+            1
+    ~------)=(------~   #፡ ፊት፥ ጀርባ
+       ----) (----
+
+    """
+  stdout = """
+    Marked copy
+      1          1
+      2  ~------}=\{------~   A, B  #፡ ፊት፥ ጀርባ
+      3     x---) (---x      A, B
+
+    Key
+      + needle through cloth   x exposed edge   o enclosed edge
+      } or \{ needle through a fold
+      The letters name the lines of cloth on their row, from left to right.
+
+    Pieces
+      A (ፊት) has 1 fold, and lies on rows 2 and 3.
+      B (ጀርባ) has 1 fold, and lies on rows 2 and 3.
+
+    Stitch 1
+      Passes through 2 layers:
+        ፊት at its fold in column 8
+        ጀርባ at its fold in column 10
+      Catches ፊት once and ጀርባ once, and holds them together.
+
+    Cut edges
+      The edge of ፊት at row 3, column 4 is exposed.
+      The edge of ጀርባ at row 3, column 14 is exposed.
+
+    Loose pieces
+      None. Every piece is caught by a stitch.
+
+    Holding together
+      ፊት and ጀርባ hold together, once stitch 1 is sewn.
+
+    """
+  with_tool(() => {
+    expect run_command("", input: input) == CommandResult { stdout }
+  })
+}
+
+test "the whole report on notes with an Amharic colon in other places" with scenarios {
+  input = """
+           1
+    ~------|---   #፡ የፊት፡ገበር   # ማስታወሻ
+    ~------|---   # ፡ ቀሚስ
+
+    """
+  stdout = """
+    Marked copy
+      1         1
+      2  ~------+--x   A  #፡ የፊት፡ገበር   # ማስታወሻ
+      3  ~------+--x   B  # ፡ ቀሚስ
+
+    Key
+      + needle through cloth   x exposed edge   o enclosed edge
+      The letters name the lines of cloth on their row, from left to right.
+
+    Pieces
+      A (የፊት፡ገበር) lies flat on row 2.
+      B lies flat on row 3.
+
+    Stitch 1
+      Passes through 2 layers:
+        የፊት፡ገበር on row 2
+        B on row 3
+      Catches የፊት፡ገበር once and B once, and holds them together.
+
+    Cut edges
+      The edge of የፊት፡ገበር at row 2, column 11 is exposed.
+      The edge of B at row 3, column 11 is exposed.
+
+    Loose pieces
+      None. Every piece is caught by a stitch.
+
+    Holding together
+      የፊት፡ገበር and B hold together, once stitch 1 is sewn.
+
+    """
+  with_tool(() => {
+    expect run_command("", input: input) == CommandResult { stdout }
+  })
+}
+
 test "a = in a line of cloth is pointed out" with scenarios {
   with_tool(() => {
     run = run_command("", input: "    1\n~---=---~\n")
