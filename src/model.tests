@@ -361,6 +361,8 @@ const spellings: List<List<Text>> = [
   ["Dublé"],
   ["ፊት"],
   ["ጀርባ"],
+  ["፡የፊት፡ገበር"],
+  [":የፊት:ገበር"],
   ["-|- 1"],
   ["A", "\u{feff}A"],
   ["B", "B", "B\u{fe0f}"],
@@ -389,9 +391,13 @@ pub fn with_names(sketch: Sketch, seed: Int) -> Sketch {
     if rng.chance(0.3) { typed.push(one_of(edit rng, empty_places)) }
     while typed.last() == "" and rng.chance(0.6) { _ = typed.pop() }
     if typed.is_empty() { continue }
-    comma = [",", ", ", "፣", " ፣  "][rng.below(4)]
-    ending = ["", "  ", "# pressed, twice", " #: lining"][rng.below(4)]
-    for at, character in "#:{" ".repeat(rng.below(3))}{typed.join(comma)}{ending}".char_list() {
+    var note = one_of(edit rng, ["#:", "#፡"]) + " ".repeat(rng.below(3)) + typed[0]
+    for place in typed[1..] {
+      note.add(one_of(edit rng, [",", ", ", "፣", " ፣  ", "፥", "፥ "]) + place)
+    }
+
+    note.add(one_of(edit rng, ["", "  ", "# pressed, twice", " #: lining", "#፡ ገበር፥ ኪስ"]))
+    for at, character in note.char_list() {
       named.ink[(row, sketch.width + at)] = character
       named.width = max(named.width, sketch.width + at + 1)
     }

@@ -77,7 +77,7 @@ test "names change no finding and no mark, and a space before each : takes them 
   expect plain.stitches.all(stitch => named.cloth.layers(stitch) == plain.cloth.layers(stitch))
   expect marked.rows(named).map(row => copy row.cut('#').0.trim_end()) == marked.rows(plain)
 
-  unnamed = Seam.read(text.replace("#:", "# :"))
+  unnamed = Seam.read(text.replace("#:", "# :").replace("#፡", "# ፡"))
   expect report.describe(unnamed).cut_text("\nKey\n").1
     == report.describe(plain).cut_text("\nKey\n").1
 }

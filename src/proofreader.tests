@@ -241,14 +241,15 @@ fn Paper.pieces(self) -> List<Drawn> {
   pieces
 }
 
-// Spells out each place of a #: note, a character at a time.
+// Spells out each place of a #: or #፡ note, a character at a time.
 fn places_on(line: Str) -> List<Text> {
-  [':', ..] = (line.cut('#').1 else "").char_list() else return []
+  note = (line.cut('#').1 else "").char_list()
+  [':' | '፡', ..] = note else return []
   var places: List<Text> = [""]
-  for character in line[line.find_or_end('#') + 2..].chars {
+  for character in note[1..] {
     match character {
       '#' => break
-      ',' | '፣' => places.push("")
+      ',' | '፣' | '፥' => places.push("")
       else => places[places.size - 1].push_char(character)
     }
   }

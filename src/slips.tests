@@ -55,6 +55,8 @@ table Slip      | typed: Char {
   note          | '#'
   colon         | ':'
   comma         | ','
+  amharic_colon | '፡'
+  amharic_comma | '፥'
   new_line      | '\n'
   letter        | 'ስ'
 }
@@ -77,7 +79,7 @@ test "a sketch with slips in it gets the right report or explanation" (
 test "with just a slip or two, plenty of sketches are sound and plenty are broken" {
   set_time_limit(120s)
   var rng = random.new(0), sound = 0
-  for seed in 0..2500 {
+  for seed in 0..3500 {
     text = Sketch.of(seed).text()
     slips = List.filled_by(rng.between(1, 2), _ => {
       (rng.below(text.size), Slip.all[rng.below(Slip.all.size)])
@@ -128,7 +130,7 @@ test "so do scribbles, which between them make each kind of mistake" {
     [" ", " ", "-", "-", "|", "+", "~", ")", "1"],
     [" ", " ", " ", "=", "=", "|", "1", "2"],
     ["-)= ", "-) 1", "-)=(-", "-) (-", "  1", "   ="],
-    ["-) ", "-) #:a", "-) #:b", "-  ", "-  ", "#:,a", "#:a፣b"],
+    ["-) ", "-) #:a", "-) #:b", "-  ", "-  ", "#:,a", "#:a፣b", "-) #፡a", "#፡a፥b"],
   ]
 
   for kit in kits {
