@@ -14,7 +14,7 @@ None.
 8. I'm told that pieces hold together exactly when a chain of stitches joins them, and never before the stitch that completes it.
 9. Each fold that a sideways stitch passes through counts as one layer, and nothing else does.
 10. All that I'm told about enclosed edges, loose pieces and the marked copy is as true with sideways stitches as without.
-11. A drawing with no `#:` note gets the report that it got before pieces had names, with each piece called by its letter.
+11. A drawing with no `#:` or `#፡` note gets the report that it got before pieces had names, with each piece called by its letter.
 12. Names never change which layers a stitch catches, or which edges show.
 13. No two pieces are called the same, by the way that names are compared.
 
@@ -43,7 +43,7 @@ None.
 - A sideways stitch's layers are listed from left to right, each by the column of its fold.
 - A drawing with two or more pieces ends with the section `Holding together`. A stitch of either kind joins all the pieces that it catches, and being shut in joins nothing. A part is a set of pieces that are joined, directly or through others, or else one piece alone.
 - That section counts the parts if there's more than one, and then gives each a line, in the order of their first pieces. The line names the part's pieces in the order of their lettering, and the first stitch after whose sewing they're all joined.
-- A note gives names only if its first two characters are `#:`. So `# : back` and `# hem #: back` are ordinary notes.
+- A note gives names only if its first two characters are `#:` or `#፡`. So `# : back` and `# hem #: back` are ordinary notes. A `፡` anywhere else is an ordinary character.
 - A name's tabs and control characters are treated as a note's are. After that, spaces of any kind are dropped from round it, no-break spaces too. It's printed as it then stands.
 - Wherever a name is compared, Unicode's default ignorable characters are left out, then the spaces round it. Any run of spaces, of any kind, counts as one, and the rest is put in NFC. Nothing else makes names the same.
 - A place with only invisible characters and spaces is empty. An empty place is never a mistake, even where there's no line for it.

@@ -61,7 +61,7 @@ Use plain text in a font of fixed width, with spaces and no tabs.
 | `=` | A sideways stitch. It passes through every bracket in its unbroken run of `=` and brackets. A `=` may not have `-`, `+`, `\|` or `~` next to it on its row. |
 | `1`, `2` … | A stitch's number, just above or below it, or any `=` of it. Stitches of both kinds are sewn in this order. |
 | `#` | A note, in any language, to the end of the row. |
-| `#:` | A note that names the lines of cloth on its row, from left to right. Part the names with `,` or `፣`. A second `#` begins an ordinary note. |
+| `#:` or `#፡` | A note that names the lines of cloth on its row, from left to right. Part the names with `,`, `፣` or `፥`. A second `#` begins an ordinary note. |
 
 A fold's brackets may be level with its lines, as on the left, or between them, as in the middle. Leave a space after an edge that's tucked into a fold, as on the right.
 
@@ -119,9 +119,9 @@ The proofs start from the drawing's text, and stop at the findings and the marks
 - The stitch that's said to enclose an edge is the first after whose sewing it's shut in. An edge is said to be inside a tube exactly when cloth alone shuts it in.
 - An edge is found to be just missed exactly when a `|` stitch goes by in the next column beyond it, and that's the stitch that's named.
 - In the marked copy, each exposed edge gets `x`, each enclosed one `o` and each passage `+`, or `}` at a `)` and `{` at a `(`. Every other character of the drawing is left as it was typed.
-- The names that were read from a `#:` note go to the lines on its row, from left to right, and so to their pieces. A piece has the first name that's given for it, and no piece gets a name in any other way.
+- The names that were read from a note go to the lines on its row, from left to right, and so to their pieces. A piece has the first name that's given for it, and no piece gets a name in any other way.
 - No two pieces are called the same, by the program's comparison of names.
-- If there's no `#:` note, each piece is called by its letter.
+- If there's no `#:` or `#፡` note, each piece is called by its letter.
 
 It's also proved that the names that were read are refused exactly when one has no line, or a piece gets two that differ by that comparison.
 
@@ -130,7 +130,7 @@ That no line runs through the middle of another, that no two folds overlap, and 
 The rest is only tested:
 - Which drawings are accepted, and which mistake and place are shown for the others. That includes refusing a row that ends in an odd way, a line that touches the back or the middle of a fold, and a `=` that touches a line.
 - What each character stands for, the value of a number and which stitch it belongs to, and whether a fold joins the lines that are level with its brackets or those just above and below them.
-- Reading the names from a `#:` note: finding them all, parting them at commas, and dropping the spaces round them.
+- Reading the names from a `#:` or `#፡` note: finding them all, parting them at commas, and dropping the spaces round them.
 - The comparison itself: that it leaves out just what's said above, and so which places count as empty.
 - That each sentence names the right piece, and uses its name without its letter unless that could mean another piece.
 - That a drawing gets the same layers, edges and marks with names as without. What's proved of them above holds either way.

@@ -29,7 +29,8 @@ pub data Row {
   note: Text,   // The rest of the row from its #, if it has one.
 }
 
-pub fn Row.printable_note(self) -> Text { printf.replace_control_chars(@note.replace("\t", " ")) }
+// Makes a note, or a part of one, safe to print.
+pub fn printable(note: Str) -> Text { printf.replace_control_chars(note.replace("\t", " ")) }
 
 pub type Grid { pub readonly rows: List<Row> }
 

@@ -43,7 +43,7 @@ pub fn rows(seam: Seam) -> List<Text> {
 
   var lines = List<Text>()
   for index, row in drawn {
-    note = seam.grid.rows[index].printable_note()
+    note = grid.printable(seam.grid.rows[index].note)
     before_note = if labels.get(index + 1) is some(names) {
       "{row.trim_end().pad_end(width)}   {names.join(", ")}  ".pad_end(row.size)
     } else {

@@ -1,4 +1,4 @@
-// The names that `#:` notes give to pieces.
+// The names that `#:` notes give to pieces. An Amharic keyboard's `#፡` is the same.
 import unicode
 import ./cloth { Cloth }
 import ./grid { Grid, Row, Spot }
@@ -20,18 +20,24 @@ pub type Names {
 }
   claim are_told_apart(@of_piece, @unclear, @count)
 
+pub spec fn gives_names(row: Row) -> Bool {
+  row.note.starts_with("#:") or row.note.starts_with("#፡")
+}
+
 // Lists the places of the row's note, from the left. One with nothing to see names nothing.
 fn places_in(row: Row) -> List<Text> {
-  claim result.size == 0 or row.note.starts_with("#:")
+  claim result.size == 0 or gives_names(row)
 
-  if not row.note.starts_with("#:") { return [] }
-  listed = row.printable_note()[2..].cut('#').0.replace("፣", ",")
-  listed.split(',').map(place => copy unicode.trim(place))
+  rest = (row.note.strip_prefix("#:") else row.note.strip_prefix("#፡")) else return []
+  listed = grid.printable(rest.cut('#').0)
+  unicode
+    .split_where(listed, character => character is ',' | '፣' | '፥')
+    .map(place => copy unicode.trim(place))
 }
 
 spec fn is_typed(name: Name, grid: Grid, row: Int, place: Int) -> Bool {
   1 <= row <= grid.rows.size
-    and grid.rows[row - 1].note.starts_with("#:")
+    and gives_names(grid.rows[row - 1])
     and name.look.size > 0
     and places_in(grid.rows[row - 1]).get(place) == name.typed
 }

@@ -19,6 +19,11 @@ test places_of {
   ""                         => []
   "# : back"                 => []
   "# hem #: back"            => []
+  "#፡ ፊት፥ ጀርባ፣ ኪስ"           => ["ፊት", "ጀርባ", "ኪስ"]
+  "#፡፡ ፊት፡ #፡ ጀርባ"           => ["፡ ፊት፡"]
+  "#፡"                       => [""]
+  "# ፡ ጀርባ"                  => []
+  "#፥ ጀርባ"                   => []
   "##: back"                 => []
 }
 

@@ -129,9 +129,9 @@ pub proof fn no_way_leads_to_an_enclosed_edge(seam: Seam, walls: Walls, edge: Ed
   }
 }
 
-// A drawing with no #: note has all its pieces called by their letters.
+// A drawing with no #: or #፡ note has all its pieces called by their letters.
 pub proof fn has_only_letters_unless_named(seam: Seam, number: Piece) {
-  require every row in seam.grid.rows { not row.note.starts_with("#:") }
+  require every row in seam.grid.rows { not names.gives_names(row) }
 
   claim seam.names.in_full(number) == piece.letter(number)
   claim seam.names.in_short(number) == piece.letter(number)
