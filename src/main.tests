@@ -947,6 +947,57 @@ test "the whole report on notes with an Amharic colon in other places" with scen
   })
 }
 
+test "the whole report on a name that has the word and in it" with scenarios {
+  input = """
+           1
+    ~------|---   #: front and facing
+    ~------|---   #: waistband
+
+    ~----         #: front
+
+    """
+  stdout = """
+    Marked copy
+      1         1
+      2  ~------+--x   A  #: front and facing
+      3  ~------+--x   B  #: waistband
+      4
+      5  ~---x         C (loose)  #: front
+
+    Key
+      + needle through cloth   x exposed edge   o enclosed edge
+      The letters name the lines of cloth on their row, from left to right.
+
+    Pieces
+      A (front and facing) lies flat on row 2.
+      B (waistband) lies flat on row 3.
+      C (front) lies flat on row 5.
+
+    Stitch 1
+      Passes through 2 layers:
+        A (front and facing) on row 2
+        waistband on row 3
+      Catches A (front and facing) once and waistband once, and holds them together.
+
+    Cut edges
+      The edge of A (front and facing) at row 2, column 11 is exposed.
+      The edge of waistband at row 3, column 11 is exposed.
+      The edge of front at row 5, column 5 is exposed.
+
+    Loose pieces
+      No stitch catches front.
+
+    Holding together
+      The stitches leave 2 separate parts.
+      A (front and facing) and waistband hold together, once stitch 1 is sewn.
+      No stitch joins front to another piece.
+
+    """
+  with_tool(() => {
+    expect run_command("", input: input) == CommandResult { stdout }
+  })
+}
+
 test "a = in a line of cloth is pointed out" with scenarios {
   with_tool(() => {
     run = run_command("", input: "    1\n~---=---~\n")
