@@ -57,7 +57,8 @@ fn lettered_pieces(sketch: Sketch) -> List<Lettered> {
       ways.any(way => as_compared(way) == as_compared(name))
     })
 
-    if meant.size == 1 { pieces[i].called = name }
+    has_and = " {as_compared(name).lower_ascii()} ".contains(" and ")
+    if meant.size == 1 and not has_and { pieces[i].called = name }
   }
 
   pieces
@@ -363,6 +364,9 @@ const spellings: List<List<Text>> = [
   ["ጀርባ"],
   ["፡የፊት፡ገበር"],
   [":የፊት:ገበር"],
+  ["skirt and band", "skirt\u{a0}a\u{200b}nd  band"],
+  ["AND"],
+  ["band andes"],
   ["-|- 1"],
   ["A", "\u{feff}A"],
   ["B", "B", "B\u{fe0f}"],

@@ -1,4 +1,6 @@
+import random
 import ./helpers { seam_of }
+import ./model { as_compared }
 
 test "each piece is described by its folds and rows" {
   expect describe_pieces(seam_of(["--- --) (-)", "    --) (-)"])) == [
@@ -133,6 +135,33 @@ test "pieces that share a name are counted apart, and the loose one can be told 
     "A (lining) and C (lining) hold together, once stitch 1 is sewn.",
     "No stitch joins B (lining) to another piece.",
   ]
+}
+
+// Counts a list's items as a reader would. A comma or an "and" parts them, unless it's in brackets.
+fn count_items(list: Str) -> Int {
+  outside = list.split('(').map(part => copy (part.cut(')').1 else part)).join("")
+  1
+    + outside.count(",")
+    + as_compared(outside).words().list().count(word => word.lower_ascii() == "and")
+}
+
+test "whatever they're named, a list of pieces reads as just that many" (seed: Int) {
+  var rng = random.new(seed), rows: List<Text> = [" 1"]
+  words: List<Str> = ["front", "band", "and", "And", "AND", "a\u{200b}nd", "once", "A", "ፊት"]
+  spaces: List<Str> = [" ", "\u{a0}", "\t", " \u{200b} ", ""]
+  count = rng.between(2, 5)
+  for _ in 0..count {
+    name = List.filled_by(
+      rng.below(4),
+      _ => "{words[rng.below(words.size)]}{spaces[rng.below(spaces.size)]}",
+    )
+    rows.push("-|- #: {name.join("")}")
+  }
+
+  seam = Seam.read(rows.join("\n"))
+  expect count_items(describe_parts(seam)[0].cut_text(" hold together").0) == count
+  expect count_items(describe_layers(seam, seam.stitches[0])[count + 1].cut_text(", and holds").0)
+    == count
 }
 
 test "an edge that's just missed is called by its piece's name" {
