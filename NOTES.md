@@ -49,7 +49,7 @@ None.
 - A place with only invisible characters and spaces is empty. An empty place is never a mistake, even where there's no line for it.
 - A name with no line is shown at its note's first `#`. That's looked for after every mistake in the drawing itself, and after a lack of cloth.
 - A piece's name may be repeated on any of its lines, and the first in reading order is the one that's printed. A different name is refused, at the first `#` of the note that gives it. That's looked for last of all.
-- `Pieces` gives a named piece as `A (skirt)`. Later sections give just its name, unless that's also another piece's name or letter, or the way that `Pieces` gives another. Then they give it as `Pieces` does. Names never change the order of anything.
+- `Pieces` gives a named piece as `A (skirt)`. Later sections give just its name, unless that's also another piece's name or letter, or the way that `Pieces` gives another, or one of its words is `and`, in capitals or not. Then they give it as `Pieces` does. Words are parted by spaces, in the name as it's compared. Names never change the order of anything.
 - Only the first mistake that's found is shown.
 - In the marked copy, a `)` that a sideways stitch passes through becomes `}`, a `(` becomes `{`, and the `=` stay. The Key explains those marks only when one is made.
 - In the marked copy, a note stays in its column, unless it has to move right to make room for the letters. A note's tabs become spaces, and its other control characters are replaced.

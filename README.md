@@ -99,7 +99,7 @@ Pieces go by letters, unless you name them. A name may be in any language, and h
 The marked copy keeps its letters, and `Pieces` gives both, as in `A (front)`. From then on the report uses the names: `Catches front once and back once, and holds them together.`
 - One name is enough for a folded piece, on any of its rows. You may repeat it, but a different name for the same piece is a mistake.
 - You may give fewer names than lines, or leave a place empty, as in `#: , back`. A name with no line to go with it is a mistake.
-- If a name is also another piece's name or letter, the report keeps the letter with it, as in `B (lining)`, so that the two can be told apart.
+- If a name is also another piece's name or letter, the report keeps the letter with it, as in `B (lining)`, so that the two can be told apart. It does the same if a name has the word `and` in it, as in `A (front and facing)`, so that it doesn't read as two pieces.
 - Names that differ only in invisible characters, in the kind or number of spaces between their words, or in how an accented letter was typed are the same name. Nothing else makes them the same: `Tape` isn't `tape`, and letters of different scripts differ, however alike they look.
 
 The exit code is 0 for a report, whatever it finds. It's 1 for a mistake in the drawing, which is pointed out by row and column, 2 for a wrong option or input that can't be read, and 3 if the report couldn't be written. If whatever reads the report stops early, as `| head` does, it's 141.
@@ -132,7 +132,7 @@ The rest is only tested:
 - What each character stands for, the value of a number and which stitch it belongs to, and whether a fold joins the lines that are level with its brackets or those just above and below them.
 - Reading the names from a `#:` or `#፡` note: finding them all, parting them at commas, and dropping the spaces round them.
 - The comparison itself: that it leaves out just what's said above, and so which places count as empty.
-- That each sentence names the right piece, and uses its name without its letter unless that could mean another piece.
+- That each sentence names the right piece, and uses its name without its letter unless that could mean another piece or has the word `and` in it.
 - That a drawing gets the same layers, edges and marks with names as without. What's proved of them above holds either way.
 - The pieces' letters, how many folds a piece is said to have and whether it's called a tube, how many times a stitch is said to catch each piece, the listing and counting of the parts, when `Holding together` and the Key's line on braces are shown, the row numbers, letters and notes around the marked copy, all the wording, and the exit codes.
 

@@ -420,7 +420,7 @@ test "any sketch with names is described by them" (seed: Int, naming_seed: Int) 
 test "plenty of those names stand alone, and plenty need their letters" {
   set_time_limit(120s)
   all_said = List
-    .filled_by(500, seed => compare_with_model(with_names(Sketch.with_many_folds(seed), seed)))
+    .filled_by(1000, seed => compare_with_model(with_names(Sketch.with_many_folds(seed), seed)))
     .join("")
   findings = [
     "edge of ፊት at",
@@ -428,6 +428,8 @@ test "plenty of those names stand alone, and plenty need their letters" {
     "edge of A (B) at",
     "ጀርባ at its fold",
     "catches skirt.",
+    "(AND) at row",
+    "edge of band andes at",
     "(duble\u{301}) at row",
     "edge of duble\u{301} at",
   ]

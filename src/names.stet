@@ -13,6 +13,9 @@ pub type Name { pub readonly typed: Text, look: Look }
 
 fn Name.new(typed: Text) -> Name { Name { typed, look: look_of(typed) } }
 
+// The report joins the pieces in a list with "and".
+fn Name.reads_as_two(self) -> Bool { @look.any(word => word.equals_no_case_ascii("and")) }
+
 pub type Names {
   pub readonly of_piece: Map<Piece, Name>,
   unclear: Set<Look>,  // the names that could be taken for more than one piece
@@ -293,7 +296,9 @@ pub fn Names.in_full(self, number: Piece) -> Text {
 
 // What the description calls the piece, once it has been introduced.
 pub fn Names.in_short(self, number: Piece) -> Text {
-  if @of_piece.get(number) is some(name) and not @unclear.has(name.look) {
+  if @of_piece.get(number) is some(name)
+      and not @unclear.has(name.look)
+      and not name.reads_as_two() {
     name.typed
   } else {
     @in_full(number)
