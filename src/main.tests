@@ -998,6 +998,49 @@ test "the whole report on a name that has the word and in it" with scenarios {
   })
 }
 
+test "the whole report on names with direction marks" with scenarios {
+  input = """
+           1
+    ~------|---   #: \u{200f}بطانة
+    ~------|---   #: skirt\u{200e}
+
+    """
+  stdout = """
+    Marked copy
+      1         1
+      2  ~------+--x   A  #: \u{fffd}بطانة
+      3  ~------+--x   B  #: skirt\u{fffd}
+
+    Key
+      + needle through cloth   x exposed edge   o enclosed edge
+      The letters name the lines of cloth on their row, from left to right.
+
+    Pieces
+      A (بطانة) lies flat on row 2.
+      B (skirt) lies flat on row 3.
+
+    Stitch 1
+      Passes through 2 layers:
+        بطانة on row 2
+        skirt on row 3
+      Catches بطانة once and skirt once, and holds them together.
+
+    Cut edges
+      The edge of بطانة at row 2, column 11 is exposed.
+      The edge of skirt at row 3, column 11 is exposed.
+
+    Loose pieces
+      None. Every piece is caught by a stitch.
+
+    Holding together
+      بطانة and skirt hold together, once stitch 1 is sewn.
+
+    """
+  with_tool(() => {
+    expect run_command("", input: input) == CommandResult { stdout }
+  })
+}
+
 test "a = in a line of cloth is pointed out" with scenarios {
   with_tool(() => {
     run = run_command("", input: "    1\n~---=---~\n")
