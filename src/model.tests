@@ -37,6 +37,15 @@ pub fn as_compared(name: Str) -> Text {
   unicode.nfc(unicode.words(visible).join(" "))
 }
 
+pub const direction_marks =
+  "\u{61c}\u{200e}\u{200f}\u{202a}\u{202b}\u{202c}\u{202d}\u{202e}\u{2066}\u{2067}\u{2068}\u{2069}"
+
+pub fn replace_direction_marks(text: Str, replacement: Str) -> Text {
+  var replaced = copy text
+  for mark in direction_marks.chars { replaced = replaced.replace("{mark}", replacement) }
+  replaced
+}
+
 // `title` is how Pieces gives it, and `called` is how the later sections do.
 data Lettered { letter: Text, title: Text, called: Text, drawn: Drawn }
 
@@ -132,7 +141,7 @@ fn marked_copy(sketch: Sketch, pieces: [Lettered], ends: [CutEnd]) -> List<Text>
     })
     .sorted()
 
-  text = marked.text()
+  text = replace_direction_marks(marked.text(), "\u{fffd}")
   rows = text.lines()
   width = rows.map(row => row.cut('#').0.trim_end().size).max() else 0
   List.filled_by(rows.size, i => {
@@ -377,6 +386,7 @@ const spellings: List<List<Text>> = [
 const empty_places: List<Text> = ["", "", "\u{200b}", "\u{3164}\u{a0}\u{200b}"]
 
 // Names most of the pieces, each on some of its lines. Some names are shared, and some are letters.
+// Direction marks turn up anywhere in a note.
 pub fn with_names(sketch: Sketch, seed: Int) -> Sketch {
   var rng = random.new(seed), named = copy sketch, places = List<(Cell, Text)>()
   for edit piece in named.pieces {
@@ -401,7 +411,13 @@ pub fn with_names(sketch: Sketch, seed: Int) -> Sketch {
     }
 
     note.add(one_of(edit rng, ["", "  ", "# pressed, twice", " #: lining", "#፡ ገበር፥ ኪስ"]))
-    for at, character in note.char_list() {
+    var characters = note.char_list()
+    marks = direction_marks.char_list()
+    for _ in 0..rng.below(4) {
+      characters.insert(2 + rng.below(characters.size - 1), marks[rng.below(marks.size)])
+    }
+
+    for at, character in characters {
       named.ink[(row, sketch.width + at)] = character
       named.width = max(named.width, sketch.width + at + 1)
     }

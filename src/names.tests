@@ -1,5 +1,6 @@
 import ./helpers { seam_of }
 import ./mistake { Problem }
+import ./model { direction_marks }
 import ./seam { NoCloth }
 
 fn places_of(note: Str) -> List<Text> { places_in(Row { drawn: "", note }) }
@@ -25,6 +26,20 @@ test places_of {
   "# ፡ ጀርባ"                  => []
   "#፥ ጀርባ"                   => []
   "##: back"                 => []
+}
+
+test "nothing in a name is changed but direction marks, tabs and other control characters" {
+  for code in 0..0x1_0000 {
+    character = Char.of(u32(code)) else continue
+    if character is '#' | ',' | '፣' | '፥' { continue }
+    printed: Text = match character {
+      '\t' => " "
+      '\u{0}'..='\u{1f}' | '\u{7f}'..='\u{9f}' | '\u{2028}' | '\u{2029}' => "\u{fffd}"
+      else => if direction_marks.contains("{character}") { "" } else { "{character}" }
+    }
+
+    expect places_of("#: a{character}b") == ["a{printed}b"]
+  }
 }
 
 fn pieces_in(rows: [Str]) -> List<Text> {

@@ -3,7 +3,7 @@
 import unicode
 import ./grid { Spot }
 import ./mistake { Mistake, Problem }
-import ./model { as_compared, line_starts }
+import ./model { as_compared, line_starts, replace_direction_marks }
 import ./sketch { Cell, Drawn, Sewn, Sketch }
 
 pub type Reading = sound(Sketch) | broken(List<Mistake>) | no_cloth
@@ -254,7 +254,7 @@ fn places_on(line: Str) -> List<Text> {
     }
   }
 
-  places.map(place => copy unicode.trim(place))
+  places.map(place => copy unicode.trim(replace_direction_marks(place, "")))
 }
 
 fn Paper.read_names(edit self, text: Str, edit pieces: List<Drawn>) {

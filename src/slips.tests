@@ -3,7 +3,7 @@
 import random
 import ./helpers { example_texts }
 import ./mistake { Mistake }
-import ./model { expected_report, with_names }
+import ./model { expected_report, replace_direction_marks, with_names }
 import ./proofreader { proofread }
 import ./report
 import ./seam { NoCloth, Seam }
@@ -39,7 +39,8 @@ fn expect_pointer(text: Str, mistake: Mistake) {
   (row, column) = (mistake.spot.row, mistake.spot.column)
   explanation = mistake.explain(text)
   expect explanation.starts_with("row {row}, column {column}: ")
-  expect explanation.lines()[1..] == ["  {text.lines()[row - 1]}", "  {" ".repeat(column - 1)}^"]
+  shown = replace_direction_marks(text.lines()[row - 1], "\u{fffd}")
+  expect explanation.lines()[1..] == ["  {shown}", "  {" ".repeat(column - 1)}^"]
 }
 
 table Slip      | typed: Char {
