@@ -44,7 +44,7 @@ None.
 - A drawing with two or more pieces ends with the section `Holding together`. A stitch of either kind joins all the pieces that it catches, and being shut in joins nothing. A part is a set of pieces that are joined, directly or through others, or else one piece alone.
 - That section counts the parts if there's more than one, and then gives each a line, in the order of their first pieces. The line names the part's pieces in the order of their lettering, and the first stitch after whose sewing they're all joined.
 - A note gives names only if its first two characters are `#:` or `#፡`. So `# : back` and `# hem #: back` are ordinary notes. A `፡` anywhere else is an ordinary character.
-- A name's tabs and control characters are treated as a note's are. After that, spaces of any kind are dropped from round it, no-break spaces too. It's printed as it then stands.
+- Direction marks (U+061C, U+200E, U+200F, U+202A to U+202E and U+2066 to U+2069) are dropped from a name. Its tabs and other control characters are treated as a note's are. After that, spaces of any kind are dropped from round it, no-break spaces too. It's printed as it then stands.
 - Wherever a name is compared, Unicode's default ignorable characters are left out, then the spaces round it. Any run of spaces, of any kind, counts as one, and the rest is put in NFC. Nothing else makes names the same.
 - A place with only invisible characters and spaces is empty. An empty place is never a mistake, even where there's no line for it.
 - A name with no line is shown at its note's first `#`. That's looked for after every mistake in the drawing itself, and after a lack of cloth.
@@ -52,5 +52,5 @@ None.
 - `Pieces` gives a named piece as `A (skirt)`. Later sections give just its name, unless that's also another piece's name or letter, or the way that `Pieces` gives another, or one of its words is `and`, in capitals or not. Then they give it as `Pieces` does. Words are parted by spaces, in the name as it's compared. Names never change the order of anything.
 - Only the first mistake that's found is shown.
 - In the marked copy, a `)` that a sideways stitch passes through becomes `}`, a `(` becomes `{`, and the `=` stay. The Key explains those marks only when one is made.
-- In the marked copy, a note stays in its column, unless it has to move right to make room for the letters. A note's tabs become spaces, and its other control characters are replaced.
+- In the marked copy, a note stays in its column, unless it has to move right to make room for the letters. A note's tabs become spaces, and its other control characters and direction marks are shown as `�`.
 - The letters beside the marked copy line up, but no row is padded past column 120 for that.

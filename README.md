@@ -101,6 +101,7 @@ The marked copy keeps its letters, and `Pieces` gives both, as in `A (front)`. F
 - You may give fewer names than lines, or leave a place empty, as in `#: , back`. A name with no line to go with it is a mistake.
 - If a name is also another piece's name or letter, the report keeps the letter with it, as in `B (lining)`, so that the two can be told apart. It does the same if a name has the word `and` in it, as in `A (front and facing)`, so that it doesn't read as two pieces.
 - Names that differ only in invisible characters, in the kind or number of spaces between their words, or in how an accented letter was typed are the same name. Nothing else makes them the same: `Tape` isn't `tape`, and letters of different scripts differ, however alike they look.
+- A name is printed as it's first typed for its piece, but without any direction marks that were pasted with it. The marked copy shows those as `�`.
 
 The exit code is 0 for a report, whatever it finds. It's 1 for a mistake in the drawing, which is pointed out by row and column, 2 for a wrong option or input that can't be read, and 3 if the report couldn't be written. If whatever reads the report stops early, as `| head` does, it's 141.
 
@@ -130,7 +131,7 @@ That no line runs through the middle of another, that no two folds overlap, and 
 The rest is only tested:
 - Which drawings are accepted, and which mistake and place are shown for the others. That includes refusing a row that ends in an odd way, a line that touches the back or the middle of a fold, and a `=` that touches a line.
 - What each character stands for, the value of a number and which stitch it belongs to, and whether a fold joins the lines that are level with its brackets or those just above and below them.
-- Reading the names from a `#:` or `#፡` note: finding them all, parting them at commas, and dropping the spaces round them.
+- Reading the names from a `#:` or `#፡` note: finding them all, parting them at commas, and dropping their direction marks and the spaces round them.
 - The comparison itself: that it leaves out just what's said above, and so which places count as empty.
 - That each sentence names the right piece, and uses its name without its letter unless that could mean another piece or has the word `and` in it.
 - That a drawing gets the same layers, edges and marks with names as without. What's proved of them above holds either way.

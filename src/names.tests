@@ -6,26 +6,28 @@ import ./seam { NoCloth }
 fn places_of(note: Str) -> List<Text> { places_in(Row { drawn: "", note }) }
 
 test places_of {
-  "#: skirt"                 => ["skirt"]
-  "#:front,back"             => ["front", "back"]
-  "#: ፊት፣ ጀርባ, yoke"         => ["ፊት", "ጀርባ", "yoke"]
-  "#:  Trouser  leg  # a, b" => ["Trouser  leg"]
-  "#: front #: back"         => ["front"]
-  "#: , back,"               => ["", "back", ""]
-  "#:"                       => [""]
-  "#:: -|- 1"                => [": -|- 1"]
-  "#:\tbias\tstrip\t,\t"     => ["bias strip", ""]
-  "#: \u{1b}[2J, a\u{202e}"  => ["\u{fffd}[2J", "a\u{fffd}"]
-  "#:\u{a0}a\u{a0}b\u{3000}" => ["a\u{a0}b"]
-  ""                         => []
-  "# : back"                 => []
-  "# hem #: back"            => []
-  "#፡ ፊት፥ ጀርባ፣ ኪስ"           => ["ፊት", "ጀርባ", "ኪስ"]
-  "#፡፡ ፊት፡ #፡ ጀርባ"           => ["፡ ፊት፡"]
-  "#፡"                       => [""]
-  "# ፡ ጀርባ"                  => []
-  "#፥ ጀርባ"                   => []
-  "##: back"                 => []
+  "#: skirt"                       => ["skirt"]
+  "#:front,back"                   => ["front", "back"]
+  "#: ፊት፣ ጀርባ, yoke"               => ["ፊት", "ጀርባ", "yoke"]
+  "#:  Trouser  leg  # a, b"       => ["Trouser  leg"]
+  "#: front #: back"               => ["front"]
+  "#: , back,"                     => ["", "back", ""]
+  "#:"                             => [""]
+  "#:: -|- 1"                      => [": -|- 1"]
+  "#:\tbias\tstrip\t,\t"           => ["bias strip", ""]
+  "#: \u{1b}[2J, a\u{202e}"        => ["\u{fffd}[2J", "a"]
+  "#:\u{a0}a\u{a0}b\u{3000}"       => ["a\u{a0}b"]
+  ""                               => []
+  "# : back"                       => []
+  "# hem #: back"                  => []
+  "#፡ ፊት፥ ጀርባ፣ ኪስ"                 => ["ፊት", "ጀርባ", "ኪስ"]
+  "#፡፡ ፊት፡ #፡ ጀርባ"                 => ["፡ ፊት፡"]
+  "#፡"                             => [""]
+  "# ፡ ጀርባ"                        => []
+  "#፥ ጀርባ"                         => []
+  "#:\u{200f} a \u{2069} ,\u{61c}" => ["a", ""]
+  "#\u{200f}: back"                => []
+  "##: back"                       => []
 }
 
 test "nothing in a name is changed but direction marks, tabs and other control characters" {
