@@ -1041,6 +1041,14 @@ test "the whole report on names with direction marks" with scenarios {
   })
 }
 
+test "an Ethiopic numeral is refused, with advice on which digits to use" with scenarios {
+  with_tool(() => {
+    run = run_command("", input: "       ፩\n~------|---\n~------|---\n")
+    expect run.exit_code == 1 and run.stdout == ""
+    expect run.stderr.contains("Use - ( ) | + = ~ and the digits 0 to 9")
+  })
+}
+
 test "a = in a line of cloth is pointed out" with scenarios {
   with_tool(() => {
     run = run_command("", input: "    1\n~---=---~\n")
