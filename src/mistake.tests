@@ -1,3 +1,4 @@
+import ./grid { Grid }
 import ./seam { Seam }
 
 // Returns the explanation up to the end of its first clause.
@@ -33,4 +34,22 @@ test gist {
   "-- #: ፊት፣ ጀርባ"             => "row 1, column 4: the name 'ጀርባ' has no line of cloth to go with it"
   "-) #: a\n-) #: b"          => "row 2, column 4: this note gives a second name to the piece that's called 'a'"
   " 9223372036854775807\n-|-" => "no mistake"
+}
+
+test "the advice on an unknown character spells out just those that a drawing may have" {
+  advice = Problem.unknown('*').advice()
+  offered =
+    (advice.cut_text("Use ").1 else "").cut(',').0.replace("and the digits 0 to 9", "0123456789")
+  for code in 0..0x1_0000 {
+    character = Char.of(u32(code)) else continue
+    if character is '#' | '\n' { continue }
+    is_accepted = {
+      _ = Grid.read("-{character}-")
+      true
+    } catch _ {
+      false
+    }
+
+    expect (character, offered.contains("{character}")) == (character, is_accepted)
+  }
 }
