@@ -59,7 +59,7 @@ Use plain text in a font of fixed width, with spaces and no tabs.
 | `(` or `)` | A fold. A column of brackets joins the two lines on its open side. |
 | `\|` | A stitch. Draw it unbroken, through every line that it catches. You may type `+` where it crosses one, and have to if the line would have no `-` left, as in `(+~`. |
 | `=` | A sideways stitch. It passes through every bracket in its unbroken run of `=` and brackets. A `=` may not have `-`, `+`, `\|` or `~` next to it on its row. |
-| `1`, `2` … | A stitch's number, just above or below it, or any `=` of it. Stitches of both kinds are sewn in this order. |
+| `1`, `2` … | A stitch's number, in the digits 0 to 9, just above or below it, or any `=` of it. Stitches of both kinds are sewn in this order. |
 | `#` | A note, in any language, to the end of the row. |
 | `#:` or `#፡` | A note that names the lines of cloth on its row, from left to right. Part the names with `,`, `፣` or `፥`. A second `#` begins an ordinary note. |
 

@@ -7,7 +7,7 @@ fn with_tool(scene: fn()) { scenarios.run(main, autostart: false, scene) }
 test "a mistake is pointed out, and nothing else is printed" with scenarios {
   with_tool(() => {
     stderr = """
-      seam: row 2, column 3: '—' (U+2014) isn't part of a drawing. Use - ( ) | + = ~ and digits, and put # before a note
+      seam: row 2, column 3: '—' (U+2014) isn't part of a drawing. Use - ( ) | + = ~ and the digits 0 to 9, and put # before a note
         --—-
           ^
 

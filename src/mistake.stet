@@ -28,7 +28,7 @@ pub type Problem =
 fn Problem.advice(self) -> Text {
   match self {
     :unknown('\t') => "a tab has no fixed width. Line the drawing up with spaces"
-    :unknown(character) => "{name_of(character)} isn't part of a drawing. Use - ( ) | + = ~ and digits, and put # before a note"
+    :unknown(character) => "{name_of(character)} isn't part of a drawing. Use - ( ) | + = ~ and the digits 0 to 9, and put # before a note"
     :odd_row_end(character) => "{name_of(character)} ends a row in only some editors. Save the drawing with Unix (LF) or Windows (CR LF) line endings"
     :unjoined_fold => "a fold joins two lines on its open side, which end level with its top and bottom, or just above and below it"
     :too_many_lines_at_fold => "more than two lines run into this fold. Leave a space after a cut edge that's tucked in, and draw two folds apart"
