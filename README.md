@@ -139,4 +139,4 @@ The rest is only tested:
 
 For thousands of random seams, some with tubes, some with many folds and sideways stitches, some with names, and some 40 rows deep, the whole report has to match that of a separate, slow model. A second reader of the notation judges seams with slips in them, each single slip in the examples, random scribbles, and every drawing of two characters by three or three by two, with 1 as its only digit. A sound one has to get the model's report, and a broken one has to be refused for a mistake that it really has, in the right place.
 
-Time and memory grow in step with the drawing: one of a million characters takes under half a second and about 100 MB if its lines are long, and up to about 4 seconds and 600 MB if it's all single dashes. The exception is a very long name, since it's printed at every mention of its piece: one of 50,000 characters, on a piece with 5,000 stitches, makes a report of 500 MB and takes about 1 GB.
+Time and memory grow in step with the drawing: one of a million characters takes under half a second and about 100 MB if its lines are long and its stitches few, and up to about 4 seconds and 600 MB if it's all single dashes. The exception is a very long name, since it's printed at every mention of its piece: one of 50,000 characters, on a piece with 5,000 stitches, makes a report of 500 MB and takes about 1 GB.
