@@ -1,0 +1,3 @@
+       1
+~------|---   #፡ የፊት፡ገበር   # ማስታወሻ
+~------|---   # ፡ ቀሚስ

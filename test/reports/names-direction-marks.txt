@@ -1,0 +1,3 @@
+       1
+~------|---   #: <right-to-left mark>بطانة
+~------|---   #: skirt<left-to-right mark>

@@ -1,0 +1,4 @@
+          1
+~---------|-------)   # outside
+       (--|----   )
+       (--|-------)   #:   trouser leg   # turned twice, then pressed

@@ -1,0 +1,8 @@
+          1
+~---------|---
+          |
+   (------|---   #: bias strip
+   (  --  |      #: cord
+   (------|---
+          |
+~---------|---   # : cushion

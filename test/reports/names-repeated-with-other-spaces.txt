@@ -1,0 +1,3 @@
+       1
+~------|---)   #: seam tape
+    ---|---)   #: seam<no-break space> tape<zero-width space>

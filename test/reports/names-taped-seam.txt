@@ -1,0 +1,4 @@
+     3     1     2
+~----|----)=(----|----~   #: front, back
+     |  --) (--  |        #: front,back
+   --|-----------|--      #: Seam tape

@@ -1,0 +1,4 @@
+       1
+~------|---   #: dublé
+~------|---   #: duble<combining acute>
+~------|---   #: Dublé

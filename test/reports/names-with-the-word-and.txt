@@ -1,0 +1,5 @@
+       1
+~------|---   #: front and facing
+~------|---   #: waistband
+
+~----         #: front

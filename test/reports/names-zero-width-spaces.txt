@@ -1,0 +1,3 @@
+       1      #: <zero-width space>
+~------|---   #: <zero-width space>
+~------|---   #: A<zero-width space>

@@ -1,0 +1,4 @@
+# Topstitched, but never joined
+     1           2
+~----|----) (----|----~
+   --|----) (----|--

@@ -1,0 +1,5 @@
+# A belt, closed by hand
+(---------------)
+(   --- 12 ---  )
+(     =)==(=    )
+(------    -----)

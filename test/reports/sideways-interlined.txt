@@ -1,0 +1,6 @@
+# Interlined, and tacked first
+    1             2
+~---|----) 3 (----|---~
+~---|---))===((---|---~
+      --))   ((--
+      ---)   (---

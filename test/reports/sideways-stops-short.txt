@@ -1,0 +1,4 @@
+# The stitch stops short
+~------)    (------~
+      =)=== (
+   ----)  1 (----
