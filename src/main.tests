@@ -74,43 +74,32 @@ test "a row isn't taken for part of the note before it" with scenarios {
 test "a drawing with no cloth is refused" with scenarios {
   with_tool(() => {
     stderr = "seam: the drawing has no cloth. Draw it with dashes, as in -----\n"
-    expect run_command("", input: each("", "\n", "# only a note"))
+    expect run_command("", input: each("", "\n", "# only a note", "# Nothing is drawn yet\n"))
       == CommandResult { exit_code: 1, stderr }
   })
 }
 
-test "an Ethiopic numeral is refused, with advice on which digits to use" with scenarios {
-  with_tool(() => {
-    run = run_command("", input: "       ፩\n~------|---\n~------|---\n")
-    expect run.exit_code == 1 and run.stdout == ""
-    expect run.stderr.contains("Use - ( ) | + = ~ and the digits 0 to 9")
-  })
-}
-
-test "a = in a line of cloth is pointed out" with scenarios {
-  with_tool(() => {
-    run = run_command("", input: "    1\n~---=---~\n")
-    expect run.exit_code == 1 and run.stdout == "" and run.stderr.contains("row 2, column 5")
-  })
-}
-
-test "the two kinds of stitch can't share a number" with scenarios {
-  with_tool(() => {
-    run = run_command("", input: "    1   1\n~---|--)=(------~\n   -|--) (----\n")
-    expect run.exit_code == 1 and run.stdout == "" and run.stderr.contains("already a stitch 1")
-  })
-}
-
-test "a name with no line is pointed out" with scenarios {
-  (input, place) = each(
+test "a faulty drawing exits with 1, and says where or why on standard error" with scenarios {
+  (input, said) = each(
+    ("       ፩\n~------|---\n~------|---\n", "Use - ( ) | + = ~ and the digits 0 to 9"),
+    ("    1\n~---=---~\n", "row 2, column 5"),
+    ("    1   1\n~---|--)=(------~\n   -|--) (----\n", "already a stitch 1"),
+    (
+      "     1\n  ---|----)\n~----|----)\n  ---|----)\n",
+      "row 3, column 11: more than two lines run into this fold",
+    ),
     (
       "       1\n~------|---   #: skirt\n~------|---   #: facing, lining # two layers\n",
       "row 3, column 15",
     ),
     ("       1    #: skirt\n~------|---\n~------|---\n", "row 1, column 13"),
+    (
+      "       1\n~------|---)   #: front\n    ---|---)   #: facing\n",
+      "row 3, column 16: this note gives a second name to the piece that's called 'front'",
+    ),
   )
   with_tool(() => {
     run = run_command("", input: input)
-    expect run.exit_code == 1 and run.stdout == "" and run.stderr.contains(place)
+    expect run.exit_code == 1 and run.stdout == "" and run.stderr.contains(said)
   })
 }

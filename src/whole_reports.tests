@@ -23,6 +23,7 @@ const stand_ins: List<(Text, Text)> = [
         The letters name the lines of cloth on their row, from left to right.
       """,
   ),
+  ("<CR>", "\r"),
   ("<no-break space>", "\u{a0}"),
   ("<combining acute>", "\u{301}"),
   ("<zero-width space>", "\u{200b}"),

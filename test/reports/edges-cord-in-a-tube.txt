@@ -1,0 +1,4 @@
+# A cord in a tube
+(-------)
+(   -   )
+(-------)

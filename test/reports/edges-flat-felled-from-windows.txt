@@ -1,0 +1,6 @@
+# Flat-felled seam<CR>
+         10      5<CR>
+~--------|-------|---)<CR>
+     (---|-------|-- )<CR>
+     ( --|-------|---)<CR>
+     (---|-------|--------~<CR>

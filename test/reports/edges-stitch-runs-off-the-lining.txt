@@ -1,0 +1,4 @@
+# The stitch runs off the lining
+       1     2
+~------|---  |
+~------|     |
