@@ -1,11 +1,6 @@
 import ./helpers { at, grid_of, refusal }
-import ./mistake { Problem }
 
 fn folds_in(rows: [Str]) -> List<Fold> { find_all(grid_of(rows)) }
-
-fn refused(rows: [Str]) -> (Int, Int, Problem)? {
-  refusal(() => { _ = folds_in(rows) })
-}
 
 test "a fold joins the lines at its top and bottom, and not one that's tucked in" {
   expect folds_in(["---)", "-- )", "---)"])
@@ -24,8 +19,8 @@ test "a line reaches its fold through a stitch" {
 }
 
 test "a stitch alone is no line" {
-  expect refused(["(|~", "(|-"]) == (1, 1, :unjoined_fold)
-  expect refused(["(+~", "(|-"]) is none
+  expect refusal(folds_in, ["(|~", "(|-"]) == (1, 1, :unjoined_fold)
+  expect refusal(folds_in, ["(+~", "(|-"]) is none
 }
 
 test "folds nest" {
@@ -34,16 +29,16 @@ test "folds nest" {
 }
 
 test "a fold needs a line at each tip, on its open side" {
-  expect refused(["--)"]) == (1, 3, :unjoined_fold)
-  expect refused(["--)", "  )"]) == (1, 3, :unjoined_fold)
-  expect refused(["--)", "--)", "  )"]) == (1, 3, :unjoined_fold)
-  expect refused(["--", "--)", "--"]) == (2, 3, :unjoined_fold)
-  expect refused(["--", "  (", "--"]) == (2, 3, :unjoined_fold)
-  expect refused(["---", "  )", "---"]) == (2, 3, :unjoined_fold)
+  expect refusal(folds_in, ["--)"]) == (1, 3, :unjoined_fold)
+  expect refusal(folds_in, ["--)", "  )"]) == (1, 3, :unjoined_fold)
+  expect refusal(folds_in, ["--)", "--)", "  )"]) == (1, 3, :unjoined_fold)
+  expect refusal(folds_in, ["--", "--)", "--"]) == (2, 3, :unjoined_fold)
+  expect refusal(folds_in, ["--", "  (", "--"]) == (2, 3, :unjoined_fold)
+  expect refusal(folds_in, ["---", "  )", "---"]) == (2, 3, :unjoined_fold)
 }
 
 test "a fold that could be read in two ways is refused" {
-  expect refused(["--)", "--)", "--)", "--)"]) == (2, 3, :too_many_lines_at_fold)
-  expect refused(["--)--", "--)"]) == (1, 3, :line_behind_fold)
-  expect refused(["--", "  )", "--", "  )", "--"]) == (3, 3, :crowded_fold)
+  expect refusal(folds_in, ["--)", "--)", "--)", "--)"]) == (2, 3, :too_many_lines_at_fold)
+  expect refusal(folds_in, ["--)--", "--)"]) == (1, 3, :line_behind_fold)
+  expect refusal(folds_in, ["--", "  )", "--", "  )", "--"]) == (3, 3, :crowded_fold)
 }

@@ -1,6 +1,6 @@
 import ./grid { Grid, Spot }
 import ./mistake { Mistake, Problem }
-import ./seam { Seam }
+import ./seam { NoCloth, Seam }
 
 pub fn grid_of(rows: [Str]) -> Grid { Grid.read(rows.join("\n")) }
 
@@ -8,9 +8,12 @@ pub fn seam_of(rows: [Str]) -> Seam { Seam.read(rows.join("\n")) }
 
 pub fn at(row: Int, column: Int) -> Spot { Spot { row, column } }
 
-// Returns the row, the column and the problem for which a drawing is refused.
-pub fn refusal(read_drawing: fn() fails Mistake) -> (Int, Int, Problem)? {
-  read_drawing() catch mistake {
+// Returns the row, the column and the problem for which `read_rows` refuses a drawing.
+pub fn refusal<T>(
+  read_rows: fn([Str]) -> T fails Mistake | NoCloth,
+  rows: [Str],
+) -> (Int, Int, Problem)? {
+  _ = read_rows(rows) catch Mistake(mistake) {
     return (mistake.spot.row, mistake.spot.column, mistake.problem)
   }
 

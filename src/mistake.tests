@@ -1,14 +1,11 @@
 import ./grid { Grid }
-import ./seam { Seam }
+import ./helpers { at, refusal, seam_of }
 
 // Returns the explanation up to the end of its first clause.
 fn gist(text: Str) -> Text {
-  _ = Seam.read(text) catch Mistake(mistake) {
-    (place, advice) = mistake.explain(text).lines()[0].cut(':')
-    return "{place}:{(advice else "").cut('.').0.cut(',').0}"
-  }
-
-  "no mistake"
+  (row, column, problem) = refusal(seam_of, [text]) else return "no mistake"
+  (place, advice) = Mistake { spot: at(row, column), problem }.explain(text).lines()[0].cut(':')
+  "{place}:{(advice else "").cut('.').0.cut(',').0}"
 }
 
 test gist {

@@ -2,6 +2,7 @@ import ./fold
 import ./helpers { grid_of }
 import ./strip
 
+// For each strip, in reading order, its piece.
 fn pieces_in(rows: [Str]) -> List<Piece> {
   grid = grid_of(rows)
   folds = fold.find_all(grid)

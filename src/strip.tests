@@ -1,6 +1,5 @@
 import ./fold
 import ./helpers { grid_of, refusal }
-import ./mistake { Problem }
 
 // Sums up each strip as its row, and the column and ending of each end.
 fn strips_in(rows: [Str]) -> List<Text> {
@@ -9,10 +8,6 @@ fn strips_in(rows: [Str]) -> List<Text> {
     (left, right) = (strip.left, strip.right)
     "{strip.row}: {left.column} {left.ending.name}, {right.column} {right.ending.name}"
   })
-}
-
-fn refused(rows: [Str]) -> (Int, Int, Problem)? {
-  refusal(() => { _ = strips_in(rows) })
 }
 
 test "a strip is cut, folds or carries on at each end" {
@@ -35,8 +30,8 @@ test "an undrawn tip takes only the line on its open side" {
 }
 
 test "a ~ or a + in the wrong place is refused" {
-  expect refused(["--~--"]) == (1, 3, :stray_tilde)
-  expect refused(["~~--"]) == (1, 1, :stray_tilde)
-  expect refused(["-- ~"]) == (1, 4, :stray_tilde)
-  expect refused(["--+"]) == (1, 3, :plus_at_edge)
+  expect refusal(strips_in, ["--~--"]) == (1, 3, :stray_tilde)
+  expect refusal(strips_in, ["~~--"]) == (1, 1, :stray_tilde)
+  expect refusal(strips_in, ["-- ~"]) == (1, 4, :stray_tilde)
+  expect refusal(strips_in, ["--+"]) == (1, 3, :plus_at_edge)
 }
