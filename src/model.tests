@@ -1,9 +1,6 @@
 // A slow model that writes the whole report on a sketch. It knows what was drawn, so it never has
 // to read the text. To judge the edges, it paints the sketch at twice its size and pours water on.
-import random
 import unicode
-import ./report
-import ./seam { Seam }
 import ./sketch { Cell, Drawn, Sewn, Sketch }
 
 // Paints the cloth and the stitches up to this number, and returns where the water gets to.
@@ -105,15 +102,6 @@ fn cut_ends(sketch: Sketch, pieces: [Lettered]) -> List<CutEnd> {
   ends.sorted_by(end => (end.cell, end.outward))
 }
 
-// Returns the leftmost cell of each of the piece's lines, in reading order.
-pub fn line_starts(piece: Drawn) -> List<Cell> {
-  steps = piece.steps()
-  Set.of(piece.path).keys().sorted().filter(((row, column)) => {
-    goes_right = steps.is_empty() or steps.has(((row, column), (row, column + 1)))
-    goes_right and not steps.has(((row, column), (row, column - 1)))
-  })
-}
-
 fn is_loose(sketch: Sketch, piece: Lettered) -> Bool {
   not sketch.stitches.any(stitch => stitch.path.any(cell => piece.drawn.path.has(cell)))
 }
@@ -137,7 +125,7 @@ fn marked_copy(sketch: Sketch, pieces: [Lettered], ends: [CutEnd]) -> List<Text>
   labels = pieces
     .flat_map(piece => {
       label = if is_loose(sketch, piece) { "{piece.letter} (loose)" } else { copy piece.letter }
-      line_starts(piece.drawn).map(start => (start, copy label))
+      piece.drawn.line_starts().map(start => (start, copy label))
     })
     .sorted()
 
@@ -165,7 +153,7 @@ fn key_to(marked: [Text]) -> List<Text> {
 }
 
 fn piece_sentence(piece: Lettered) -> Text {
-  starts = line_starts(piece.drawn)
+  starts = piece.drawn.line_starts()
   rows = in_words(Set.of(starts.map(start => start.0 + 1)).map(row => "{row}"))
   if starts.size == 1 { return "{piece.title} lies flat on row {rows}." }
   shape = if piece.drawn.path.first() == piece.drawn.path.last() {
@@ -303,151 +291,4 @@ pub fn expected_report(sketch: Sketch) -> Text {
   }
 
   paragraphs.join("\n")
-}
-
-// Returns the report that it compared.
-fn compare_with_model(sketch: Sketch) -> Text {
-  if sketch.pieces.is_empty() { return "" }
-  described = report.describe(Seam.read(sketch.text()))
-  expect described == expected_report(sketch)
-  described
-}
-
-test "any sketch is read as it was drawn" (seed: Int) { _ = compare_with_model(Sketch.of(seed)) }
-
-// A comparison shows nothing about a finding that no sketch has.
-fn expect_plenty_of_each(reports: [Text], plenty: Int) {
-  findings = [
-    "is exposed",
-    "is enclosed, once",
-    "is enclosed, inside a tube",
-    "Just misses",
-    "No stitch catches",
-    "Passes through no cloth",
-    "times",
-    "(left end)",
-    "hold together",
-    "No stitch joins",
-    "at its fold",
-  ]
-
-  all_said = reports.join("")
-  expect findings.filter(finding => all_said.count(finding) <= plenty) == []
-}
-
-test "the sketches have plenty of each finding" {
-  set_time_limit(120s)
-  expect_plenty_of_each(List.filled_by(1500, seed => compare_with_model(Sketch.of(seed))), 200)
-}
-
-test "so do large sketches, with deep folds and long stitches" {
-  set_time_limit(120s)
-  expect_plenty_of_each(
-    List.filled_by(100, seed => compare_with_model(Sketch.of(seed, 40, 60))),
-    20,
-  )
-}
-
-test "any sketch with many folds is read as it was drawn" (seed: Int) {
-  _ = compare_with_model(Sketch.with_many_folds(seed))
-}
-
-test "plenty of their sideways stitches join pieces and enclose edges" {
-  set_time_limit(120s)
-  reports = List.filled_by(2500, seed => compare_with_model(Sketch.with_many_folds(seed)))
-    + List.filled_by(30, seed => compare_with_model(Sketch.with_many_folds(seed, 40, 60)))
-  all_said = reports.join("")
-  sideways = all_said.split_text("\n\n").filter(section => section.contains("at its fold"))
-  findings = ["holds them together", "Encloses", "twice", "3 layers"]
-  expect findings.filter(finding => sideways.count(section => section.contains(finding)) <= 100)
-    == []
-}
-
-// Each row has ways to type one name.
-const spellings: List<List<Text>> = [
-  ["skirt", "skirt", "skirt\u{200b}", "\u{2060} sk\u{ad}irt"],
-  ["bias strip", "bias\u{a0}strip", "bias \u{200b}\u{3000}strip"],
-  ["dublé", "duble\u{301}", "duble\u{200d}\u{301}"],
-  ["Dublé"],
-  ["ፊት"],
-  ["ጀርባ"],
-  ["፡የፊት፡ገበር"],
-  [":የፊት:ገበር"],
-  ["skirt and band", "skirt\u{a0}a\u{200b}nd  band"],
-  ["AND"],
-  ["band andes"],
-  ["-|- 1"],
-  ["A", "\u{feff}A"],
-  ["B", "B", "B\u{fe0f}"],
-  ["A (skirt)", "A  (skirt\u{200c})"],
-  ["A ( skirt)"],
-]
-
-const empty_places: List<Text> = ["", "", "\u{200b}", "\u{3164}\u{a0}\u{200b}"]
-
-// Names most of the pieces, each on some of its lines. Some names are shared, and some are letters.
-// Direction marks turn up anywhere in a note.
-pub fn with_names(sketch: Sketch, seed: Int) -> Sketch {
-  var rng = random.new(seed), named = copy sketch, places = List<(Cell, Text)>()
-  for edit piece in named.pieces {
-    ways = spellings[rng.below(spellings.size)]
-    for start in line_starts(piece) {
-      is_named_here = rng.chance(0.6)
-      typed = one_of(edit rng, if is_named_here { ways } else { empty_places })
-      if is_named_here and piece.name is none { piece.name = typed }
-      places.push((start, typed))
-    }
-  }
-
-  places.sort()
-  for row in 0..sketch.height {
-    var typed = places.filter(place => place.0.0 == row).map(place => copy place.1)
-    if rng.chance(0.3) { typed.push(one_of(edit rng, empty_places)) }
-    while typed.last() == "" and rng.chance(0.6) { _ = typed.pop() }
-    if typed.is_empty() { continue }
-    var note = one_of(edit rng, ["#:", "#፡"]) + " ".repeat(rng.below(3)) + typed[0]
-    for place in typed[1..] {
-      note.add(one_of(edit rng, [",", ", ", "፣", " ፣  ", "፥", "፥ "]) + place)
-    }
-
-    note.add(one_of(edit rng, ["", "  ", "# pressed, twice", " #: lining", "#፡ ገበር፥ ኪስ"]))
-    var characters = note.char_list()
-    marks = direction_marks.char_list()
-    for _ in 0..rng.below(4) {
-      characters.insert(2 + rng.below(characters.size - 1), marks[rng.below(marks.size)])
-    }
-
-    for at, character in characters {
-      named.ink[(row, sketch.width + at)] = character
-      named.width = max(named.width, sketch.width + at + 1)
-    }
-  }
-
-  named
-}
-
-fn one_of(edit rng: random.Rng, choices: [Text]) -> Text { choices[rng.below(choices.size)] }
-
-test "any sketch with names is described by them" (seed: Int, naming_seed: Int) {
-  sketch = each(Sketch.of(seed), Sketch.with_many_folds(seed))
-  _ = compare_with_model(with_names(sketch, naming_seed))
-}
-
-test "plenty of those names stand alone, and plenty need their letters" {
-  set_time_limit(120s)
-  all_said = List
-    .filled_by(1000, seed => compare_with_model(with_names(Sketch.with_many_folds(seed), seed)))
-    .join("")
-  findings = [
-    "edge of ፊት at",
-    "(ፊት) at row",
-    "edge of A (B) at",
-    "ጀርባ at its fold",
-    "catches skirt.",
-    "(AND) at row",
-    "edge of band andes at",
-    "(duble\u{301}) at row",
-    "edge of duble\u{301} at",
-  ]
-  expect findings.filter(finding => all_said.count(finding) <= 20) == []
 }

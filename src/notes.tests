@@ -2,7 +2,7 @@
 import ./grid { Spot }
 import ./marked
 import ./mistake { Mistake }
-import ./model { with_names }
+import ./named_sketch { with_names }
 import ./report
 import ./seam { Seam }
 import ./sketch { Sketch }

@@ -3,7 +3,7 @@
 import unicode
 import ./grid { Spot }
 import ./mistake { Mistake, Problem }
-import ./model { as_compared, line_starts, replace_direction_marks }
+import ./model { as_compared, replace_direction_marks }
 import ./sketch { Cell, Drawn, Sewn, Sketch }
 
 pub type Reading = sound(Sketch) | broken(List<Mistake>) | no_cloth
@@ -260,7 +260,7 @@ fn places_on(line: Str) -> List<Text> {
 fn Paper.read_names(edit self, text: Str, edit pieces: List<Drawn>) {
   var lines = List<(Cell, Size)>(), clashes = List<(Cell, Text)>()
   for index, piece in pieces {
-    lines.append(line_starts(piece).map(start => (start, index)))
+    lines.append(piece.line_starts().map(start => (start, index)))
   }
 
   for row, typed in text.lines() {

@@ -172,6 +172,15 @@ pub fn Drawn.steps(self) -> Set<(Cell, Cell)> {
   steps
 }
 
+// Returns the leftmost cell of each of the piece's lines, in reading order.
+pub fn Drawn.line_starts(self) -> List<Cell> {
+  steps = @steps()
+  Set.of(@path).keys().sorted().filter(((row, column)) => {
+    goes_right = steps.is_empty() or steps.has(((row, column), (row, column + 1)))
+    goes_right and not steps.has(((row, column), (row, column - 1)))
+  })
+}
+
 fn Sketch.try_stitch(edit self, edit rng: random.Rng, number: Int) -> Bool {
   (top, column) = (1 + rng.below(1 + rng.below(@height - 1)), rng.below(@width))
   if [-1, 0, 1].any(side => @ink.has((top - 1, column + side))) { return false }

@@ -3,7 +3,8 @@
 import random
 import ./helpers { example_texts }
 import ./mistake { Mistake }
-import ./model { expected_report, replace_direction_marks, with_names }
+import ./model { expected_report, replace_direction_marks }
+import ./named_sketch { with_names }
 import ./proofreader { proofread }
 import ./report
 import ./seam { NoCloth, Seam }
