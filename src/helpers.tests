@@ -29,3 +29,9 @@ pub fn example(name: Str) -> Text {
 }
 
 pub fn example_texts() -> List<Text> { examples.map(file => file.1.utf8_lossy()) }
+
+// A comparison shows nothing about a finding that no drawing has. So this expects each of them to
+// come up more often than `too_few`, and shows those that don't.
+pub fn expect_plenty_of_each(findings: [Str], too_few: Int, count: fn(Str) -> Int) {
+  expect findings.filter(finding => count(finding) <= too_few) == []
+}

@@ -11,7 +11,7 @@ test look_of {
   "የፊት፡ገበር"                            => ["የፊት፡ገበር"]
 }
 
-test "nothing else makes names the same" {
+test "capitals, accents, scripts and breaks between words all make names differ" {
   (a, b) = each(
     ("Tape", "tape"),
     ("duble", "dublé"),

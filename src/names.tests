@@ -106,13 +106,13 @@ test "a piece keeps its letter where its name could be taken for another piece" 
   expect short_names(["-) #: hem", "-) #: hem"]) == ["hem"]
 }
 
-test "that goes by how the name looks, and how Pieces prints the other" {
+test "a piece keeps its letter if its name only looks like a way to give another piece" {
   expect short_names(["- - #: \u{200b}B"]) == ["A (\u{200b}B)", "B"]
   expect short_names(["- - #: é, A  (e\u{301})"]) == ["é", "B (A  (e\u{301}))"]
   expect short_names(["- - #: \u{200b} a, A ( a)"]) == ["\u{200b} a", "B (A ( a))"]
 }
 
-test "it also keeps its letter if a word of its name is and" {
+test "a piece keeps its letter if a word of its name is and" {
   name = each("and", "AND back", "front aNd", "front\u{a0}a\u{ad}nd\u{3000}back")
   expect short_names(["- #: {name}"]) == ["A ({name})"]
   other = each("band", "andes", "front-and-back", "front\u{200b}and back", "a nd", "ፊት፡and")

@@ -1,4 +1,5 @@
 // Compares the program's whole report on random sketches with the slow model's.
+import ./helpers { expect_plenty_of_each }
 import ./model { expected_report }
 import ./named_sketch { with_names }
 import ./report
@@ -15,52 +16,44 @@ fn compare_with_model(sketch: Sketch) -> Text {
 
 test "any sketch is read as it was drawn" (seed: Int) { _ = compare_with_model(Sketch.of(seed)) }
 
-// A comparison shows nothing about a finding that no sketch has.
-fn expect_plenty_of_each(reports: [Text], plenty: Int) {
-  findings = [
-    "is exposed",
-    "is enclosed, once",
-    "is enclosed, inside a tube",
-    "Just misses",
-    "No stitch catches",
-    "Passes through no cloth",
-    "times",
-    "(left end)",
-    "hold together",
-    "No stitch joins",
-    "at its fold",
-  ]
-
-  all_said = reports.join("")
-  expect findings.filter(finding => all_said.count(finding) <= plenty) == []
-}
+const usual_findings: List<Text> = [
+  "is exposed",
+  "is enclosed, once",
+  "is enclosed, inside a tube",
+  "Just misses",
+  "No stitch catches",
+  "Passes through no cloth",
+  "times",
+  "(left end)",
+  "hold together",
+  "No stitch joins",
+  "at its fold",
+]
 
 test "the sketches have plenty of each finding" {
   set_time_limit(120s)
-  expect_plenty_of_each(List.filled_by(1500, seed => compare_with_model(Sketch.of(seed))), 200)
+  all_said = List.filled_by(1500, seed => compare_with_model(Sketch.of(seed))).join("")
+  expect_plenty_of_each(usual_findings, 200, finding => all_said.count(finding))
 }
 
-test "so do large sketches, with deep folds and long stitches" {
+test "large sketches, with deep folds and long stitches, have plenty of each finding" {
   set_time_limit(120s)
-  expect_plenty_of_each(
-    List.filled_by(100, seed => compare_with_model(Sketch.of(seed, 40, 60))),
-    20,
-  )
+  all_said = List.filled_by(100, seed => compare_with_model(Sketch.of(seed, 40, 60))).join("")
+  expect_plenty_of_each(usual_findings, 20, finding => all_said.count(finding))
 }
 
 test "any sketch with many folds is read as it was drawn" (seed: Int) {
   _ = compare_with_model(Sketch.with_many_folds(seed))
 }
 
-test "plenty of their sideways stitches join pieces and enclose edges" {
+test "in sketches with many folds, plenty of sideways stitches join pieces and enclose edges" {
   set_time_limit(120s)
   reports = List.filled_by(2500, seed => compare_with_model(Sketch.with_many_folds(seed)))
     + List.filled_by(30, seed => compare_with_model(Sketch.with_many_folds(seed, 40, 60)))
   all_said = reports.join("")
   sideways = all_said.split_text("\n\n").filter(section => section.contains("at its fold"))
   findings = ["holds them together", "Encloses", "twice", "3 layers"]
-  expect findings.filter(finding => sideways.count(section => section.contains(finding)) <= 100)
-    == []
+  expect_plenty_of_each(findings, 100, finding => sideways.count(text => text.contains(finding)))
 }
 
 test "any sketch with names is described by them" (seed: Int, naming_seed: Int) {
@@ -68,7 +61,7 @@ test "any sketch with names is described by them" (seed: Int, naming_seed: Int) 
   _ = compare_with_model(with_names(sketch, naming_seed))
 }
 
-test "plenty of those names stand alone, and plenty need their letters" {
+test "in sketches with names, plenty of names stand alone, and plenty keep their letters" {
   set_time_limit(120s)
   all_said = List
     .filled_by(1000, seed => compare_with_model(with_names(Sketch.with_many_folds(seed), seed)))
@@ -84,5 +77,5 @@ test "plenty of those names stand alone, and plenty need their letters" {
     "(duble\u{301}) at row",
     "edge of duble\u{301} at",
   ]
-  expect findings.filter(finding => all_said.count(finding) <= 20) == []
+  expect_plenty_of_each(findings, 20, finding => all_said.count(finding))
 }

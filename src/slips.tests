@@ -1,7 +1,7 @@
 // Tries drawings that may break the notation. Each has to get just what the proofreader says: the
 // model's report if it's sound, or else one of its real mistakes, pointed out in the right place.
 import random
-import ./helpers { example_texts }
+import ./helpers { example_texts, expect_plenty_of_each }
 import ./mistake { Mistake }
 import ./model { expected_report, replace_direction_marks }
 import ./named_sketch { with_names }
@@ -105,7 +105,7 @@ test "every slip in every place of each example gets the right answer" {
   }
 }
 
-test "so does every drawing of three rows by two columns, and of two by three" {
+test "every drawing of three rows by two columns, or two by three, gets the right answer" {
   set_time_limit(120s)
   glyphs = " -|+=()~1"
   columns = each(2, 3)
@@ -121,7 +121,7 @@ test "so does every drawing of three rows by two columns, and of two by three" {
 }
 
 // Slips seldom crowd folds or numbers together, but scribbles from a small kit of parts do.
-test "so do scribbles, which between them make each kind of mistake" {
+test "scribbles get the right answer, and between them make each kind of mistake" {
   set_time_limit(120s)
   var rng = random.new(0), answers = ""
   kits: List<List<Str>> = [
@@ -170,5 +170,5 @@ test "so do scribbles, which between them make each kind of mistake" {
     "(a) has 1 fold",
   ]
 
-  expect kinds.filter(kind => not answers.contains(kind)) == []
+  expect_plenty_of_each(kinds, 0, kind => answers.count(kind))
 }
