@@ -1,15 +1,13 @@
 // When two names count as the same.
 import unicode
+import ./lettering { are_capitals }
 
 // The words that a reader sees, in NFC. Invisible characters and the spaces between words are gone.
 pub type Look = List<Text>
 
-pub spec fn are_capitals(word: [u8]) -> Bool {
-  word.size > 0 and every byte in word { 'A' <= byte <= 'Z' }
-}
-
 pub fn look_of(text: Str) -> Look {
-  // A piece's letter stays as it is, whatever name comes after it.
+  // A piece's letter stays as it is, whatever name comes after it. The proof of
+  // `no_two_are_called_the_same` needs this, to tell `A (lining)` from `B (lining)`, and A from B.
   spec first = text.bytes[..text.find_or_end(' ')]
   claim if are_capitals(first) { result.size > 0 and result[0].bytes == first }
 

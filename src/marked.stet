@@ -2,7 +2,7 @@
 import ./cloth { Cloth, Layer }
 import ./edge { Edge }
 import ./grid { Glyph, Grid, Spot }
-import ./piece
+import ./lettering { letter }
 import ./seam { Seam }
 import ./stitch { Stitch }
 
@@ -167,7 +167,7 @@ fn piece_labels(seam: Seam) -> Map<Int, List<Text>> {
   var labels = Map<Int, List<Text>>()
   for index, strip in seam.cloth.strips {
     owner = seam.cloth.pieces.of_strip[index]
-    label = if loose.has(owner) { "{piece.letter(owner)} (loose)" } else { piece.letter(owner) }
+    label = if loose.has(owner) { "{letter(owner)} (loose)" } else { letter(owner) }
     labels.get_or_insert(strip.row, []).push(label)
   }
 

@@ -2,6 +2,7 @@
 import unicode
 import ./cloth { Cloth }
 import ./grid { Grid, Row, Spot }
+import ./lettering { letter, spelling }
 import ./look { Look, look_of }
 import ./mistake { Mistake }
 import ./piece { Piece }
@@ -231,12 +232,12 @@ fn line_at(strips: [Strip], row: Int, place: Size) -> Size? {
 }
 
 spec fn full_spelling(of_piece: Map<Piece, Name>, number: Piece) -> [u8] {
-  name = of_piece.get(number) else return piece.spelling(number)
-  piece.spelling(number) + " (".bytes + name.typed.bytes + ")".bytes
+  name = of_piece.get(number) else return spelling(number)
+  spelling(number) + " (".bytes + name.typed.bytes + ")".bytes
 }
 
 spec fn could_mean(look: Look, of_piece: Map<Piece, Name>, number: Piece) -> Bool {
-  look == look_of(piece.letter(number))
+  look == look_of(letter(number))
     or (of_piece.get(number) is some(name)
       and (look == name.look or look == look_of(with_letter(number, name.typed))))
 }
@@ -284,18 +285,18 @@ fn find_unclear(of_piece: Map<Piece, Name>, count: Size) -> Set<Look> {
 fn looks_for(of_piece: Map<Piece, Name>, number: Piece) -> List<Look> {
   claim every look: Look { result.has(look) == could_mean(look, of_piece, number) }
 
-  letter = look_of(piece.letter(number))
-  name = of_piece.get(number) else return [letter]
-  [letter, name.look, look_of(with_letter(number, name.typed))]
+  by_letter = look_of(letter(number))
+  name = of_piece.get(number) else return [by_letter]
+  [by_letter, name.look, look_of(with_letter(number, name.typed))]
 }
 
-fn with_letter(number: Piece, name: Str) -> Text { "{piece.letter(number)} ({name})" }
+fn with_letter(number: Piece, name: Str) -> Text { "{letter(number)} ({name})" }
 
 // Gives the piece's letter and then any name, as in "A (skirt)".
 pub fn Names.in_full(self, number: Piece) -> Text {
   claim result.bytes == full_spelling(@of_piece, number)
 
-  name = @of_piece.get(number) else return piece.letter(number)
+  name = @of_piece.get(number) else return letter(number)
   with_letter(number, name.typed)
 }
 

@@ -2,7 +2,6 @@
 import graph
 import ./fold { Fold }
 import ./grid { Spot }
-import ./look { are_capitals }
 import ./strip { Strip }
 
 // Pieces are numbered from 0, in the reading order of their first strips.
@@ -162,24 +161,4 @@ fn number_in_order(first_strips: [Size]) -> List<Piece> {
 
   numbered = Set.of(first_strips)
   first_strips.map(first => numbered.position(first) else panic("every piece was numbered"))
-}
-
-pub spec fn spelling(piece: Piece) -> [u8] {
-  claim are_capitals(result) and column_number(result) == piece + 1
-
-  before: [u8] = if piece < 26 { [] } else { spelling(piece / 26 - 1) }
-  before + [u8('A' + piece % 26)]
-}
-
-spec fn column_number(letters: [u8]) -> Int {
-  last = letters.last() else return 0
-  column_number(letters[..letters.size - 1]) * 26 + Int(last) - 'A' + 1
-}
-
-// Pieces are lettered like a spreadsheet's columns: A to Z, then AA, AB and so on.
-pub fn letter(piece: Piece) -> Text {
-  claim result.bytes == spelling(piece)
-
-  last = "{Char(u8('A' + piece % 26))}"
-  if piece < 26 { last } else { letter(piece / 26 - 1) + last }
 }

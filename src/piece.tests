@@ -23,5 +23,3 @@ test "lines that only lie together are separate pieces" {
 }
 
 test "a tube is one piece" { expect pieces_in(["(--)", "(--)"]) == [0, 0] }
-
-expect [0, 25, 26, 27, 701, 702].map(piece => letter(piece)) == ["A", "Z", "AA", "AB", "ZZ", "AAA"]

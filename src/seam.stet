@@ -3,6 +3,7 @@ import ./cloth { Cloth, Layer }
 import ./edge { Edge }
 import ./fold
 import ./grid { Grid, Spot }
+import ./lettering { letter }
 import ./names { Names }
 import ./part { Parts }
 import ./piece { Piece }
@@ -133,8 +134,8 @@ pub proof fn no_way_leads_to_an_enclosed_edge(seam: Seam, walls: Walls, edge: Ed
 pub proof fn has_only_letters_unless_named(seam: Seam, number: Piece) {
   require every row in seam.grid.rows { not names.gives_names(row) }
 
-  claim seam.names.in_full(number) == piece.letter(number)
-  claim seam.names.in_short(number) == piece.letter(number)
+  claim seam.names.in_full(number) == letter(number)
+  claim seam.names.in_short(number) == letter(number)
 
   if seam.names.of_piece.get(number) is some(name) {
     prove names.is_name_of(name, seam.grid, seam.cloth, number)

@@ -5,10 +5,9 @@ import ./report
 // loose pieces.
 fn findings(name: Str) -> (List<Text>, Int, Int, List<Text>) {
   seam = Seam.read(example(name))
-  layers =
-    seam.stitches.map(stitch => seam.cloth.pieces_caught_by(stitch).map(piece.letter).join(""))
+  layers = seam.stitches.map(stitch => seam.cloth.pieces_caught_by(stitch).map(letter).join(""))
   exposed = seam.edges.count(edge => edge.verdict == :exposed)
-  loose = seam.cloth.loose_pieces(seam.stitches).map(piece.letter)
+  loose = seam.cloth.loose_pieces(seam.stitches).map(letter)
   (layers, seam.edges.size - exposed, exposed, loose)
 }
 

@@ -1,0 +1,1 @@
+expect [0, 25, 26, 27, 701, 702].map(piece => letter(piece)) == ["A", "Z", "AA", "AB", "ZZ", "AAA"]
