@@ -1,10 +1,10 @@
-// The names that `#:` notes give to pieces. An Amharic keyboard's `#፡` is the same.
-import unicode
+// Gives the names in each row's note to the lines on that row, and so to their pieces.
 import ./cloth { Cloth }
-import ./grid { Grid, Row, Spot }
+import ./grid { Grid, Spot }
 import ./lettering { letter, spelling }
 import ./look { Look, look_of }
 import ./mistake { Mistake }
+import ./notes { gives_names, places_in }
 import ./piece { Piece }
 import ./strip { Strip }
 
@@ -23,26 +23,6 @@ pub type Names {
   pub readonly count: Size,
 }
   claim are_told_apart(@of_piece, @unclear, @count)
-
-pub spec fn gives_names(row: Row) -> Bool {
-  row.note.starts_with("#:") or row.note.starts_with("#፡")
-}
-
-fn is_direction_mark(character: Char) -> Bool {
-  character is '\u{61c}' | '\u{200e}' | '\u{200f}' | '\u{202a}'..='\u{202e}'
-    | '\u{2066}'..='\u{2069}'
-}
-
-// Lists the places of the row's note, from the left. One with nothing to see names nothing.
-fn places_in(row: Row) -> List<Text> {
-  claim result.size == 0 or gives_names(row)
-
-  rest = (row.note.strip_prefix("#:") else row.note.strip_prefix("#፡")) else return []
-  listed = grid.printable(unicode.split_where(rest.cut('#').0, is_direction_mark).join(""))
-  unicode
-    .split_where(listed, character => character is ',' | '፣' | '፥')
-    .map(place => copy unicode.trim(place))
-}
 
 spec fn is_typed(name: Name, grid: Grid, row: Int, place: Int) -> Bool {
   1 <= row <= grid.rows.size

@@ -1,47 +1,5 @@
 import ./helpers { refusal, seam_of }
-import ./model { direction_marks }
 import ./seam { NoCloth }
-
-fn places_of(note: Str) -> List<Text> { places_in(Row { drawn: "", note }) }
-
-test places_of {
-  "#: skirt"                       => ["skirt"]
-  "#:front,back"                   => ["front", "back"]
-  "#: ፊት፣ ጀርባ, yoke"               => ["ፊት", "ጀርባ", "yoke"]
-  "#:  Trouser  leg  # a, b"       => ["Trouser  leg"]
-  "#: front #: back"               => ["front"]
-  "#: , back,"                     => ["", "back", ""]
-  "#:"                             => [""]
-  "#:: -|- 1"                      => [": -|- 1"]
-  "#:\tbias\tstrip\t,\t"           => ["bias strip", ""]
-  "#: \u{1b}[2J, a\u{202e}"        => ["\u{fffd}[2J", "a"]
-  "#:\u{a0}a\u{a0}b\u{3000}"       => ["a\u{a0}b"]
-  ""                               => []
-  "# : back"                       => []
-  "# hem #: back"                  => []
-  "#፡ ፊት፥ ጀርባ፣ ኪስ"                 => ["ፊት", "ጀርባ", "ኪስ"]
-  "#፡፡ ፊት፡ #፡ ጀርባ"                 => ["፡ ፊት፡"]
-  "#፡"                             => [""]
-  "# ፡ ጀርባ"                        => []
-  "#፥ ጀርባ"                         => []
-  "#:\u{200f} a \u{2069} ,\u{61c}" => ["a", ""]
-  "#\u{200f}: back"                => []
-  "##: back"                       => []
-}
-
-test "nothing in a name is changed but direction marks, tabs and other control characters" {
-  for code in 0..0x1_0000 {
-    character = Char.of(u32(code)) else continue
-    if character is '#' | ',' | '፣' | '፥' { continue }
-    printed: Text = match character {
-      '\t' => " "
-      '\u{0}'..='\u{1f}' | '\u{7f}'..='\u{9f}' | '\u{2028}' | '\u{2029}' => "\u{fffd}"
-      else => if direction_marks.contains("{character}") { "" } else { "{character}" }
-    }
-
-    expect places_of("#: a{character}b") == ["a{printed}b"]
-  }
-}
 
 fn full_names(rows: [Str]) -> List<Text> {
   seam = seam_of(rows)

@@ -5,6 +5,7 @@ import ./fold
 import ./grid { Grid, Spot }
 import ./lettering { letter }
 import ./names { Names }
+import ./notes
 import ./part { Parts }
 import ./piece { Piece }
 import ./pockets
@@ -132,7 +133,7 @@ pub proof fn no_way_leads_to_an_enclosed_edge(seam: Seam, walls: Walls, edge: Ed
 
 // A drawing with no #: or #፡ note has all its pieces called by their letters.
 pub proof fn has_only_letters_unless_named(seam: Seam, number: Piece) {
-  require every row in seam.grid.rows { not names.gives_names(row) }
+  require every row in seam.grid.rows { not notes.gives_names(row) }
 
   claim seam.names.in_full(number) == letter(number)
   claim seam.names.in_short(number) == letter(number)
