@@ -7,7 +7,7 @@ pub type Look = List<Text>
 
 pub fn look_of(text: Str) -> Look {
   // A piece's letter stays as it is, whatever name comes after it. The proof of
-  // `no_two_are_called_the_same` needs this, to tell `A (lining)` from `B (lining)`, and A from B.
+  // `mention.no_two_are_called_the_same` needs this, to tell `A (lining)` from `B (lining)`.
   spec first = text.bytes[..text.find_or_end(' ')]
   claim if are_capitals(first) { result.size > 0 and result[0].bytes == first }
 

@@ -1,7 +1,6 @@
 // Gives the names in each row's note to the lines on that row, and so to their pieces.
 import ./cloth { Cloth }
 import ./grid { Grid, Spot }
-import ./lettering { letter, spelling }
 import ./look { Look, look_of }
 import ./mistake { Mistake }
 import ./notes { gives_names, places_in }
@@ -9,20 +8,10 @@ import ./piece { Piece }
 import ./strip { Strip }
 
 // A name is printed as it's typed, and compared by its look.
-pub type Name { pub readonly typed: Text, look: Look }
+pub type Name { pub readonly typed: Text, pub readonly look: Look }
   claim @look == look_of(@typed)
 
 fn Name.new(typed: Text) -> Name { Name { typed, look: look_of(typed) } }
-
-// The report joins the pieces in a list with "and".
-fn Name.reads_as_two(self) -> Bool { @look.any(word => word.equals_no_case_ascii("and")) }
-
-pub type Names {
-  pub readonly of_piece: Map<Piece, Name>,
-  unclear: Set<Look>,  // the names that could be taken for more than one piece
-  pub readonly count: Size,
-}
-  claim are_told_apart(@of_piece, @unclear, @count)
 
 spec fn is_typed(name: Name, grid: Grid, row: Int, place: Int) -> Bool {
   1 <= row <= grid.rows.size
@@ -87,13 +76,12 @@ spec fn is_first_name_of(name: Name, grid: Grid, cloth: Cloth, number: Piece) ->
 
 // Whether no name is left over, and each piece has the first name that's typed for its lines, which
 // all the others look like.
-pub spec fn Names.are_typed(self, grid: Grid, cloth: Cloth) -> Bool {
-  @count == cloth.pieces.count
-    and all_have_lines(grid, cloth.strips)
-    and (every number, name in @of_piece { is_first_name_of(name, grid, cloth, number) })
+pub spec fn are_typed(name_of: Map<Piece, Name>, grid: Grid, cloth: Cloth) -> Bool {
+  all_have_lines(grid, cloth.strips)
+    and (every number, name in name_of { is_first_name_of(name, grid, cloth, number) })
     and every number: Piece {
       every name: Name {
-        if is_name_of(name, grid, cloth, number) { @of_piece.get(number)?.look == name.look }
+        if is_name_of(name, grid, cloth, number) { name_of.get(number)?.look == name.look }
       }
     }
 }
@@ -101,10 +89,10 @@ pub spec fn Names.are_typed(self, grid: Grid, cloth: Cloth) -> Bool {
 // A name, with the # of its note and the position of its line in the list of strips.
 data Given { name: Name, note: Spot, strip: Size }
 
-pub fn find_all(grid: Grid, cloth: Cloth) -> Names {
+pub fn find_all(grid: Grid, cloth: Cloth) -> Map<Piece, Name> {
   proved require are_by_row(cloth.strips)
 
-  claim if succeeds { result.are_typed(grid, cloth) }
+  claim if succeeds { are_typed(result, grid, cloth) }
   claim if fails {
     not all_have_lines(grid, cloth.strips) or any number: Piece {
       any a: Name {
@@ -117,23 +105,22 @@ pub fn find_all(grid: Grid, cloth: Cloth) -> Names {
     }
   }
 
-  var of_piece = Map<Piece, Name>()
+  var name_of = Map<Piece, Name>()
   matched = match_to_lines(grid, cloth.strips)
   for done, given in matched {
     invariant every earlier in matched[..done] {
-      of_piece.get(cloth.pieces.of_strip[earlier.strip])?.look == earlier.name.look
+      name_of.get(cloth.pieces.of_strip[earlier.strip])?.look == earlier.name.look
     }
 
-    invariant every number, name in of_piece { is_first_name_of(name, grid, cloth, number) }
+    invariant every number, name in name_of { is_first_name_of(name, grid, cloth, number) }
 
-    known = of_piece.get_or_insert(cloth.pieces.of_strip[given.strip], given.name)
+    known = name_of.get_or_insert(cloth.pieces.of_strip[given.strip], given.name)
     if known.look != given.name.look {
       fail Mistake { spot: given.note, problem: :second_name(known.typed) }
     }
   }
 
-  count = cloth.pieces.count
-  Names { unclear: find_unclear(of_piece, count), of_piece, count }
+  name_of
 }
 
 fn match_to_lines(grid: Grid, strips: [Strip]) -> List<Given> {
@@ -209,91 +196,4 @@ fn line_at(strips: [Strip], row: Int, place: Size) -> Size? {
 
   index = strips.partition_point(strip => strip.row < row) + place
   if strips.get(index)?.row == row { index } else { none }
-}
-
-spec fn full_spelling(of_piece: Map<Piece, Name>, number: Piece) -> [u8] {
-  name = of_piece.get(number) else return spelling(number)
-  spelling(number) + " (".bytes + name.typed.bytes + ")".bytes
-}
-
-spec fn could_mean(look: Look, of_piece: Map<Piece, Name>, number: Piece) -> Bool {
-  look == look_of(letter(number))
-    or (of_piece.get(number) is some(name)
-      and (look == name.look or look == look_of(with_letter(number, name.typed))))
-}
-
-// Whether a name is left to stand alone only if it can't mean another piece.
-spec fn are_told_apart(of_piece: Map<Piece, Name>, unclear: Set<Look>, count: Size) -> Bool {
-  every number, name in of_piece {
-    every other in 0..count {
-      if number < count and other != number and could_mean(name.look, of_piece, other) {
-        unclear.has(name.look)
-      }
-    }
-  }
-}
-
-fn find_unclear(of_piece: Map<Piece, Name>, count: Size) -> Set<Look> {
-  claim are_told_apart(of_piece, result, count)
-
-  var unclear = Set<Look>(), owners = Map<Look, Piece>()
-  if of_piece.is_empty() { return unclear }
-  for number, name in of_piece { owners[name.look] = number }
-  prove every _, name in of_piece { owners.has(name.look) }
-
-  for number in 0..count {
-    looks = looks_for(of_piece, number)
-    for done, look in looks {
-      invariant every name, owner in owners {
-        every other in 0..number {
-          if other != owner and could_mean(name, of_piece, other) { unclear.has(name) }
-        }
-      }
-
-      invariant every name, owner in owners {
-        if number != owner and looks[..done].has(name) { unclear.has(name) }
-      }
-
-      if owners.get(look) is some(owner) and owner != number { unclear.add(look) }
-    }
-  }
-
-  unclear
-}
-
-// All that a reader could take to mean the piece.
-fn looks_for(of_piece: Map<Piece, Name>, number: Piece) -> List<Look> {
-  claim every look: Look { result.has(look) == could_mean(look, of_piece, number) }
-
-  by_letter = look_of(letter(number))
-  name = of_piece.get(number) else return [by_letter]
-  [by_letter, name.look, look_of(with_letter(number, name.typed))]
-}
-
-fn with_letter(number: Piece, name: Str) -> Text { "{letter(number)} ({name})" }
-
-// Gives the piece's letter and then any name, as in "A (skirt)".
-pub fn Names.in_full(self, number: Piece) -> Text {
-  claim result.bytes == full_spelling(@of_piece, number)
-
-  name = @of_piece.get(number) else return letter(number)
-  with_letter(number, name.typed)
-}
-
-// What the description calls the piece, once it has been introduced.
-pub fn Names.in_short(self, number: Piece) -> Text {
-  if @of_piece.get(number) is some(name)
-      and not @unclear.has(name.look)
-      and not name.reads_as_two() {
-    name.typed
-  } else {
-    @in_full(number)
-  }
-}
-
-// The harm to avoid: a trainee takes what's said of one piece to be about another.
-pub proof fn no_two_are_called_the_same(names: Names, a: Piece, b: Piece) {
-  require a < names.count, b < names.count, a != b
-
-  claim look_of(names.in_short(a)) != look_of(names.in_short(b))
 }

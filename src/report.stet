@@ -40,7 +40,7 @@ fn describe_pieces(seam: Seam) -> List<Text> {
     strips_of.get_or_insert(seam.cloth.pieces.of_strip[index], []).push(strip)
   }
 
-  strips_of.map((number, strips) => "{seam.names.in_full(number)} {describe_shape(strips)}.")
+  strips_of.map((number, strips) => "{seam.mentions.in_full(number)} {describe_shape(strips)}.")
 }
 
 fn describe_shape(strips: [Strip]) -> Text {
@@ -66,11 +66,12 @@ fn describe_layers(seam: Seam, stitch: Stitch) -> List<Text> {
       :across => "at its fold in column {layer.spot.column}"
     }
 
-    lines.push("  {seam.names.in_short(layer.piece)} {place}")
+    lines.push("  {seam.mentions.in_short(layer.piece)} {place}")
     passages.increment(layer.piece)
   }
 
-  caught = listed(passages.map((number, count) => "{seam.names.in_short(number)} {times(count)}"))
+  caught =
+    listed(passages.map((number, count) => "{seam.mentions.in_short(number)} {times(count)}"))
   lines.push(match passages.size {
     1 => "Catches {caught}, and no other piece."
     else => "Catches {caught}, and holds them together."
@@ -121,20 +122,20 @@ fn verdict_words(verdict: Verdict) -> Text {
 fn edge_name(seam: Seam, edge: Edge) -> Text {
   strip = seam.cloth.strips[edge.strip]
   end = if strip.left.column == strip.right.column { " ({edge.side.name} end)" } else { "" }
-  owner = seam.names.in_short(seam.cloth.pieces.of_strip[edge.strip])
+  owner = seam.mentions.in_short(seam.cloth.pieces.of_strip[edge.strip])
   "edge of {owner} at row {edge.spot.row}, column {edge.spot.column}{end}"
 }
 
 fn describe_loose_pieces(seam: Seam) -> List<Text> {
   loose = seam.cloth.loose_pieces(seam.stitches).keys().sorted()
   if loose.is_empty() { return ["None. Every piece is caught by a stitch."] }
-  loose.map(number => "No stitch catches {seam.names.in_short(number)}.")
+  loose.map(number => "No stitch catches {seam.mentions.in_short(number)}.")
 }
 
 fn describe_parts(seam: Seam) -> List<Text> {
   var names_in = Map<Piece, List<Text>>()
   for number, part in seam.parts.of_piece {
-    names_in.get_or_insert(part, []).push(seam.names.in_short(number))
+    names_in.get_or_insert(part, []).push(seam.mentions.in_short(number))
   }
 
   var lines = List<Text>()

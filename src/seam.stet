@@ -4,7 +4,8 @@ import ./edge { Edge }
 import ./fold
 import ./grid { Grid, Spot }
 import ./lettering { letter }
-import ./names { Names }
+import ./mention { Mentions }
+import ./names
 import ./notes
 import ./part { Parts }
 import ./piece { Piece }
@@ -20,7 +21,7 @@ pub type Seam {
   pub readonly stitches: List<Stitch>,  // in the order that they're sewn
   pub readonly edges: List<Edge>,
   pub readonly parts: Parts,
-  pub readonly names: Names,
+  pub readonly mentions: Mentions,
 }
   claim fold.are_drawn(@cloth.folds, @grid)
   claim strip.are_drawn(@cloth.strips, @grid, @cloth.folds) and strip.are_real(@cloth.strips, @grid)
@@ -31,7 +32,7 @@ pub type Seam {
   claim edge.are_judged(@edges, @cloth.strips, @cloth.folds, @stitches)
   claim edge.are_timed(@edges, @cloth.strips, @cloth.folds, @stitches)
   claim @parts.follow_chains(@cloth, @stitches) and @parts.are_timed(@cloth, @stitches)
-  claim @names.are_typed(@grid, @cloth)
+  claim names.are_typed(@mentions.name_of, @grid, @cloth) and @mentions.count == @cloth.pieces.count
 
 pub data NoCloth {}
 
@@ -55,7 +56,8 @@ pub fn Seam.read(text: Str) -> Seam {
   edges = edge.find_all(strips, folds, stitches)
   cloth = Cloth(strips, folds, pieces)
   parts = part.find_all(cloth, stitches)
-  Seam { grid, cloth, stitches, edges, parts, names: names.find_all(grid, cloth) }
+  mentions = Mentions(names.find_all(grid, cloth), cloth.pieces.count)
+  Seam { grid, cloth, stitches, edges, parts, mentions }
 }
 
 // A sideways stitch has a layer at each bracket in its run, and nowhere else.
@@ -135,10 +137,10 @@ pub proof fn no_way_leads_to_an_enclosed_edge(seam: Seam, walls: Walls, edge: Ed
 pub proof fn has_only_letters_unless_named(seam: Seam, number: Piece) {
   require every row in seam.grid.rows { not notes.gives_names(row) }
 
-  claim seam.names.in_full(number) == letter(number)
-  claim seam.names.in_short(number) == letter(number)
+  claim seam.mentions.in_full(number) == letter(number)
+  claim seam.mentions.in_short(number) == letter(number)
 
-  if seam.names.of_piece.get(number) is some(name) {
+  if seam.mentions.name_of.get(number) is some(name) {
     prove names.is_name_of(name, seam.grid, seam.cloth, number)
   }
 }
