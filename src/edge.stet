@@ -2,7 +2,7 @@
 import ./fold { Fold, Side }
 import ./grid { Spot }
 import ./pockets
-import ./stitch { Stitch, are_in_order }
+import ./stitch { Stitch, are_in_order, sewn_by }
 import ./strip { Strip }
 import ./walls { Gap, Walls, are_apart }
 
@@ -65,7 +65,7 @@ pub spec fn are_timed(edges: [Edge], strips: [Strip], folds: [Fold], stitches: [
   })
     and every last: Int {
       every walls: Walls {
-        if walls.are_up_to(strips, folds, stitches, last) {
+        if walls.are_of(strips, folds, sewn_by(stitches, last)) {
           every edge in edges {
             is_cut_off(walls, edge.spot) == match edge.verdict {
               :exposed => false
@@ -87,16 +87,8 @@ pub fn find_all(strips: [Strip], folds: [Fold], stitches: [Stitch]) -> List<Edge
   claim are_timed(result, strips, folds, stitches)
 
   walls = Walls(strips, folds, stitches)
-  prove every last: Int {
-    every earlier: Walls {
-      if earlier.are_up_to(strips, folds, stitches, last) {
-        pockets.is_unpicked(earlier, walls, stitches, last)
-      }
-    }
-  }
-
   shut_in = pockets.find(walls)
-  closed_by = pockets.closing_stitches(walls, copy shut_in, stitches)
+  closed_by = pockets.closing_stitches(walls, copy shut_in, strips, folds, stitches)
   list_cut_ends(strips, shut_in, closed_by)
 }
 

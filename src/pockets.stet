@@ -1,7 +1,9 @@
 // The space that cloth and stitches cut off from the outside.
-import ./grid { Direction, Spot }
-import ./stitch { Stitch, are_in_order }
-import ./walls { Gap, Walls, is_sewn, is_sewn_after, thread_of }
+import ./fold { Fold }
+import ./grid { Spot }
+import ./stitch { Stitch, are_in_order, sewn_by }
+import ./strip { Strip }
+import ./walls { Gap, Wall, Walls, are_apart, thread_of }
 
 // Whether no step from the gap leads out of the region.
 spec fn is_tight(walls: Walls, region: Set<Gap>, gap: Gap) -> Bool {
@@ -42,51 +44,22 @@ pub fn find(walls: Walls) -> Set<Gap> {
   gaps
 }
 
-// Whether `earlier` is what's left of the walls once the stitches after `last` are unpicked.
-pub spec fn is_unpicked(earlier: Walls, walls: Walls, stitches: [Stitch], last: Int) -> Bool {
-  (every spot: Spot {
-    earlier.across.has(spot)
-      == (walls.across.has(spot) and not is_sewn_after(stitches, last, :across, spot))
-  })
-    and every spot: Spot {
-      earlier.down.has(spot)
-        == (walls.down.has(spot) and not is_sewn_after(stitches, last, :down, spot))
-    }
-}
-
-// Whether `rest` is what's left of the walls without these stitches.
-spec fn lacks_stitches(rest: Walls, walls: Walls, stitches: [Stitch]) -> Bool {
-  (every spot: Spot {
-    rest.across.has(spot) == (walls.across.has(spot) and not is_sewn(stitches, :across, spot))
-  })
-    and every spot: Spot {
-      rest.down.has(spot) == (walls.down.has(spot) and not is_sewn(stitches, :down, spot))
-    }
-}
-
-// The same, without the walls that go in that direction from these spots.
-spec fn lacks_walls(rest: Walls, walls: Walls, direction: Direction, spots: [Spot]) -> Bool {
-  (every spot: Spot {
-    rest.across.has(spot)
-      == (walls.across.has(spot) and not (direction == :across and spots.has(spot)))
-  })
-    and every spot: Spot {
-      rest.down.has(spot) == (walls.down.has(spot) and not (direction == :down and spots.has(spot)))
-    }
-}
-
 spec fn is_closed_by(closed_by: Map<Gap, Int>, gap: Gap, last: Int) -> Bool {
   closed_by.get(gap) is some(number) and number <= last
 }
 
 // For each gap that's shut in, gives the number of the stitch whose sewing shuts it. A gap that
 // cloth alone shuts in is left out. This unpicks the stitches from the last, and sees what opens.
+// Only the claims read `strips` and `folds`.
 pub fn closing_stitches(
   take walls: Walls,
   take shut_in: Set<Gap>,
+  strips: [Strip],
+  folds: [Fold],
   stitches: [Stitch],
 ) -> Map<Gap, Int> {
-  proved require is_all_pockets(walls, shut_in) and are_in_order(stitches)
+  proved require walls.are_of(strips, folds, stitches) and is_all_pockets(walls, shut_in)
+  proved require are_in_order(stitches) and are_apart(strips, folds, stitches)
 
   claim every _, number in result {
     any stitch in stitches { stitch.number == number }
@@ -94,7 +67,7 @@ pub fn closing_stitches(
 
   claim every last: Int {
     every earlier: Walls {
-      if is_unpicked(earlier, old walls, stitches, last) {
+      if earlier.are_of(strips, folds, sewn_by(stitches, last)) {
         every gap: Gap {
           is_cut_off(earlier, gap)
             == ((old shut_in).has(gap) and (not result.has(gap) or is_closed_by(result, gap, last)))
@@ -103,10 +76,11 @@ pub fn closing_stitches(
     }
   }
 
+  proof holds_until_next_stitch(walls, shut_in, strips, folds, stitches, stitches.size)
   var closed_by = Map<Gap, Int>()
   for at, stitch in reverse stitches {
     invariant is_all_pockets(walls, shut_in)
-    invariant lacks_stitches(walls, old walls, stitches[at..])
+    invariant walls.are_of(strips, folds, stitches[..at])
     invariant is_within(shut_in, old shut_in)
     invariant every gap: Gap {
       closed_by.has(gap) == ((old shut_in).has(gap) and not shut_in.has(gap))
@@ -118,7 +92,7 @@ pub fn closing_stitches(
 
     invariant every last: Int {
       every earlier: Walls {
-        if is_unpicked(earlier, old walls, stitches, last)
+        if earlier.are_of(strips, folds, sewn_by(stitches, last))
             and (at == 0 or stitches[at - 1].number <= last) {
           every gap: Gap {
             is_cut_off(earlier, gap) == (shut_in.has(gap) or is_closed_by(closed_by, gap, last))
@@ -128,26 +102,40 @@ pub fn closing_stitches(
     }
 
     unpick_stitch(edit walls, edit shut_in, edit closed_by, stitch)
-    prove lacks_stitches(walls, old walls, stitches[at..])
-    prove every last: Int {
-      every earlier: Walls {
-        if is_unpicked(earlier, old walls, stitches, last)
-            and last < stitch.number
-            and (at == 0 or stitches[at - 1].number <= last) {
-          every gap: Gap { is_cut_off(earlier, gap) == shut_in.has(gap) }
-        }
-      }
-    } by {
-      prove every spot: Spot {
-        is_sewn_after(stitches, last, :across, spot) == is_sewn(stitches[at..], :across, spot)
-          and is_sewn_after(stitches, last, :down, spot) == is_sewn(stitches[at..], :down, spot)
-      }
-
-      same_walls_cut_off_alike(walls, earlier, shut_in)
-    }
+    prove walls.are_of(strips, folds, stitches[..at])
+    proof holds_until_next_stitch(walls, shut_in, strips, folds, stitches, at)
   }
 
   closed_by
+}
+
+// What the first few stitches shut in is what's cut off at any time before the next one is sewn.
+proof fn holds_until_next_stitch(
+  walls: Walls,
+  shut_in: Set<Gap>,
+  strips: [Strip],
+  folds: [Fold],
+  stitches: [Stitch],
+  sewn: Size,
+) {
+  require are_in_order(stitches), sewn <= stitches.size
+  require walls.are_of(strips, folds, stitches[..sewn]), is_all_pockets(walls, shut_in)
+
+  claim every last: Int {
+    every earlier: Walls {
+      if earlier.are_of(strips, folds, sewn_by(stitches, last))
+          and (sewn == 0 or stitches[sewn - 1].number <= last)
+          and (sewn == stitches.size or last < stitches[sewn].number) {
+        every gap: Gap { is_cut_off(earlier, gap) == shut_in.has(gap) }
+      }
+    }
+  } by {
+    prove every other: Stitch {
+      sewn_by(stitches, last).has(other) == stitches[..sewn].has(other)
+    }
+
+    same_walls_cut_off_alike(walls, earlier, shut_in)
+  }
 }
 
 // Takes out the stitch's walls, and notes its number for each gap that this opens.
@@ -160,7 +148,10 @@ fn unpick_stitch(
   proved require is_all_pockets(walls, shut_in)
 
   claim is_all_pockets(walls, shut_in) and is_within(shut_in, old shut_in)
-  claim lacks_stitches(walls, old walls, [stitch])
+  claim every wall: Wall {
+    walls.has(wall) == ((old walls).has(wall) and not wall.is_thread_of(stitch))
+  }
+
   claim every gap: Gap {
     closed_by.get(gap)
       == if (old shut_in).has(gap) and not shut_in.has(gap) {
@@ -173,7 +164,11 @@ fn unpick_stitch(
   thread = thread_of(stitch)
   for at, spot in thread {
     invariant is_all_pockets(walls, shut_in) and is_within(shut_in, old shut_in)
-    invariant lacks_walls(walls, old walls, stitch.direction, thread[..at])
+    invariant every wall: Wall {
+      is_unpicked = wall.direction == stitch.direction and thread[..at].has(wall.spot)
+      walls.has(wall) == ((old walls).has(wall) and not is_unpicked)
+    }
+
     invariant every gap: Gap {
       closed_by.get(gap)
         == if (old shut_in).has(gap) and not shut_in.has(gap) {
@@ -183,7 +178,7 @@ fn unpick_stitch(
         }
     }
 
-    opened = unpick(edit walls, edit shut_in, stitch.direction, spot)
+    opened = unpick(edit walls, edit shut_in, Wall { spot, direction: stitch.direction })
     spec before = closed_by
     for done, gap in opened {
       invariant every other: Gap {
@@ -197,29 +192,27 @@ fn unpick_stitch(
 }
 
 // Takes out one wall, and returns the gaps that this opens.
-fn unpick(
-  edit walls: Walls,
-  edit shut_in: Set<Gap>,
-  direction: Direction,
-  wall: Spot,
-) -> List<Gap> {
+fn unpick(edit walls: Walls, edit shut_in: Set<Gap>, wall: Wall) -> List<Gap> {
   proved require is_all_pockets(walls, shut_in)
 
   claim is_all_pockets(walls, shut_in) and is_within(shut_in, old shut_in)
-  claim lacks_walls(walls, old walls, direction, [wall])
+  claim every other: Wall {
+    walls.has(other) == ((old walls).has(other) and other != wall)
+  }
+
   claim every gap: Gap {
     result.has(gap) == ((old shut_in).has(gap) and not shut_in.has(gap))
   }
 
   // The wall parts the gap at its spot from the one above it, or to its left.
-  after = Gap { row: wall.row, column: wall.column }
-  before = match direction {
-    :across => Gap { ..after, row: wall.row - 1 }
-    :down => Gap { ..after, column: wall.column - 1 }
+  after = Gap { row: wall.spot.row, column: wall.spot.column }
+  before = match wall.direction {
+    :across => Gap { ..after, row: after.row - 1 }
+    :down => Gap { ..after, column: after.column - 1 }
   }
 
-  edit joined = if direction == :across { walls.across } else { walls.down }
-  joined.swap_remove(wall)
+  edit joined = if wall.direction == :across { walls.across } else { walls.down }
+  joined.swap_remove(wall.spot)
   opened = drain(walls, edit shut_in, [before, after])
 
   // If the gap had come to be outside, then so would one beside the wall have been before.
@@ -240,9 +233,9 @@ proof fn reaches_along_row(walls: Walls, region: Set<Gap>, from: Gap, to: Gap) {
   require is_sealed(walls, region), region.has(from)
   decreases (to.column - from.column).abs()
 
-  claim region.has(to) or to.row != from.row or any wall in walls.down {
-    wall.row == from.row
-      and min(from.column, to.column) < wall.column <= max(from.column, to.column)
+  claim region.has(to) or to.row != from.row or any spot in walls.down {
+    spot.row == from.row
+      and min(from.column, to.column) < spot.column <= max(from.column, to.column)
   }
 
   if from.column == to.column { return }
@@ -252,10 +245,13 @@ proof fn reaches_along_row(walls: Walls, region: Set<Gap>, from: Gap, to: Gap) {
 
 proof fn same_walls_cut_off_alike(walls: Walls, same: Walls, shut_in: Set<Gap>) {
   require is_all_pockets(walls, shut_in)
-  require every spot: Spot { same.across.has(spot) == walls.across.has(spot) }
-  require every spot: Spot { same.down.has(spot) == walls.down.has(spot) }
+  require every wall: Wall { same.has(wall) == walls.has(wall) }
 
   claim every gap: Gap { is_cut_off(same, gap) == shut_in.has(gap) }
+
+  prove every spot: Spot {
+    same.down.has(spot) == walls.has(Wall { spot, direction: :down })
+  }
 
   prove every region: Set<Gap> { is_pocket(same, region) == is_pocket(walls, region) }
 }

@@ -10,9 +10,9 @@ import ./notes
 import ./part { Parts }
 import ./piece { Piece }
 import ./pockets
-import ./stitch { Stitch }
+import ./stitch { Stitch, sewn_by }
 import ./strip
-import ./walls { Gap, Walls }
+import ./walls { Gap, Wall, Walls }
 
 // The report is written from a Seam, so the rules are claimed here, of the whole of what was read.
 pub type Seam {
@@ -89,7 +89,8 @@ pub proof fn is_judged_on_every_side(seam: Seam, walls: Walls, edge: Edge, gap: 
   (row, column) = (edge.spot.row, edge.spot.column)
   own = seam.cloth.strips[edge.strip]
   prove seam.grid.glyph(row, column) == :dash
-  prove not walls.down.has(edge.spot) and not walls.down.has(Spot { row: row - 1, column })
+  prove not walls.has(Wall { spot: edge.spot, direction: :down })
+  prove not walls.has(Wall { spot: Spot { row: row - 1, column }, direction: :down })
   outward = if edge.side == :left { column - 1 } else { column }
   prove every other in seam.cloth.strips {
     if other.row == row { not (other.left.column <= outward < other.right.column) }
@@ -98,9 +99,9 @@ pub proof fn is_judged_on_every_side(seam: Seam, walls: Walls, edge: Edge, gap: 
   }
 
   // So the only wall that can meet the edge is its own cloth.
-  prove not walls.across.has(Spot { row, column: outward })
+  prove not walls.has(Wall { spot: Spot { row, column: outward }, direction: :across })
 
-  prove walls.are_up_to(seam.cloth.strips, seam.cloth.folds, seam.stitches, Int.max_value())
+  prove walls.are_of(seam.cloth.strips, seam.cloth.folds, sewn_by(seam.stitches, Int.max_value()))
   pockets.step_keeps_cut_off(walls, Gap { row, column }, Gap { row, column: column - 1 })
 
   // The gaps below the edge lead to those above it, round the end of the cloth.

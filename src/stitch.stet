@@ -79,6 +79,11 @@ pub spec fn are_in_order(stitches: [Stitch]) -> Bool {
   }
 }
 
+// The stitches that are in once number `last` is sewn.
+pub spec fn sewn_by(stitches: [Stitch], last: Int) -> [Stitch] {
+  stitches.filter(stitch => stitch.number <= last)
+}
+
 // A = that touches a line would leave a false edge or a broken fold, so this is checked before
 // those are read.
 pub fn check_equals_signs(grid: Grid) {

@@ -10,46 +10,52 @@ import ./strip { Strip }
 // The point at the lower right corner of the spot with this row and column.
 pub data Gap { row: Int, column: Int }
 
-pub data Walls {
-  across: Set<Spot>,  // These spots are joined to the ones on their right.
-  down: Set<Spot>,    // These spots are joined to the ones below them.
+// A wall joins its spot to the next one in that direction, to the right or below.
+pub data Wall { spot: Spot, direction: Direction }
+
+// The spots of the walls that go in each direction.
+pub data Walls { across: Set<Spot>, down: Set<Spot> }
+
+pub spec fn Walls.has(self, wall: Wall) -> Bool {
+  if wall.direction == :across { @across.has(wall.spot) } else { @down.has(wall.spot) }
 }
 
-// Whether there's a wall along all this cloth and thread, and nowhere else.
-pub spec fn Walls.are_of(self, strips: [Strip], folds: [Fold], stitches: [Stitch]) -> Bool {
-  (every spot: Spot {
-    @across.has(spot) == (is_laid(strips, spot) or is_sewn(stitches, :across, spot))
-  })
-    and every spot: Spot {
-      @down.has(spot) == (is_folded(folds, spot) or is_sewn(stitches, :down, spot))
-    }
+// Whether there's a wall along all this cloth and thread, and nowhere else. For the walls at a
+// stage of the sewing, pass just the stitches that are sewn by then.
+pub spec fn Walls.are_of(self, strips: [Strip], folds: [Fold], sewn: [Stitch]) -> Bool {
+  every wall: Wall {
+    @has(wall) == (wall.is_cloth(strips, folds) or any stitch in sewn { wall.is_thread_of(stitch) })
+  }
 }
 
-// The same, part of the way through the sewing: the stitches after number `last` are still to come.
-pub spec fn Walls.are_up_to(
-  self,
-  strips: [Strip],
-  folds: [Fold],
-  stitches: [Stitch],
-  last: Int,
-) -> Bool {
-  (every spot: Spot {
-    @across.has(spot) == (is_laid(strips, spot) or is_sewn_by(stitches, last, :across, spot))
-  })
-    and every spot: Spot {
-      @down.has(spot) == (is_folded(folds, spot) or is_sewn_by(stitches, last, :down, spot))
-    }
+spec fn Wall.is_cloth(self, strips: [Strip], folds: [Fold]) -> Bool {
+  if @direction == :across {
+    any strip in strips { runs_across(strip, @spot) }
+  } else {
+    any fold in folds { runs_down(fold, @spot) }
+  }
+}
+
+pub spec fn Wall.is_thread_of(self, stitch: Stitch) -> Bool {
+  @direction == stitch.direction and stitch.covers(@spot) and @spot != stitch.last
+}
+
+spec fn runs_across(strip: Strip, spot: Spot) -> Bool {
+  spot.row == strip.row and strip.left.column <= spot.column < strip.right.column
+}
+
+spec fn runs_down(fold: Fold, spot: Spot) -> Bool {
+  spot.column == fold.top.column and fold.top.row <= spot.row < fold.bottom.row
 }
 
 // Whether no stitch shares a wall with cloth or with another stitch, so that each can be unpicked.
 pub spec fn are_apart(strips: [Strip], folds: [Fold], stitches: [Stitch]) -> Bool {
-  every spot: Spot {
+  every wall: Wall {
     every a in stitches {
-      if is_thread(a, a.direction, spot) {
-        (if a.direction == :down { not is_folded(folds, spot) } else { not is_laid(strips, spot) })
-          and every b in stitches {
-            if is_thread(b, a.direction, spot) { a.number == b.number }
-          }
+      if wall.is_thread_of(a) {
+        not wall.is_cloth(strips, folds) and every b in stitches {
+          if wall.is_thread_of(b) { a.number == b.number }
+        }
       }
     }
   }
@@ -60,26 +66,6 @@ pub proof fn drawn_apart(grid: Grid, strips: [Strip], folds: [Fold], stitches: [
   require strip.are_drawn(strips, grid, folds), strip.are_real(strips, grid)
 
   claim are_apart(strips, folds, stitches)
-}
-
-spec fn is_laid(strips: [Strip], spot: Spot) -> Bool {
-  any strip in strips { runs_across(strip, spot) }
-}
-
-spec fn is_folded(folds: [Fold], spot: Spot) -> Bool {
-  any fold in folds { runs_down(fold, spot) }
-}
-
-pub spec fn is_sewn(stitches: [Stitch], direction: Direction, spot: Spot) -> Bool {
-  any stitch in stitches { is_thread(stitch, direction, spot) }
-}
-
-spec fn is_sewn_by(stitches: [Stitch], last: Int, direction: Direction, spot: Spot) -> Bool {
-  any stitch in stitches { stitch.number <= last and is_thread(stitch, direction, spot) }
-}
-
-pub spec fn is_sewn_after(stitches: [Stitch], last: Int, direction: Direction, spot: Spot) -> Bool {
-  any stitch in stitches { stitch.number > last and is_thread(stitch, direction, spot) }
 }
 
 pub fn Walls.new(strips: [Strip], folds: [Fold], stitches: [Stitch]) -> Walls {
@@ -96,19 +82,6 @@ pub fn Walls.new(strips: [Strip], folds: [Fold], stitches: [Stitch]) -> Walls {
   }
 
   Walls { across, down }
-}
-
-spec fn runs_across(strip: Strip, spot: Spot) -> Bool {
-  spot.row == strip.row and strip.left.column <= spot.column < strip.right.column
-}
-
-spec fn runs_down(fold: Fold, spot: Spot) -> Bool {
-  spot.column == fold.top.column and fold.top.row <= spot.row < fold.bottom.row
-}
-
-// Whether the stitch's thread joins the spot to the next one in that direction.
-pub spec fn is_thread(stitch: Stitch, direction: Direction, spot: Spot) -> Bool {
-  stitch.direction == direction and stitch.covers(spot) and spot != stitch.last
 }
 
 fn add_across(edit across: Set<Spot>, strip: Strip) {
@@ -132,7 +105,7 @@ fn add_down(edit down: Set<Spot>, fold: Fold) {
 // Lists the spots that the stitch's thread joins to the next.
 pub fn thread_of(stitch: Stitch) -> List<Spot> {
   claim every spot: Spot {
-    result.has(spot) == is_thread(stitch, stitch.direction, spot)
+    result.has(spot) == Wall { spot, direction: stitch.direction }.is_thread_of(stitch)
   }
 
   stitch.spots().filter(spot => spot != stitch.last)
@@ -140,13 +113,13 @@ pub fn thread_of(stitch: Stitch) -> List<Spot> {
 
 // Whether the gaps are neighbors, with no wall between them.
 pub spec fn Walls.allow_step(self, from: Gap, to: Gap) -> Bool {
+  spot = Spot { row: max(from.row, to.row), column: max(from.column, to.column) }
   if from.row == to.row {
-    (from.column - to.column).abs() == 1
-      and not @down.has(Spot { row: from.row, column: max(from.column, to.column) })
+    (from.column - to.column).abs() == 1 and not @has(Wall { spot, direction: :down })
   } else {
     (from.row - to.row).abs() == 1
       and from.column == to.column
-      and not @across.has(Spot { row: max(from.row, to.row), column: from.column })
+      and not @has(Wall { spot, direction: :across })
   }
 }
 
@@ -164,8 +137,8 @@ pub fn Walls.steps_from(self, gap: Gap) -> List<Gap> {
 
 // A gap is plainly outside if nothing stands between it and the left or right side of the paper.
 pub spec fn Walls.is_outside(self, gap: Gap) -> Bool {
-  (every wall in @down { wall.row != gap.row or wall.column > gap.column })
-    or (every wall in @down { wall.row != gap.row or wall.column <= gap.column })
+  (every spot in @down { spot.row != gap.row or spot.column > gap.column })
+    or (every spot in @down { spot.row != gap.row or spot.column <= gap.column })
 }
 
 // The columns of the first and last walls that go down from a row.
@@ -201,8 +174,8 @@ spec fn is_spanned(spans: Map<Int, Span>, gap: Gap) -> Bool {
 }
 
 fn Walls.spans(self) -> Map<Int, Span> {
-  claim every wall in @down {
-    result.get(wall.row) is some(span) and span.first <= wall.column <= span.last
+  claim every spot in @down {
+    result.get(spot.row) is some(span) and span.first <= spot.column <= span.last
   }
 
   claim every row, span in result {
@@ -210,11 +183,11 @@ fn Walls.spans(self) -> Map<Int, Span> {
   }
 
   var spans = Map<Int, Span>()
-  for wall in @down {
-    span = spans.get(wall.row) else Span { first: wall.column, last: wall.column }
-    spans[wall.row] = Span {
-      first: min(span.first, wall.column),
-      last: max(span.last, wall.column),
+  for spot in @down {
+    span = spans.get(spot.row) else Span { first: spot.column, last: spot.column }
+    spans[spot.row] = Span {
+      first: min(span.first, spot.column),
+      last: max(span.last, spot.column),
     }
   }
 
