@@ -34,9 +34,9 @@ pub fn printable(note: Str) -> Text { printf.replace_control_chars(note.replace(
 
 pub type Grid { pub readonly rows: List<Row> }
 
-// Whether the row is that whole line of text, parted at its first #.
-spec fn Row.is_typed_as(self, line: Str) -> Bool {
-  @drawn.bytes + @note.bytes == line.bytes
+// Whether the row is that whole row of text, parted at its first #.
+spec fn Row.is_typed_as(self, typed: Str) -> Bool {
+  @drawn.bytes + @note.bytes == typed.bytes
     and not @drawn.has('#')
     and (@note.size == 0 or @note[0] == '#')
 }
@@ -48,26 +48,26 @@ pub fn Grid.read(text: Str) -> Grid {
   }
 
   var rows = List<Row>()
-  for index, line in text.lines() {
+  for index, typed in text.lines() {
     invariant rows.size == index and every i, row in rows { row.is_typed_as(text.lines()[i]) }
 
-    check_is_one_row(line, index + 1)
-    drawn = line.cut('#').0
+    check_is_one_row(typed, index + 1)
+    drawn = typed.cut('#').0
     for at, character in drawn.char_list() {
       if glyph_of(character) is none {
         fail Mistake { spot: Spot { row: index + 1, column: at + 1 }, problem: :unknown(character) }
       }
     }
 
-    rows.push(Row { drawn, note: line[drawn.size..] })
+    rows.push(Row { drawn, note: typed[drawn.size..] })
   }
 
   Grid { rows }
 }
 
 // Only some editors start a new row at these, so what follows one in a note might be cloth.
-fn check_is_one_row(line: Str, row: Int) {
-  for at, character in line.char_list() {
+fn check_is_one_row(typed: Str, row: Int) {
+  for at, character in typed.char_list() {
     if character is '\r' | '\u{b}' | '\u{c}' | '\u{85}' | '\u{2028}' | '\u{2029}' {
       fail Mistake { spot: Spot { row, column: at + 1 }, problem: :odd_row_end(character) }
     }
@@ -78,13 +78,13 @@ fn check_is_one_row(line: Str, row: Int) {
 pub spec fn Grid.glyph(self, row: Int, column: Int) -> Glyph {
   opaque
 
-  claim result == :blank or @is_typed(row, column)
+  claim result == :blank or @covers(row, column)
 
-  if not @is_typed(row, column) { return :blank }
+  if not @covers(row, column) { return :blank }
   glyph_of(Char(@rows[row - 1].drawn[column - 1])) else :blank
 }
 
-spec fn Grid.is_typed(self, row: Int, column: Int) -> Bool {
+spec fn Grid.covers(self, row: Int, column: Int) -> Bool {
   1 <= row <= @rows.size and 1 <= column <= @rows[row - 1].drawn.size
 }
 
@@ -129,7 +129,7 @@ pub fn Grid.spots_with(self, wanted: [Glyph]) -> List<Spot> {
   spots
 }
 
-// A run is an unbroken line of spots, along a row or down a column.
+// A run is an unbroken series of spots, along a row or down a column.
 pub type Run = List<Spot> where it.size > 0
 
 pub table Direction | rows: Int | columns: Int {
@@ -148,7 +148,7 @@ spec fn Grid.wants(self, direction: Direction, wanted: [Glyph], from: Spot, step
   )
 }
 
-// How many steps it is from one spot to another that's in line with it.
+// How many steps it is from one spot to another on the same row or column.
 spec fn steps_to(direction: Direction, from: Spot, to: Spot) -> Int? {
   if direction == :across {
     if to.row == from.row { to.column - from.column } else { none }
@@ -198,7 +198,7 @@ pub fn Grid.runs(self, direction: Direction, wanted: [Glyph]) -> List<Run> {
       prove every run in runs {
         if run.has(before) { run.has(start) }
       } by {
-        goes_on(self, direction, wanted, run, before, start)
+        run_has_next(self, direction, wanted, run, before, start)
       }
 
       continue
@@ -229,7 +229,7 @@ fn Grid.run_from(self, start: Spot, direction: Direction, wanted: [Glyph]) -> Ru
   run
 }
 
-proof fn goes_on(
+proof fn run_has_next(
   grid: Grid,
   direction: Direction,
   wanted: [Glyph],

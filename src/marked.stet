@@ -15,7 +15,7 @@ const left_fold_mark: u8 = '{'
 const right_fold_mark: u8 = '}'
 
 pub fn key(seam: Seam) -> List<Text> {
-  var lines: List<Text> = [
+  var key_rows: List<Text> = [
     "{Char(passage_mark)} needle through cloth   {Char(exposed_mark)} exposed edge   {Char(enclosed_mark)} enclosed edge",
     "The letters name the lines of cloth on their row, from left to right.",
   ]
@@ -23,37 +23,37 @@ pub fn key(seam: Seam) -> List<Text> {
   if seam.stitches.any(
     stitch => stitch.direction == :across and seam.cloth.layers(stitch).size > 0
   ) {
-    lines.insert(1, "{Char(right_fold_mark)} or {Char(left_fold_mark)} needle through a fold")
+    key_rows.insert(1, "{Char(right_fold_mark)} or {Char(left_fold_mark)} needle through a fold")
   }
 
-  lines
+  key_rows
 }
 
 // The letters line up as far out as this column, so that one very long row doesn't pad all the
 // rest.
 const max_aligned_width = 120
 
-// Returns the drawing's rows, each with its number before it and its pieces after it.
+// Returns the drawing's rows, each with its row number before it and its pieces after it.
 pub fn rows(seam: Seam) -> List<Text> {
   drawn = with_marks(seam).map(row => row.into_text() else panic("the marks are ASCII"))
   labels = piece_labels(seam)
-  number_width = "{drawn.size}".size
+  margin = "{drawn.size}".size
   widest = drawn.map(row => row.trim_end().size).max() else panic("a seam has a row of cloth")
   width = min(widest, max_aligned_width)
 
-  var lines = List<Text>()
+  var printed = List<Text>()
   for index, row in drawn {
     note = grid.printable(seam.grid.rows[index].note)
-    before_note = if labels.get(index + 1) is some(names) {
-      "{row.trim_end().pad_end(width)}   {names.join(", ")}  ".pad_end(row.size)
+    before_note = if labels.get(index + 1) is some(row_labels) {
+      "{row.trim_end().pad_end(width)}   {row_labels.join(", ")}  ".pad_end(row.size)
     } else {
       row
     }
 
-    lines.push("{"{index + 1}".pad_start(number_width)}  {before_note}{note}".trim_end())
+    printed.push("{"{index + 1}".pad_start(margin)}  {before_note}{note}".trim_end())
   }
 
-  lines
+  printed
 }
 
 spec fn is_passage(seam: Seam, spot: Spot) -> Bool {
@@ -161,7 +161,7 @@ fn put(edit drawn: List<List<u8>>, spot: Spot, mark: u8) {
   drawn[spot.row - 1][spot.column - 1] = mark
 }
 
-// Names the piece of each strip, by row number.
+// Labels each strip with its piece's letter, by row.
 fn piece_labels(seam: Seam) -> Map<Int, List<Text>> {
   loose = seam.cloth.loose_pieces(seam.stitches)
   var labels = Map<Int, List<Text>>()

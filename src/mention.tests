@@ -2,7 +2,7 @@ import ./helpers { seam_of }
 
 fn short_names(rows: [Str]) -> List<Text> {
   seam = seam_of(rows)
-  List.filled_by(seam.cloth.pieces.count, number => seam.mentions.in_short(number))
+  List.filled_by(seam.cloth.pieces.count, piece => seam.mentions.in_short(piece))
 }
 
 test "a piece keeps its letter where its name could be taken for another piece" {

@@ -53,21 +53,21 @@ spec fn all_have_lines(grid: Grid, strips: [Strip]) -> Bool {
   }
 }
 
-pub spec fn is_name_of(name: Name, grid: Grid, cloth: Cloth, number: Piece) -> Bool {
+pub spec fn is_name_of(name: Name, grid: Grid, cloth: Cloth, piece: Piece) -> Bool {
   any index in 0..cloth.strips.size {
-    cloth.pieces.of_strip[index] == number and is_given_to(name, grid, cloth.strips, index)
+    cloth.pieces.of_strip[index] == piece and is_given_to(name, grid, cloth.strips, index)
   }
 }
 
 // Whether the name is typed for a line of the piece, and none is for any line of it that's earlier.
-spec fn is_first_name_of(name: Name, grid: Grid, cloth: Cloth, number: Piece) -> Bool {
+spec fn is_first_name_of(name: Name, grid: Grid, cloth: Cloth, piece: Piece) -> Bool {
   any index in 0..cloth.strips.size {
-    cloth.pieces.of_strip[index] == number
+    cloth.pieces.of_strip[index] == piece
       and is_given_to(name, grid, cloth.strips, index)
       and every earlier in 0..index {
         every other: Name {
           if is_given_to(other, grid, cloth.strips, earlier) {
-            cloth.pieces.of_strip[earlier] != number
+            cloth.pieces.of_strip[earlier] != piece
           }
         }
       }
@@ -78,10 +78,10 @@ spec fn is_first_name_of(name: Name, grid: Grid, cloth: Cloth, number: Piece) ->
 // all the others look like.
 pub spec fn are_typed(name_of: Map<Piece, Name>, grid: Grid, cloth: Cloth) -> Bool {
   all_have_lines(grid, cloth.strips)
-    and (every number, name in name_of { is_first_name_of(name, grid, cloth, number) })
-    and every number: Piece {
+    and (every piece, name in name_of { is_first_name_of(name, grid, cloth, piece) })
+    and every piece: Piece {
       every name: Name {
-        if is_name_of(name, grid, cloth, number) { name_of.get(number)?.look == name.look }
+        if is_name_of(name, grid, cloth, piece) { name_of.get(piece)?.look == name.look }
       }
     }
 }
@@ -94,12 +94,12 @@ pub fn find_all(grid: Grid, cloth: Cloth) -> Map<Piece, Name> {
 
   claim if succeeds { are_typed(result, grid, cloth) }
   claim if fails {
-    not all_have_lines(grid, cloth.strips) or any number: Piece {
+    not all_have_lines(grid, cloth.strips) or any piece: Piece {
       any a: Name {
         any b: Name {
           a.look != b.look
-            and is_name_of(a, grid, cloth, number)
-            and is_name_of(b, grid, cloth, number)
+            and is_name_of(a, grid, cloth, piece)
+            and is_name_of(b, grid, cloth, piece)
         }
       }
     }
@@ -112,7 +112,7 @@ pub fn find_all(grid: Grid, cloth: Cloth) -> Map<Piece, Name> {
       name_of.get(cloth.pieces.of_strip[earlier.strip])?.look == earlier.name.look
     }
 
-    invariant every number, name in name_of { is_first_name_of(name, grid, cloth, number) }
+    invariant every piece, name in name_of { is_first_name_of(name, grid, cloth, piece) }
 
     known = name_of.get_or_insert(cloth.pieces.of_strip[given.strip], given.name)
     if known.look != given.name.look {
@@ -138,10 +138,10 @@ fn match_to_lines(grid: Grid, strips: [Strip]) -> List<Given> {
   }
 
   claim if succeeds {
-    every line: Int {
+    every index: Int {
       every name: Name {
-        if is_given_to(name, grid, strips, line) {
-          any given in result { given.strip == line and given.name == name }
+        if is_given_to(name, grid, strips, index) {
+          any given in result { given.strip == index and given.name == name }
         }
       }
     }
@@ -161,13 +161,13 @@ fn match_to_lines(grid: Grid, strips: [Strip]) -> List<Given> {
             or any at in 0..place { is_line_at(strips, given.strip, index + 1, at) })
       }
 
-      invariant every number: Int {
+      invariant every note_row: Int {
         every at: Int {
           every typed: Name {
-            is_done = number <= index or (number == index + 1 and at < place)
-            if is_done and is_typed(typed, grid, number, at) {
+            is_done = note_row <= index or (note_row == index + 1 and at < place)
+            if is_done and is_typed(typed, grid, note_row, at) {
               any given in matched {
-                given.name == typed and is_line_at(strips, given.strip, number, at)
+                given.name == typed and is_line_at(strips, given.strip, note_row, at)
               }
             }
           }

@@ -3,7 +3,7 @@ import ./seam { NoCloth }
 
 fn full_names(rows: [Str]) -> List<Text> {
   seam = seam_of(rows)
-  List.filled_by(seam.cloth.pieces.count, number => seam.mentions.in_full(number))
+  List.filled_by(seam.cloth.pieces.count, piece => seam.mentions.in_full(piece))
 }
 
 test "names go to the lines of their own row, from the left" {

@@ -4,7 +4,7 @@ import ./fold { Fold }
 import ./grid { Spot }
 import ./strip { Strip }
 
-// Pieces are numbered from 0, in the reading order of their first strips.
+// Pieces count from 0, in the reading order of their first strips.
 pub type Piece = Size
 
 // The piece that each strip and each fold belongs to.
@@ -109,7 +109,7 @@ spec fn dyes_evenly(dyes: [Int], joins: [Join]) -> Bool {
 fn trace(strip_count: Size, joins: [Join]) -> List<Piece> {
   require every join in joins { join.upper < strip_count and join.lower < strip_count }
 
-  claim result.size == strip_count and leave_no_gaps(result)
+  claim result.size == strip_count and skip_none(result)
 
   // A folded piece remains one piece.
   claim every join in joins { result[join.upper] == result[join.lower] }
@@ -141,24 +141,24 @@ fn trace(strip_count: Size, joins: [Join]) -> List<Piece> {
     _ = sets.union(join.upper, join.lower)
   }
 
-  number_in_order(sets.labels(strip_count))
+  count_off(sets.labels(strip_count))
 }
 
-spec fn leave_no_gaps(pieces: [Piece]) -> Bool {
+spec fn skip_none(pieces: [Piece]) -> Bool {
   every piece in pieces {
     piece < pieces.size and every lower in 0..piece { pieces.has(lower) }
   }
 }
 
-// Given the first strip of each strip's piece, gives the pieces numbers that leave no gaps.
-fn number_in_order(first_strips: [Size]) -> List<Piece> {
-  claim result.size == first_strips.size and leave_no_gaps(result)
+// Given the first strip of each strip's piece, counts the pieces off from 0.
+fn count_off(first_strips: [Size]) -> List<Piece> {
+  claim result.size == first_strips.size and skip_none(result)
   claim every a in 0..result.size {
     every b in 0..result.size {
       (result[a] == result[b]) == (first_strips[a] == first_strips[b])
     }
   }
 
-  numbered = Set.of(first_strips)
-  first_strips.map(first => numbered.position(first) else panic("every piece was numbered"))
+  counted = Set.of(first_strips)
+  first_strips.map(first => counted.position(first) else panic("every piece was counted"))
 }

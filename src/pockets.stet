@@ -21,8 +21,8 @@ pub spec fn is_pocket(walls: Walls, region: Set<Gap>) -> Bool {
   is_sealed(walls, region) and every gap in region { not walls.is_outside(gap) }
 }
 
-spec fn is_within(part: Set<Gap>, whole: Set<Gap>) -> Bool {
-  every gap in part { whole.has(gap) }
+spec fn is_within(inner: Set<Gap>, whole: Set<Gap>) -> Bool {
+  every gap in inner { whole.has(gap) }
 }
 
 pub spec fn is_cut_off(walls: Walls, gap: Gap) -> Bool {
@@ -262,8 +262,8 @@ fn drain(walls: Walls, edit region: Set<Gap>, take suspects: List<Gap>) -> List<
   proved require every gap in region { suspects.has(gap) or is_tight(walls, region, gap) }
 
   claim is_sealed(walls, region) and is_within(region, old region)
-  claim every part: Set<Gap> {
-    if is_sealed(walls, part) and is_within(part, old region) { is_within(part, region) }
+  claim every inner: Set<Gap> {
+    if is_sealed(walls, inner) and is_within(inner, old region) { is_within(inner, region) }
   }
 
   claim every gap: Gap {
@@ -278,8 +278,8 @@ fn drain(walls: Walls, edit region: Set<Gap>, take suspects: List<Gap>) -> List<
       drained.has(gap) == ((old region).has(gap) and not region.has(gap))
     }
 
-    invariant every part: Set<Gap> {
-      if is_sealed(walls, part) and is_within(part, old region) { is_within(part, region) }
+    invariant every inner: Set<Gap> {
+      if is_sealed(walls, inner) and is_within(inner, old region) { is_within(inner, region) }
     }
 
     if not region.has(suspect) { continue }

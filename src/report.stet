@@ -15,8 +15,8 @@ pub fn describe(seam: Seam) -> Text {
 
   remarks = edge_remarks(seam)
   for stitch in seam.stitches {
-    lines = describe_layers(seam, stitch) + (remarks.get(stitch.number) else [])
-    sections.push(section("Stitch {stitch.number}", lines))
+    sentences = describe_layers(seam, stitch) + (remarks.get(stitch.number) else [])
+    sections.push(section("Stitch {stitch.number}", sentences))
   }
 
   sections.push(section("Cut edges", describe_edges(seam)))
@@ -28,19 +28,19 @@ pub fn describe(seam: Seam) -> Text {
   sections.join("\n")
 }
 
-fn section(title: Str, lines: [Text]) -> Text {
+fn section(title: Str, rows: [Text]) -> Text {
   var text = "{title}\n"
-  for line in lines { text.add("  {line}\n") }
+  for row in rows { text.add("  {row}\n") }
   text
 }
 
 fn describe_pieces(seam: Seam) -> List<Text> {
-  var strips_of = Map<Size, List<Strip>>()
+  var strips_of = Map<Piece, List<Strip>>()
   for index, strip in seam.cloth.strips {
     strips_of.get_or_insert(seam.cloth.pieces.of_strip[index], []).push(strip)
   }
 
-  strips_of.map((number, strips) => "{seam.mentions.in_full(number)} {describe_shape(strips)}.")
+  strips_of.map((piece, strips) => "{seam.mentions.in_full(piece)} {describe_shape(strips)}.")
 }
 
 fn describe_shape(strips: [Strip]) -> Text {
@@ -58,26 +58,25 @@ fn describe_layers(seam: Seam, stitch: Stitch) -> List<Text> {
   layers = seam.cloth.layers(stitch)
   if layers.is_empty() { return ["Passes through no cloth."] }
 
-  var lines: List<Text> = ["Passes through {layers.size.with_noun("layer", "layers")}:"]
-  var passages = Map<Size, Int>()
+  var sentences: List<Text> = ["Passes through {layers.size.with_noun("layer", "layers")}:"]
+  var passages = Map<Piece, Int>()
   for layer in layers {
     place = match stitch.direction {
       :down => "on row {layer.spot.row}"
       :across => "at its fold in column {layer.spot.column}"
     }
 
-    lines.push("  {seam.mentions.in_short(layer.piece)} {place}")
+    sentences.push("  {seam.mentions.in_short(layer.piece)} {place}")
     passages.increment(layer.piece)
   }
 
-  caught =
-    listed(passages.map((number, count) => "{seam.mentions.in_short(number)} {times(count)}"))
-  lines.push(match passages.size {
+  caught = listed(passages.map((piece, count) => "{seam.mentions.in_short(piece)} {times(count)}"))
+  sentences.push(match passages.size {
     1 => "Catches {caught}, and no other piece."
     else => "Catches {caught}, and holds them together."
   })
 
-  lines
+  sentences
 }
 
 table times(count: Int) -> Text {
@@ -91,13 +90,13 @@ fn edge_remarks(seam: Seam) -> Map<Int, List<Text>> {
   missed_by = near_misses(seam.edges, seam.stitches)
   var remarks = Map<Int, List<Text>>()
   for index, edge in seam.edges {
-    name = edge_name(seam, edge)
+    mention = mention_edge(seam, edge)
     if missed_by[index] is some(number) {
-      remarks.get_or_insert(number, []).push("Just misses the {name}.")
+      remarks.get_or_insert(number, []).push("Just misses the {mention}.")
     }
 
     if edge.verdict is :enclosed_by_stitch(number) {
-      remarks.get_or_insert(number, []).push("Encloses the {name}.")
+      remarks.get_or_insert(number, []).push("Encloses the {mention}.")
     }
   }
 
@@ -106,7 +105,7 @@ fn edge_remarks(seam: Seam) -> Map<Int, List<Text>> {
 
 fn describe_edges(seam: Seam) -> List<Text> {
   if seam.edges.is_empty() { return ["None."] }
-  seam.edges.map(edge => "The {edge_name(seam, edge)} is {verdict_words(edge.verdict)}.")
+  seam.edges.map(edge => "The {mention_edge(seam, edge)} is {verdict_words(edge.verdict)}.")
 }
 
 fn verdict_words(verdict: Verdict) -> Text {
@@ -119,7 +118,7 @@ fn verdict_words(verdict: Verdict) -> Text {
 
 // A side is named only for a single dash, whose edges share a spot. To someone who sews, "right"
 // suggests the right side of the fabric.
-fn edge_name(seam: Seam, edge: Edge) -> Text {
+fn mention_edge(seam: Seam, edge: Edge) -> Text {
   strip = seam.cloth.strips[edge.strip]
   end = if strip.left.column == strip.right.column { " ({edge.side.name} end)" } else { "" }
   owner = seam.mentions.in_short(seam.cloth.pieces.of_strip[edge.strip])
@@ -129,28 +128,28 @@ fn edge_name(seam: Seam, edge: Edge) -> Text {
 fn describe_loose_pieces(seam: Seam) -> List<Text> {
   loose = seam.cloth.loose_pieces(seam.stitches).keys().sorted()
   if loose.is_empty() { return ["None. Every piece is caught by a stitch."] }
-  loose.map(number => "No stitch catches {seam.mentions.in_short(number)}.")
+  loose.map(piece => "No stitch catches {seam.mentions.in_short(piece)}.")
 }
 
 fn describe_parts(seam: Seam) -> List<Text> {
-  var names_in = Map<Piece, List<Text>>()
-  for number, part in seam.parts.of_piece {
-    names_in.get_or_insert(part, []).push(seam.mentions.in_short(number))
+  var mentions_in = Map<Piece, List<Text>>()
+  for piece, part in seam.parts.of_piece {
+    mentions_in.get_or_insert(part, []).push(seam.mentions.in_short(piece))
   }
 
-  var lines = List<Text>()
-  if names_in.size > 1 {
-    lines.push("The stitches leave {names_in.size.with_commas()} separate parts.")
+  var sentences = List<Text>()
+  if mentions_in.size > 1 {
+    sentences.push("The stitches leave {mentions_in.size.with_commas()} separate parts.")
   }
 
-  for part, names in names_in {
-    lines.push(match seam.parts.joined_by.get(part) {
-      some(number) => "{listed(names)} hold together, once stitch {number} is sewn."
-      none => "No stitch joins {listed(names)} to another piece."
+  for part, mentions in mentions_in {
+    sentences.push(match seam.parts.joined_by.get(part) {
+      some(number) => "{listed(mentions)} hold together, once stitch {number} is sewn."
+      none => "No stitch joins {listed(mentions)} to another piece."
     })
   }
 
-  lines
+  sentences
 }
 
 // Joins words as in "A, B and C".

@@ -135,13 +135,13 @@ pub proof fn no_way_leads_to_an_enclosed_edge(seam: Seam, walls: Walls, edge: Ed
 }
 
 // A drawing with no #: or #፡ note has all its pieces called by their letters.
-pub proof fn has_only_letters_unless_named(seam: Seam, number: Piece) {
+pub proof fn has_only_letters_unless_named(seam: Seam, piece: Piece) {
   require every row in seam.grid.rows { not notes.gives_names(row) }
 
-  claim seam.mentions.in_full(number) == letter(number)
-  claim seam.mentions.in_short(number) == letter(number)
+  claim seam.mentions.in_full(piece) == letter(piece)
+  claim seam.mentions.in_short(piece) == letter(piece)
 
-  if seam.mentions.name_of.get(number) is some(name) {
-    prove names.is_name_of(name, seam.grid, seam.cloth, number)
+  if seam.mentions.name_of.get(piece) is some(name) {
+    prove names.is_name_of(name, seam.grid, seam.cloth, piece)
   }
 }

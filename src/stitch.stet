@@ -98,33 +98,33 @@ pub fn check_equals_signs(grid: Grid) {
 pub fn find_all(grid: Grid) -> List<Stitch> {
   claim if succeeds { are_drawn(result, grid) and are_in_order(result) }
 
-  lines = find_lines(grid)
-  number_of = read_numbers(grid, lines)
+  tracks = find_tracks(grid)
+  number_of = read_numbers(grid, tracks)
   var stitches = List<Stitch>()
-  for index, line in lines {
+  for index, track in tracks {
     invariant stitches.size == index
     invariant every i, stitch in stitches {
-      number_of.get(i) == stitch.number and stitch.is_along(lines[i])
+      number_of.get(i) == stitch.number and stitch.is_along(tracks[i])
     }
 
-    number = number_of.get(index) else fail missing_number(grid, line)
-    (first, last) = (line.spots[0], line.spots[line.spots.size - 1])
-    stitches.push(Stitch { number, direction: line.direction, first, last })
+    number = number_of.get(index) else fail missing_number(grid, track)
+    (first, last) = (track.spots[0], track.spots[track.spots.size - 1])
+    stitches.push(Stitch { number, direction: track.direction, first, last })
   }
 
   prove every i, stitch in stitches {
-    stitch.is_drawn(grid) and every spot in lines[i].spots { stitch.covers(spot) }
+    stitch.is_drawn(grid) and every spot in tracks[i].spots { stitch.covers(spot) }
   } by {
-    is_drawn_along(grid, stitch, lines[i])
+    is_drawn_along(grid, stitch, tracks[i])
   }
 
   stitches.sorted_by(stitch => stitch.number)
 }
 
-// A stitch before its number is known.
-data Line { direction: Direction, spots: Run }
+// Where a needle goes: a stitch before its number is known.
+data Track { direction: Direction, spots: Run }
 
-spec fn Line.is_drawn(self, grid: Grid) -> Bool {
+spec fn Track.is_drawn(self, grid: Grid) -> Bool {
   match @direction {
     :down => grid.is_run(:down, [:bar, :plus], @spots)
     :across => grid.is_run(:across, [:equals, :left_bracket, :right_bracket], @spots)
@@ -132,11 +132,11 @@ spec fn Line.is_drawn(self, grid: Grid) -> Bool {
   }
 }
 
-fn find_lines(grid: Grid) -> List<Line> {
-  claim every line in result { line.is_drawn(grid) }
+fn find_tracks(grid: Grid) -> List<Track> {
+  claim every track in result { track.is_drawn(grid) }
   claim every spot: Spot {
     if grid.glyph(spot.row, spot.column) is :bar | :plus | :equals {
-      any line in result { line.spots.has(spot) }
+      any track in result { track.spots.has(spot) }
     }
   }
 
@@ -144,85 +144,85 @@ fn find_lines(grid: Grid) -> List<Line> {
     every j in 0..i { result[j].spots[0] != result[i].spots[0] }
   }
 
-  downward_lines(grid) + sideways_lines(grid)
+  downward_tracks(grid) + sideways_tracks(grid)
 }
 
-// Whether the lines are drawn in that direction, and come in reading order.
-spec fn are_lines(lines: [Line], grid: Grid, direction: Direction) -> Bool {
-  (every line in lines { line.direction == direction and line.is_drawn(grid) })
-    and every i in 0..lines.size {
-      every j in 0..i { is_read_before(lines[j].spots[0], lines[i].spots[0]) }
+// Whether the tracks are drawn in that direction, and come in reading order.
+spec fn are_tracks(tracks: [Track], grid: Grid, direction: Direction) -> Bool {
+  (every track in tracks { track.direction == direction and track.is_drawn(grid) })
+    and every i in 0..tracks.size {
+      every j in 0..i { is_read_before(tracks[j].spots[0], tracks[i].spots[0]) }
     }
 }
 
-fn downward_lines(grid: Grid) -> List<Line> {
-  claim are_lines(result, grid, :down)
+fn downward_tracks(grid: Grid) -> List<Track> {
+  claim are_tracks(result, grid, :down)
   claim every spot: Spot {
     if is_needle(grid, spot.row, spot.column) {
-      any line in result { line.spots.has(spot) }
+      any track in result { track.spots.has(spot) }
     }
   }
 
-  grid.runs(:down, [:bar, :plus]).map(spots => Line { direction: :down, spots })
+  grid.runs(:down, [:bar, :plus]).map(spots => Track { direction: :down, spots })
 }
 
-fn sideways_lines(grid: Grid) -> List<Line> {
-  claim are_lines(result, grid, :across)
+fn sideways_tracks(grid: Grid) -> List<Track> {
+  claim are_tracks(result, grid, :across)
   claim every spot: Spot {
     if grid.glyph(spot.row, spot.column) == :equals {
-      any line in result { line.spots.has(spot) }
+      any track in result { track.spots.has(spot) }
     }
   }
 
   grid.runs(:across, [:equals, :left_bracket, :right_bracket])
     .filter(spots => spots.any(spot => grid.at(spot) == :equals))
-    .map(spots => Line { direction: :across, spots })
+    .map(spots => Track { direction: :across, spots })
 }
 
-spec fn Stitch.is_along(self, line: Line) -> Bool {
-  @direction == line.direction
-    and @first == line.spots[0]
-    and @last == line.spots[line.spots.size - 1]
+spec fn Stitch.is_along(self, track: Track) -> Bool {
+  @direction == track.direction
+    and @first == track.spots[0]
+    and @last == track.spots[track.spots.size - 1]
 }
 
-proof fn is_drawn_along(grid: Grid, stitch: Stitch, line: Line) {
-  require line.is_drawn(grid), stitch.is_along(line)
+proof fn is_drawn_along(grid: Grid, stitch: Stitch, track: Track) {
+  require track.is_drawn(grid), stitch.is_along(track)
 
-  claim stitch.is_drawn(grid) and every spot in line.spots { stitch.covers(spot) }
+  claim stitch.is_drawn(grid) and every spot in track.spots { stitch.covers(spot) }
 
   (first, last) = (stitch.first, stitch.last)
-  if line.direction == :down {
+  if track.direction == :down {
     prove every row in first.row..=last.row {
-      line.spots[row - first.row].row == row and is_needle(grid, row, first.column)
+      track.spots[row - first.row].row == row and is_needle(grid, row, first.column)
     }
   } else {
     prove every column in first.column..=last.column {
-      line.spots[column - first.column].column == column
+      track.spots[column - first.column].column == column
         and is_sideways_needle(grid, first.row, column)
     }
   }
 }
 
 // A bracket is cloth as well as thread, so a number above or below one isn't the stitch's.
-fn Line.spots_for_number(self, grid: Grid) -> List<Spot> {
+fn Track.spots_for_number(self, grid: Grid) -> List<Spot> {
   @spots.filter(spot => grid.at(spot) is :bar | :plus | :equals)
 }
 
-fn missing_number(grid: Grid, line: Line) -> Mistake {
-  spot = line.spots_for_number(grid)[0]
-  match line.direction {
+fn missing_number(grid: Grid, track: Track) -> Mistake {
+  spot = track.spots_for_number(grid)[0]
+  match track.direction {
     :down => Mistake { spot, problem: :unnumbered_stitch }
     :across => Mistake { spot, problem: :unnumbered_sideways_stitch }
   }
 }
 
-// Returns the number of each line that has one, by its position in the list.
-fn read_numbers(grid: Grid, lines: [Line]) -> Map<Size, Int> {
+// Returns the number of each track that has one, by its position in the list.
+fn read_numbers(grid: Grid, tracks: [Track]) -> Map<Size, Int> {
   claim if succeeds { are_distinct(result) }
 
-  var line_at = Map<Spot, Size>()
-  for index, line in lines {
-    for spot in line.spots_for_number(grid) { line_at[spot] = index }
+  var track_at = Map<Spot, Size>()
+  for index, track in tracks {
+    for spot in track.spots_for_number(grid) { track_at[spot] = index }
   }
 
   var number_of = Map<Size, Int>(), used = Set<Int>()
@@ -230,13 +230,13 @@ fn read_numbers(grid: Grid, lines: [Line]) -> Map<Size, Int> {
     invariant are_distinct(number_of) and every _, number in number_of { used.has(number) }
 
     number = read_number(grid, digits)
-    line = numbered_line(line_at, digits)
-    if number_of.has(line) { fail Mistake { spot: digits[0], problem: :second_number } }
+    track = numbered_track(track_at, digits)
+    if number_of.has(track) { fail Mistake { spot: digits[0], problem: :second_number } }
     if not used.add(number) {
       fail Mistake { spot: digits[0], problem: :repeated_number(number) }
     }
 
-    number_of[line] = number
+    number_of[track] = number
   }
 
   number_of
@@ -261,11 +261,11 @@ fn read_number(grid: Grid, digits: Run) -> Int {
 }
 
 // A number belongs to the stitch just below it, or if there's none, to the one just above it.
-fn numbered_line(line_at: Map<Spot, Size>, digits: Run) -> Size {
+fn numbered_track(track_at: Map<Spot, Size>, digits: Run) -> Size {
   for rows in [1, -1] {
-    var touched = digits.filter_map(digit => line_at.get(digit.moved(rows, 0)))
+    var touched = digits.filter_map(digit => track_at.get(digit.moved(rows, 0)))
     touched.dedup()
-    if touched is [line] { return line }
+    if touched is [track] { return track }
     if touched.size > 1 { fail Mistake { spot: digits[0], problem: :shared_number } }
   }
 
