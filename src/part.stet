@@ -4,12 +4,12 @@ import ./cloth { Cloth }
 import ./piece { Piece }
 import ./stitch { Stitch, are_in_order }
 
-// A part goes by its first piece. Look up only parts in `joined_by`, since it keeps those that were
-// merged into others.
-pub data Parts {
-  of_piece: List<Piece>,
-  joined_by: Map<Piece, Int>,  // the stitch that completes each part of more than one piece
+// A part goes by its first piece.
+pub type Parts {
+  pub readonly of_piece: List<Piece>,
+  pub readonly joined_by: Map<Piece, Int>,  // the stitch that completes each part of several pieces
 }
+  claim every part, _ in @joined_by { @of_piece.get(part) == part }
 
 // Whether each stitch up to number `last` catches pieces of just one color.
 spec fn spreads_through(dyes: [Int], cloth: Cloth, stitches: [Stitch], last: Int) -> Bool {
@@ -62,7 +62,7 @@ pub fn find_all(cloth: Cloth, stitches: [Stitch]) -> Parts {
   claim result.follow_chains(cloth, stitches)
   claim result.are_timed(cloth, stitches)
 
-  trace(cloth.pieces.count, ties(cloth, stitches))
+  follow_ties(cloth.pieces.count, ties(cloth, stitches))
 }
 
 // The stitch with this number ties each piece that it catches to the first of them.
@@ -125,111 +125,151 @@ fn ties_of(cloth: Cloth, stitch: Stitch) -> List<Tie> {
   caught.map(other => Tie { number: stitch.number, first: caught[0], other })
 }
 
-// Whether the ties that are sewn before this one leave its two pieces apart.
-spec fn is_needed(tie: Tie, ties: [Tie]) -> Bool {
-  opaque
-
-  any dyes: [Int] {
-    dyes_evenly(dyes, ties, tie.number - 1) and dyes.get(tie.first) != dyes.get(tie.other)
-  }
-}
-
-// Each tie that merges two parts completes the new one, unless a later tie adds to it.
-fn trace(piece_count: Size, ties: [Tie]) -> Parts {
+// A tie that merges two parts completes the new one, unless a later tie adds to it.
+fn follow_ties(piece_count: Size, ties: [Tie]) -> Parts {
   proved require piece_count <= Size.max_items() and are_sorted(ties)
   proved require every tie in ties { tie.first < piece_count and tie.other < piece_count }
 
   claim result.of_piece.size == piece_count
-  claim every tie in ties { result.of_piece[tie.first] == result.of_piece[tie.other] }
-  claim every a, part in result.of_piece { part == a or result.joined_by.has(part) }
-
-  // A part is whole once its stitch is sewn.
-  claim every dyes: [Int] {
-    every last: Int {
-      if dyes_evenly(dyes, ties, last) {
-        every a, part in result.of_piece {
-          if result.joined_by.get(part) is some(number) and number <= last {
-            dyes.get(a) == dyes.get(part)
-          }
-        }
-      }
-    }
-  }
-
-  // Until then, two of its pieces are apart.
-  claim every part in result.of_piece {
-    if result.joined_by.get(part) is some(number) {
-      any tie in ties {
-        tie.number == number and result.of_piece[tie.first] == part and is_needed(tie, ties)
-      }
-    }
-  }
+  claim are_parts_after(result.of_piece, result.joined_by, ties, ties.size)
 
   var sets = graph.UnionFind.new(), joined_by = Map<Piece, Int>()
   for done, tie in ties {
-    invariant every earlier in ties[..done] {
-      sets.smallest_in_set(earlier.first) == sets.smallest_in_set(earlier.other)
+    invariant are_parts_after(parts_in(sets, piece_count), joined_by, ties, done)
+
+    spec (was_part_of, was_joined_by) = (parts_in(sets, piece_count), joined_by)
+    (a, b) = (sets.find(tie.first), sets.find(tie.other))
+    if sets.union(a, b) {
+      joined_by.swap_remove(max(a, b))
+      joined_by[min(a, b)] = tie.number
     }
 
-    invariant every a in 0..piece_count {
-      first = sets.smallest_in_set(a)
-      0 <= first <= a
-        and sets.smallest_in_set(first) == first
-        and (first == a or joined_by.has(first))
-    }
-
-    invariant every dyes: [Int] {
-      every last: Int {
-        if dyes_evenly(dyes, ties, last) {
-          every a in 0..piece_count {
-            if joined_by.get(sets.smallest_in_set(a)) is some(number) and number <= last {
-              dyes.get(a) == dyes.get(sets.smallest_in_set(a))
-            }
-          }
-        }
-      }
-    }
-
-    invariant every part, number in joined_by {
-      any earlier in ties[..done] {
-        earlier.number == number
-          and sets.smallest_in_set(earlier.first) == sets.smallest_in_set(part)
-          and is_needed(earlier, ties)
-      }
-    }
-
-    // If each part so far had a color of its own, the earlier ties would leave them so.
-    spec by_part = range_list(0, piece_count).map(a => sets.smallest_in_set(a))
-    prove dyes_evenly(by_part, ties, tie.number - 1)
-    prove by_part.get(tie.first) == sets.smallest_in_set(tie.first)
-    prove by_part.get(tie.other) == sets.smallest_in_set(tie.other)
-    spec before = sets
-    if sets.union(tie.first, tie.other) {
-      part = sets.find(tie.first)
-      prove by_part.get(tie.first) != by_part.get(tie.other)
-      proof is_shown_needed(tie, ties, by_part)
-      prove ties[..done + 1].has(tie)
-      prove sets.smallest_in_set(part) == sets.smallest_in_set(tie.first)
-      prove every a: Int {
-        every b: Int {
-          if before.smallest_in_set(a) == before.smallest_in_set(b) {
-            sets.smallest_in_set(a) == sets.smallest_in_set(b)
-          }
-        }
-      }
-
-      joined_by[part] = tie.number
-    }
+    proof keeps_parts(
+      was_part_of,
+      was_joined_by,
+      parts_in(sets, piece_count),
+      joined_by,
+      ties,
+      done,
+    )
   }
 
   Parts { of_piece: sets.labels(piece_count), joined_by }
 }
 
-proof fn is_shown_needed(tie: Tie, ties: [Tie], dyes: [Int]) {
-  require dyes.size <= Size.max_items()
-  require dyes_evenly(dyes, ties, tie.number - 1), dyes.get(tie.first) != dyes.get(tie.other)
+spec fn parts_in(sets: graph.UnionFind, piece_count: Size) -> [Int] {
+  range_list(0, piece_count).map(piece => sets.smallest_in_set(piece))
+}
 
-  claim is_needed(tie, ties)
+// Whether these are the parts, and the stitches that complete them, once the first few ties are in.
+spec fn are_parts_after(
+  part_of: [Int],
+  joined_by: Map<Piece, Int>,
+  ties: [Tie],
+  done: Size,
+) -> Bool {
+  done <= ties.size
+    and go_by_first_pieces(part_of, joined_by)
+    and (every tie in ties[..done] { part_of.get(tie.first) == part_of.get(tie.other) })
+    and are_whole_once_joined(part_of, joined_by, ties)
+    and are_apart_until_joined(part_of, joined_by, ties, done)
+}
+
+// Whether each part goes by its first piece, and has a stitch unless that piece is alone.
+spec fn go_by_first_pieces(part_of: [Int], joined_by: Map<Piece, Int>) -> Bool {
+  (every piece, part in part_of {
+    0 <= part <= piece and part_of[part] == part and (part == piece or joined_by.has(part))
+  }) and every part, _ in joined_by { part_of.get(part) == part }
+}
+
+// Whether a dye that spreads through the ties, as far as a part's stitch, colors all of that part.
+spec fn are_whole_once_joined(part_of: [Int], joined_by: Map<Piece, Int>, ties: [Tie]) -> Bool {
+  every dyes: [Int] {
+    every last: Int {
+      if dyes_evenly(dyes, ties, last) {
+        every piece, part in part_of {
+          if joined_by.get(part) is some(number) and number <= last {
+            dyes.get(piece) == dyes.get(part)
+          }
+        }
+      }
+    }
+  }
+}
+
+// Whether each part's stitch ties two of its pieces that were apart until then.
+spec fn are_apart_until_joined(
+  part_of: [Int],
+  joined_by: Map<Piece, Int>,
+  ties: [Tie],
+  done: Size,
+) -> Bool {
+  done <= ties.size and every part, number in joined_by {
+    any tie in ties[..done] {
+      tie.number == number and part_of.get(tie.first) == part and is_needed(tie, ties)
+    }
+  }
+}
+
+// Whether the ties that are sewn before this one leave its two pieces apart.
+spec fn is_needed(tie: Tie, ties: [Tie]) -> Bool {
+  any dyes: [Int] {
+    dyes_evenly(dyes, ties, tie.number - 1) and dyes.get(tie.first) != dyes.get(tie.other)
+  }
+}
+
+// One turn of the loop in `follow_ties` keeps its invariant. The part `gone` merges into `kept`.
+proof fn keeps_parts(
+  was_part_of: [Int],
+  was_joined_by: Map<Piece, Int>,
+  part_of: [Int],
+  joined_by: Map<Piece, Int>,
+  ties: [Tie],
+  done: Size,
+) {
+  require are_sorted(ties), done < ties.size, part_of.size <= Size.max_items()
+  require are_parts_after(was_part_of, was_joined_by, ties, done), was_part_of.size == part_of.size
+  require every tie in ties { tie.first < part_of.size and tie.other < part_of.size }
+
+  spec next = ties[done]
+  spec kept = min(was_part_of[next.first], was_part_of[next.other])
+  spec gone = max(was_part_of[next.first], was_part_of[next.other])
+
+  require every piece, part in part_of {
+    part == if was_part_of[piece] == gone { kept } else { was_part_of[piece] }
+  }
+
+  require every part: Piece {
+    joined_by.get(part)
+      == if kept == gone or (part != kept and part != gone) {
+        was_joined_by.get(part)
+      } else if part == kept {
+        next.number
+      } else {
+        none
+      }
+  }
+
+  claim are_parts_after(part_of, joined_by, ties, done + 1)
+
+  is_needed_if_apart(was_part_of, ties, done)
+  prove go_by_first_pieces(part_of, joined_by)
+  prove every tie in ties[..done + 1] { part_of.get(tie.first) == part_of.get(tie.other) }
+  prove are_whole_once_joined(part_of, joined_by, ties)
+  prove ties[..done + 1].has(next)
+  prove are_apart_until_joined(part_of, joined_by, ties, done + 1)
+}
+
+// A tie between two parts is needed. The prover can't guess the dyes that show it, so this names
+// them: each part so far gets a color of its own.
+proof fn is_needed_if_apart(part_of: [Int], ties: [Tie], done: Size) {
+  require are_sorted(ties), done < ties.size, part_of.size <= Size.max_items()
+  require every tie in ties[..done] { part_of.get(tie.first) == part_of.get(tie.other) }
+
+  spec next = ties[done]
+  claim if part_of.get(next.first) != part_of.get(next.other) { is_needed(next, ties) }
+
+  prove dyes_evenly(part_of, ties, next.number - 1)
 }
 
 // The harm to avoid: a trainee stops sewing at stitch `last`, trusting that two pieces hold
