@@ -1,8 +1,11 @@
 // Parts: the sets of pieces that the stitches hold together.
-import graph
+//
+// The claims say "a chain of stitches joins these pieces" by dyes, as piece.stet explains. There
+// the dye spreads through folds, and here through the stitches that are sewn so far.
 import ./cloth { Cloth }
 import ./piece { Piece }
 import ./stitch { Stitch, are_in_order }
+import ./tie { Tie, are_sorted, follow_ties, match_across_ties }
 
 // A part goes by its first piece.
 pub type Parts {
@@ -12,7 +15,7 @@ pub type Parts {
   claim every part, _ in @joined_by { @of_piece.get(part) == part }
 
 // Whether each stitch up to number `last` catches pieces of just one color.
-spec fn spreads_through(dyes: [Int], cloth: Cloth, stitches: [Stitch], last: Int) -> Bool {
+spec fn spreads_through_stitches(dyes: [Int], cloth: Cloth, stitches: [Stitch], last: Int) -> Bool {
   every stitch in stitches {
     every a: Piece {
       every b: Piece {
@@ -28,7 +31,7 @@ spec fn spreads_through(dyes: [Int], cloth: Cloth, stitches: [Stitch], last: Int
 // those stitches can't color one without the other.
 spec fn are_chained(cloth: Cloth, stitches: [Stitch], last: Int, a: Int, b: Int) -> Bool {
   every dyes: [Int] {
-    if spreads_through(dyes, cloth, stitches, last) { dyes.get(a) == dyes.get(b) }
+    if spreads_through_stitches(dyes, cloth, stitches, last) { dyes.get(a) == dyes.get(b) }
   }
 }
 
@@ -62,22 +65,8 @@ pub fn find_all(cloth: Cloth, stitches: [Stitch]) -> Parts {
   claim result.follow_chains(cloth, stitches)
   claim result.are_timed(cloth, stitches)
 
-  follow_ties(cloth.pieces.count, ties(cloth, stitches))
-}
-
-// The stitch with this number ties each piece that it catches to the first of them.
-data Tie { number: Int, first: Piece, other: Piece }
-
-spec fn dyes_evenly(dyes: [Int], ties: [Tie], last: Int) -> Bool {
-  every tie in ties {
-    if tie.number <= last { dyes.get(tie.first) == dyes.get(tie.other) }
-  }
-}
-
-spec fn are_sorted(ties: [Tie]) -> Bool {
-  every i in 0..ties.size {
-    every j in 0..i { ties[j].number <= ties[i].number }
-  }
+  (of_piece, joined_by) = follow_ties(cloth.pieces.count, ties(cloth, stitches))
+  Parts { of_piece, joined_by }
 }
 
 spec fn is_made_by(tie: Tie, cloth: Cloth, stitch: Stitch) -> Bool {
@@ -97,7 +86,7 @@ fn ties(cloth: Cloth, stitches: [Stitch]) -> List<Tie> {
 
   claim every dyes: [Int] {
     every last: Int {
-      dyes_evenly(dyes, result, last) == spreads_through(dyes, cloth, stitches, last)
+      match_across_ties(dyes, result, last) == spreads_through_stitches(dyes, cloth, stitches, last)
     }
   }
 
@@ -123,153 +112,6 @@ fn ties_of(cloth: Cloth, stitch: Stitch) -> List<Tie> {
 
   caught = cloth.pieces_caught_by(stitch)
   caught.map(other => Tie { number: stitch.number, first: caught[0], other })
-}
-
-// A tie that merges two parts completes the new one, unless a later tie adds to it.
-fn follow_ties(piece_count: Size, ties: [Tie]) -> Parts {
-  proved require piece_count <= Size.max_items() and are_sorted(ties)
-  proved require every tie in ties { tie.first < piece_count and tie.other < piece_count }
-
-  claim result.of_piece.size == piece_count
-  claim are_parts_after(result.of_piece, result.joined_by, ties, ties.size)
-
-  var sets = graph.UnionFind.new(), joined_by = Map<Piece, Int>()
-  for done, tie in ties {
-    invariant are_parts_after(parts_in(sets, piece_count), joined_by, ties, done)
-
-    spec (was_part_of, was_joined_by) = (parts_in(sets, piece_count), joined_by)
-    (a, b) = (sets.find(tie.first), sets.find(tie.other))
-    if sets.union(a, b) {
-      joined_by.swap_remove(max(a, b))
-      joined_by[min(a, b)] = tie.number
-    }
-
-    proof keeps_parts(
-      was_part_of,
-      was_joined_by,
-      parts_in(sets, piece_count),
-      joined_by,
-      ties,
-      done,
-    )
-  }
-
-  Parts { of_piece: sets.labels(piece_count), joined_by }
-}
-
-spec fn parts_in(sets: graph.UnionFind, piece_count: Size) -> [Int] {
-  range_list(0, piece_count).map(piece => sets.smallest_in_set(piece))
-}
-
-// Whether these are the parts, and the stitches that complete them, once the first few ties are in.
-spec fn are_parts_after(
-  part_of: [Int],
-  joined_by: Map<Piece, Int>,
-  ties: [Tie],
-  done: Size,
-) -> Bool {
-  done <= ties.size
-    and go_by_first_pieces(part_of, joined_by)
-    and (every tie in ties[..done] { part_of.get(tie.first) == part_of.get(tie.other) })
-    and are_whole_once_joined(part_of, joined_by, ties)
-    and are_apart_until_joined(part_of, joined_by, ties, done)
-}
-
-// Whether each part goes by its first piece, and has a stitch unless that piece is alone.
-spec fn go_by_first_pieces(part_of: [Int], joined_by: Map<Piece, Int>) -> Bool {
-  (every piece, part in part_of {
-    0 <= part <= piece and part_of[part] == part and (part == piece or joined_by.has(part))
-  }) and every part, _ in joined_by { part_of.get(part) == part }
-}
-
-// Whether a dye that spreads through the ties, as far as a part's stitch, colors all of that part.
-spec fn are_whole_once_joined(part_of: [Int], joined_by: Map<Piece, Int>, ties: [Tie]) -> Bool {
-  every dyes: [Int] {
-    every last: Int {
-      if dyes_evenly(dyes, ties, last) {
-        every piece, part in part_of {
-          if joined_by.get(part) is some(number) and number <= last {
-            dyes.get(piece) == dyes.get(part)
-          }
-        }
-      }
-    }
-  }
-}
-
-// Whether each part's stitch ties two of its pieces that were apart until then.
-spec fn are_apart_until_joined(
-  part_of: [Int],
-  joined_by: Map<Piece, Int>,
-  ties: [Tie],
-  done: Size,
-) -> Bool {
-  done <= ties.size and every part, number in joined_by {
-    any tie in ties[..done] {
-      tie.number == number and part_of.get(tie.first) == part and is_needed(tie, ties)
-    }
-  }
-}
-
-// Whether the ties that are sewn before this one leave its two pieces apart.
-spec fn is_needed(tie: Tie, ties: [Tie]) -> Bool {
-  any dyes: [Int] {
-    dyes_evenly(dyes, ties, tie.number - 1) and dyes.get(tie.first) != dyes.get(tie.other)
-  }
-}
-
-// One turn of the loop in `follow_ties` keeps its invariant. The part `gone` merges into `kept`.
-proof fn keeps_parts(
-  was_part_of: [Int],
-  was_joined_by: Map<Piece, Int>,
-  part_of: [Int],
-  joined_by: Map<Piece, Int>,
-  ties: [Tie],
-  done: Size,
-) {
-  require are_sorted(ties), done < ties.size, part_of.size <= Size.max_items()
-  require are_parts_after(was_part_of, was_joined_by, ties, done), was_part_of.size == part_of.size
-  require every tie in ties { tie.first < part_of.size and tie.other < part_of.size }
-
-  spec next = ties[done]
-  spec kept = min(was_part_of[next.first], was_part_of[next.other])
-  spec gone = max(was_part_of[next.first], was_part_of[next.other])
-
-  require every piece, part in part_of {
-    part == if was_part_of[piece] == gone { kept } else { was_part_of[piece] }
-  }
-
-  require every part: Piece {
-    joined_by.get(part)
-      == if kept == gone or (part != kept and part != gone) {
-        was_joined_by.get(part)
-      } else if part == kept {
-        next.number
-      } else {
-        none
-      }
-  }
-
-  claim are_parts_after(part_of, joined_by, ties, done + 1)
-
-  is_needed_if_apart(was_part_of, ties, done)
-  prove go_by_first_pieces(part_of, joined_by)
-  prove every tie in ties[..done + 1] { part_of.get(tie.first) == part_of.get(tie.other) }
-  prove are_whole_once_joined(part_of, joined_by, ties)
-  prove ties[..done + 1].has(next)
-  prove are_apart_until_joined(part_of, joined_by, ties, done + 1)
-}
-
-// A tie between two parts is needed. The prover can't guess the dyes that show it, so this names
-// them: each part so far gets a color of its own.
-proof fn is_needed_if_apart(part_of: [Int], ties: [Tie], done: Size) {
-  require are_sorted(ties), done < ties.size, part_of.size <= Size.max_items()
-  require every tie in ties[..done] { part_of.get(tie.first) == part_of.get(tie.other) }
-
-  spec next = ties[done]
-  claim if part_of.get(next.first) != part_of.get(next.other) { is_needed(next, ties) }
-
-  prove dyes_evenly(part_of, ties, next.number - 1)
 }
 
 // The harm to avoid: a trainee stops sewing at stitch `last`, trusting that two pieces hold
@@ -301,6 +143,6 @@ pub proof fn nothing_comes_away(
   claim heap.has(a) == heap.has(b)
 
   dyes = range_list(0, cloth.pieces.count).map(piece => if heap.has(piece) { 1 } else { 0 })
-  prove spreads_through(dyes, cloth, stitches, last)
+  prove spreads_through_stitches(dyes, cloth, stitches, last)
   prove are_chained(cloth, stitches, last, a, b)
 }

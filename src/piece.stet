@@ -1,4 +1,9 @@
 // Pieces: the strips that folds join into one length of cloth.
+//
+// The claims say "a chain of folds joins these strips" by dyes, so that no proof has to build the
+// chain. Give each strip a color, in any way that leaves the two sides of every fold alike. Strips
+// that a chain joins always come out the same, and for any other two, some choice of colors tells
+// them apart. part.stet and tie.stet make the same argument, of pieces and stitches.
 import graph
 import ./fold { Fold }
 import ./grid { Spot }
@@ -44,7 +49,7 @@ pub spec fn keep_folds_whole(pieces: Pieces, strips: [Strip], folds: [Fold]) -> 
 // way, still covers whole pieces.
 pub spec fn join_only_by_folds(piece_of: [Piece], strips: [Strip], folds: [Fold]) -> Bool {
   piece_of.size == strips.size and every dyes: [Int] {
-    if dyes.size == strips.size and spreads_through(dyes, strips, folds) {
+    if dyes.size == strips.size and spreads_through_folds(dyes, strips, folds) {
       every a in 0..strips.size {
         every b in 0..strips.size {
           if piece_of[a] == piece_of[b] { dyes[a] == dyes[b] }
@@ -54,7 +59,7 @@ pub spec fn join_only_by_folds(piece_of: [Piece], strips: [Strip], folds: [Fold]
   }
 }
 
-spec fn spreads_through(dyes: [Int], strips: [Strip], folds: [Fold]) -> Bool {
+spec fn spreads_through_folds(dyes: [Int], strips: [Strip], folds: [Fold]) -> Bool {
   every fold in folds {
     every a in 0..strips.size {
       every b in 0..strips.size {
@@ -70,7 +75,7 @@ pub fn find_all(strips: [Strip], folds: [Fold]) -> Pieces {
   claim join_only_by_folds(result.of_strip, strips, folds)
 
   joined = joins(strips, folds)
-  of_strip = trace(strips.size, joined)
+  of_strip = follow_joins(strips.size, joined)
   of_fold = joined.map(join => of_strip[join.upper])
   Pieces { count: (of_strip.max() else -1) + 1, of_strip, of_fold }
 }
@@ -102,11 +107,11 @@ fn joins(strips: [Strip], folds: [Fold]) -> List<Join> {
 }
 
 // Whether a dye for each strip leaves the two sides of every fold the same color.
-spec fn dyes_evenly(dyes: [Int], joins: [Join]) -> Bool {
+spec fn match_across_joins(dyes: [Int], joins: [Join]) -> Bool {
   every join in joins { dyes.get(join.upper) == dyes.get(join.lower) }
 }
 
-fn trace(strip_count: Size, joins: [Join]) -> List<Piece> {
+fn follow_joins(strip_count: Size, joins: [Join]) -> List<Piece> {
   require every join in joins { join.upper < strip_count and join.lower < strip_count }
 
   claim result.size == strip_count and skip_none(result)
@@ -117,7 +122,7 @@ fn trace(strip_count: Size, joins: [Join]) -> List<Piece> {
   // Only folds make strips one piece. Strips that no chain of folds joins could be dyed
   // differently.
   claim every dyes: [Int] {
-    if dyes.size == strip_count and dyes_evenly(dyes, joins) {
+    if dyes.size == strip_count and match_across_joins(dyes, joins) {
       every a in 0..strip_count {
         every b in 0..strip_count {
           if result[a] == result[b] { dyes[a] == dyes[b] }
@@ -133,7 +138,7 @@ fn trace(strip_count: Size, joins: [Join]) -> List<Piece> {
     }
 
     invariant every dyes: [Int] {
-      if dyes_evenly(dyes, joins) {
+      if match_across_joins(dyes, joins) {
         every index in 0..strip_count { dyes.get(sets.smallest_in_set(index)) == dyes.get(index) }
       }
     }
