@@ -130,10 +130,6 @@ proof fn holds_until_next_stitch(
       }
     }
   } by {
-    prove every other: Stitch {
-      sewn_by(stitches, last).has(other) == stitches[..sewn].has(other)
-    }
-
     same_walls_cut_off_alike(walls, earlier, shut_in)
   }
 }

@@ -89,6 +89,8 @@ pub proof fn is_judged_on_every_side(seam: Seam, walls: Walls, edge: Edge, gap: 
   (row, column) = (edge.spot.row, edge.spot.column)
   own = seam.cloth.strips[edge.strip]
   prove seam.grid.glyph(row, column) == :dash
+
+  // No wall goes down from the edge, or comes down to it.
   prove not walls.has(Wall { spot: edge.spot, direction: :down })
   prove not walls.has(Wall { spot: Spot { row: row - 1, column }, direction: :down })
   outward = if edge.side == :left { column - 1 } else { column }
@@ -110,6 +112,8 @@ pub proof fn is_judged_on_every_side(seam: Seam, walls: Walls, edge: Edge, gap: 
     Gap { row, column: outward },
     Gap { row: row - 1, column: outward },
   )
+
+  // And the two above it lead to each other.
   pockets.step_keeps_cut_off(
     walls,
     Gap { row: row - 1, column },

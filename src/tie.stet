@@ -147,22 +147,11 @@ proof fn keeps_parts(
 
   claim are_parts_after(part_of, joined_by, ties, done + 1)
 
-  is_needed_if_apart(was_part_of, ties, done)
   prove go_by_first_pieces(part_of, joined_by)
   prove every tie in ties[..done + 1] { part_of.get(tie.first) == part_of.get(tie.other) }
-  prove are_whole_once_joined(part_of, joined_by, ties)
-  prove ties[..done + 1].has(next)
+
+  // If each part so far had a color of its own, the earlier ties would leave them so. Those are the
+  // dyes that show a tie between two parts to be needed.
+  prove match_across_ties(was_part_of, ties, next.number - 1)
   prove are_apart_until_joined(part_of, joined_by, ties, done + 1)
-}
-
-// A tie between two parts is needed. The prover can't guess the dyes that show it, so this names
-// them: each part so far gets a color of its own.
-proof fn is_needed_if_apart(part_of: [Int], ties: [Tie], done: Size) {
-  require are_sorted(ties), done < ties.size, part_of.size <= Size.max_items()
-  require every tie in ties[..done] { part_of.get(tie.first) == part_of.get(tie.other) }
-
-  spec next = ties[done]
-  claim if part_of.get(next.first) != part_of.get(next.other) { is_needed(next, ties) }
-
-  prove match_across_ties(part_of, ties, next.number - 1)
 }
