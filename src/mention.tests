@@ -27,3 +27,8 @@ test "a piece keeps its letter if a word of its name is and" {
   other = each("band", "andes", "front-and-back", "front\u{200b}and back", "a nd", "ፊት፡and")
   expect short_names(["- #: {other}"]) == [other]
 }
+
+test "in a name, & and እና don't count as the word and" {
+  name = each("front & back", "ፊት እና ጀርባ")
+  expect short_names(["- #: {name}"]) == [name]
+}

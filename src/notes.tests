@@ -31,6 +31,8 @@ test places_of {
   "#፥ ጀርባ"                         => []
   "#:\u{200f} a \u{2069} ,\u{61c}" => ["a", ""]
   "#\u{200f}: back"                => []
+  "#\u{200b}: back"                => []
+  "#: panel #1"                    => ["panel"]
   "##: back"                       => []
 }
 

@@ -1,4 +1,4 @@
-import ./helpers { example }
+import ./helpers { example, refusal, seam_of }
 import ./report
 
 // Sums a seam up as the layers of each stitch, the numbers of enclosed and exposed edges, and the
@@ -27,4 +27,11 @@ test "the piping example names its pieces" {
   described = report.describe(Seam.read(example("piping")))
   expect described.contains("Catches cushion top once, bias strip twice and cushion side once,")
   expect described.contains("No stitch catches cord.")
+}
+
+test "two seams in one file are read as one, so they can't both have a stitch 1" {
+  expect refusal(seam_of, [" 1", "-|-", "-|-", "", " 1", "-|-", "-|-"])
+    == (5, 2, :repeated_number(1))
+  described = report.describe(seam_of([" 1", "-|-", "-|-", "", " 2", "-|-", "-|-"]))
+  expect described.contains("The stitches leave 2 separate parts.")
 }
