@@ -23,8 +23,8 @@ These are the ones that neither SPEC.md nor README.md gives.
 ### Rows, lines and folds
 - Rows and columns count from 1, and include rows that are blank or hold notes.
 - A row ends with LF or CR LF. Any other line break (a lone CR, U+000B, U+000C, U+0085, U+2028 or U+2029) is refused, even in a note.
+- A line needs at least one `-` or `+`, so `(|~` is refused as a fold with no line.
 - A line that has a stitch in it, `--|--`, is one line. Two edges that meet at a stitch need a space.
-- A fold that's level with two lines joins those, even if others end just above and below it. The rows `-----`, `-----)`, `-----)` and `-----` are a folded piece between two flat ones.
 - Two folds that face the same way in one column need a blank between their brackets. Otherwise they'd look like one fold with two edges tucked in, so they're refused.
 - A line that touches the back of a bracket, or a number, is refused.
 
@@ -42,7 +42,7 @@ These are the ones that neither SPEC.md nor README.md gives.
 - The report says that a stitch just misses an edge if it goes through the very next column beyond it, on the edge's own row, as in `---|`. That can be on either side. A sideways stitch never just misses an edge.
 
 ### Names
-- A note gives names only if its first two characters are `#:` or `#፡`. So `# : back` and `# hem #: back` are ordinary notes. A `፡` anywhere else is an ordinary character.
+- A note gives names only if its first two characters are `#:` or `#፡`. So `# hem #: back` is an ordinary note. A `፡` anywhere else is an ordinary character.
 - The direction marks that are dropped from a name are U+061C, U+200E, U+200F, U+202A to U+202E and U+2066 to U+2069. Its tabs and other control characters are treated as a note's are. After that, spaces of any kind are dropped from round it, no-break spaces too.
 - To compare a name, Unicode's default ignorable characters are left out, then the spaces round it. Any run of spaces counts as one, and the rest is put in NFC.
 - A place with only invisible characters and spaces is empty. An empty place is never a mistake, even where there's no line for it.
@@ -59,6 +59,5 @@ These are the ones that neither SPEC.md nor README.md gives.
 - The letters beside the marked copy line up, but no row is padded past column 120 for that.
 
 ### Mistakes
-- A drawing with no cloth is a mistake.
 - Only the first mistake that's found is shown. A `=` that touches a line is looked for before any mistake in the folds, lines or numbers. A name with no line is looked for after every mistake in the drawing itself, and after a lack of cloth. A second name for a piece is looked for last of all.
 - A `=` that touches a line is pointed out at the `=`, and a sideways stitch with no number at its first `=`. A name with no line, or a second name, is pointed out at the first `#` of the note that gives it.
